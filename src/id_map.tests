@@ -1,0 +1,112 @@
+// Each line is written as in a uid_map file: inside start, outside start and length.
+fn lines_of(rows: [(Int, Int, Int)]) -> List<Line> {
+  rows.map(((inside, outside, length)) => Line { inside, outside, length })
+}
+
+fn map_of(rows: [(Int, Int, Int)]) -> IdMap {
+  :accepted(map) = judge(lines_of(rows), every_id()) else panic("the test's map is bad")
+  map
+}
+
+fn rejection(rows: [(Int, Int, Int)], parent: IdMap = every_id()) -> Rejection? {
+  match judge(lines_of(rows), parent) {
+    :accepted(_) => none
+    :rejected(why) => why
+  }
+}
+
+test "an accepted map keeps its lines in the order they were sent" {
+  rows = [(1, 100_000, 65_536), (0, 1_000, 1)]
+  expect map_of(rows).lines == lines_of(rows)
+}
+
+test "ranges may touch, but may not share an id" {
+  expect rejection([(0, 100, 10), (10, 110, 10)]) is none
+  expect rejection([(10, 110, 10), (0, 100, 10)]) is none
+  expect rejection([(0, 100, 10), (9, 200, 10)]) == :bad_line(1, :overlap(:inside, 0))
+  expect rejection([(0, 100, 10), (50, 91, 10)]) == :bad_line(1, :overlap(:outside, 0))
+  expect rejection([(0, 100, 10), (0, 100, 10)]) == :bad_line(1, :overlap(:inside, 0))
+}
+
+test "an overlap is found between lines that are far apart, or when one range holds the other" {
+  expect rejection([(0, 0, 1), (50, 50, 1), (2, 2, 1), (10, 200, 99)])
+    == :bad_line(3, :overlap(:inside, 1))
+}
+
+test "one line's inside range may overlap another's outside range" {
+  expect rejection([(0, 10, 10), (10, 0, 10)]) is none
+}
+
+test "a start plus its length may reach 2^32, but not pass it" {
+  top = 1 << 32
+  expect rejection([(0, 0, top)]) is none
+  expect rejection([(top - 1, top - 1, 1)]) is none
+  expect rejection([(top - 1, 0, 2)]) == :bad_line(0, :past_last_id(:inside))
+  expect rejection([(0, top, 1)]) == :bad_line(0, :past_last_id(:outside))
+
+  huge = Int.max_value()
+  expect rejection([(huge, huge, huge)]) == :bad_line(0, :past_last_id(:inside))
+}
+
+test "a start can't be negative, and a length has to be positive" {
+  expect rejection([(-1, 0, 1)]) == :bad_line(0, :negative_start(:inside))
+  expect rejection([(0, Int.min_value(), 1)]) == :bad_line(0, :negative_start(:outside))
+  expect rejection([(0, 0, each(0, -1, Int.min_value()))]) == :bad_line(0, :no_length)
+}
+
+test "a map has 1 to 340 lines" {
+  rows = List.filled_by(341, i => (Int(i), Int(i), 1))
+  expect rejection(rows[..0]) == :no_lines
+  expect rejection(rows[..340]) is none
+  expect rejection(rows) == :too_many_lines
+}
+
+test "outside ranges are judged against the parent's inside ranges" {
+  parent = map_of([(0, 100_000, 1_000)])
+  expect rejection([(0, 0, 1_000)], parent) is none
+  expect rejection([(0, 0, 1_001)], parent) == :bad_line(0, :not_in_parent(1_000))
+  expect rejection([(0, 100_000, 1)], parent) == :bad_line(0, :not_in_parent(100_000))
+}
+
+test "a range may span adjacent lines of the parent, but not a gap" {
+  parent = map_of([(21, 900, 9), (10, 700, 10), (0, 500, 10)])
+  expect rejection([(0, 5, 15)], parent) is none
+  expect rejection([(0, 5, 20)], parent) == :bad_line(0, :not_in_parent(20))
+}
+
+test "the first line that's at fault is the one that's named" {
+  parent = map_of([(0, 0, 10)])
+  expect rejection([(0, 0, 1), (1, 10, 1), (0, 0, 0)], parent) == :bad_line(1, :not_in_parent(10))
+}
+
+// ## A model that goes through the ids one at a time
+
+type SmallId = Int where 0 <= it <= 24
+type SmallLength = Int where 1 <= it <= 6
+
+// Returns the index of the first line that uses an id twice, or an id that the parent lacks.
+fn first_bad_line(lines: [Line], parent_ids: Set<Int>) -> Int? {
+  var inside = Set<Int>(), outside = Set<Int>()
+  for at, line in lines {
+    for step in 0..line.length {
+      (own_id, parent_id) = (line.inside + step, line.outside + step)
+      if inside.has(own_id) or outside.has(parent_id) or not parent_ids.has(parent_id) { return at }
+      inside.add(own_id)
+      outside.add(parent_id)
+    }
+  }
+
+  none
+}
+
+test "the judge agrees with the model" (rows: List<(SmallId, SmallId, SmallLength)>, gap: SmallId) {
+  parent_ids = List.filled_by(30, i => 29 - i).filter(id => id != gap)
+  parent = map_of(parent_ids.map(id => (id, id + 100, 1)))
+  lines = rows.first_items(340).map(((inside, outside, length)) => Line { inside, outside, length })
+  expected = first_bad_line(lines, Set.of(parent_ids))
+  match judge(lines, parent) {
+    :accepted(_) => expect expected is none
+    :rejected(:bad_line(at, _)) => expect expected == at
+    :rejected(why) => expect why == :no_lines and lines.is_empty()
+  }
+}
