@@ -15,6 +15,13 @@ pub type Side = inside | outside
 
 // A map that was accepted. Only this module can make one.
 pub type IdMap { pub readonly lines: List<Line> }
+  claim 1 <= @lines.size <= 340
+  claim every line in @lines { is_in_range(line) }
+  // allow(slow-guard): there are at most 340 lines, and only the store reads this type.
+  claim every at in 0..@lines.size {
+    every earlier in 0..at { are_apart(@lines[at], @lines[earlier]) }
+  }
+
 pub IdMap is store.Row
 pub IdMap is Equal
 
@@ -36,10 +43,16 @@ pub fn every_id() -> IdMap {
 }
 
 pub fn judge(lines: [Line], parent: IdMap) -> Verdict {
+  claim (result is :accepted(_)) == is_allowed(lines, parent)
+  claim if result is :accepted(map) { map.lines == lines }
+  claim if result is :rejected(why) { is_true_rejection(why, lines, parent) }
+
   if lines.is_empty() { return :rejected(:no_lines) }
   if lines.size > max_lines { return :rejected(:too_many_lines) }
 
   for at, line in lines {
+    invariant are_good_before(at, lines, parent)
+
     if find_fault(line, lines[..at], parent) is some(fault) {
       return :rejected(:bad_line(at, fault))
     }
@@ -49,6 +62,10 @@ pub fn judge(lines: [Line], parent: IdMap) -> Verdict {
 }
 
 fn find_fault(line: Line, earlier: [Line], parent: IdMap) -> Fault? {
+  proved require every other in earlier { is_in_range(other) }
+  claim (result is none) == is_good(line, earlier, parent)
+  claim if result is some(fault) { is_true_fault(fault, line, earlier, parent) }
+
   if line.length < 1 { return :no_length }
   if line.inside < 0 { return :negative_start(:inside) }
   if line.outside < 0 { return :negative_start(:outside) }
@@ -70,17 +87,115 @@ fn find_fault(line: Line, earlier: [Line], parent: IdMap) -> Fault? {
 }
 
 fn overlap(start: Int, length: Int, other_start: Int, other_length: Int) -> Bool {
+  proved require 0 <= start < start + length <= id_count
+  proved require 0 <= other_start < other_start + other_length <= id_count
+
   start < other_start + other_length and other_start < start + length
 }
 
 // Returns the first id in `start..end` that the namespace with this map doesn't have. The range may
 // span several lines, in any order.
 fn IdMap.first_missing_id(self, start: Int, end: Int) -> Int? {
+  claim if result is some(missing) {
+    start <= missing < end and not has_id(self, missing) and has_ids(self, start, missing)
+  } else {
+    has_ids(self, start, end)
+  }
+
   var id = start
   while id < end {
+    invariant start <= id and has_ids(self, start, id)
+    decreases end - id
+
     line = @lines.first_where(it => it.inside <= id < it.inside + it.length) else return id
     id = line.inside + line.length
   }
 
   none
 }
+
+// ## The rules, as the spec words them
+// These are only for claims. They share no code or constant with the judge.
+
+spec fn Line.start(self, side: Side) -> Int {
+  if side is :inside { @inside } else { @outside }
+}
+
+spec fn Line.holds(self, side: Side, id: Int) -> Bool {
+  @start(side) <= id < @start(side) + @length
+}
+
+spec fn is_in_range(line: Line) -> Bool {
+  line.length >= 1
+    and line.inside >= 0
+    and line.inside + line.length <= 1 << 32
+    and line.outside >= 0
+    and line.outside + line.length <= 1 << 32
+}
+
+spec fn are_apart_on(side: Side, a: Line, b: Line) -> Bool {
+  a.start(side) + a.length <= b.start(side) or b.start(side) + b.length <= a.start(side)
+}
+
+spec fn are_apart(a: Line, b: Line) -> Bool {
+  are_apart_on(:inside, a, b) and are_apart_on(:outside, a, b)
+}
+
+spec fn has_id(map: IdMap, id: Int) -> Bool {
+  any line in map.lines { line.holds(:inside, id) }
+}
+
+spec fn has_ids(map: IdMap, start: Int, end: Int) -> Bool {
+  every id in start..end { has_id(map, id) }
+}
+
+spec fn is_good(line: Line, earlier: [Line], parent: IdMap) -> Bool {
+  is_in_range(line)
+    and every other in earlier { are_apart(line, other) }
+    and has_ids(parent, line.outside, line.outside + line.length)
+}
+
+spec fn are_good_before(end: Int, lines: [Line], parent: IdMap) -> Bool {
+  0 <= end <= lines.size and every at in 0..end { is_good(lines[at], lines[..at], parent) }
+}
+
+spec fn is_allowed(lines: [Line], parent: IdMap) -> Bool {
+  1 <= lines.size <= 340 and are_good_before(lines.size, lines, parent)
+}
+
+spec fn is_true_fault(fault: Fault, line: Line, earlier: [Line], parent: IdMap) -> Bool {
+  match fault {
+    :no_length => line.length <= 0
+    :negative_start(side) => line.start(side) < 0
+    :past_last_id(side) => line.start(side) + line.length > 1 << 32
+    :overlap(side, at) => at < earlier.size and not are_apart_on(side, line, earlier[at])
+    :not_in_parent(id) =>
+      line.holds(:outside, id) and not has_id(parent, id) and has_ids(parent, line.outside, id)
+  }
+}
+
+spec fn is_true_rejection(why: Rejection, lines: [Line], parent: IdMap) -> Bool {
+  match why {
+    :no_lines => lines.size == 0
+    :too_many_lines => lines.size > 340
+    :bad_line(at, fault) => at < lines.size
+      and are_good_before(at, lines, parent)
+      and is_true_fault(fault, lines[at], lines[..at], parent)
+  }
+}
+
+// The harm that the rule on overlaps is there to prevent: one user with two identities in the
+// parent, or two users who can act as each other there. `a` and `b` are ids inside the namespace.
+pub proof fn ids_match_one_to_one(map: IdMap, i: Size, a: Int, j: Size, b: Int) {
+  require i < map.lines.size and map.lines[i].holds(:inside, a)
+  require j < map.lines.size and map.lines[j].holds(:inside, b)
+  claim (a == b) == (in_parent(map.lines[i], a) == in_parent(map.lines[j], b))
+}
+
+// The other harm: a user of an accepted map who is, in the parent, someone that it wasn't given.
+pub proof fn no_id_escapes(lines: [Line], parent: IdMap, line: Line, id: Int) {
+  require lines.has(line) and line.holds(:inside, id)
+  claim if judge(lines, parent) is :accepted(_) { has_id(parent, in_parent(line, id)) }
+}
+
+spec fn in_parent(line: Line, id: Int) -> Int { id - line.inside + line.outside }
