@@ -11,11 +11,13 @@ import server/members
 import server/saved_state
 import ./accounts
 import ./hosts
+import ./keys
 import ./state { database, operator_role }
 
 fn add_routes(edit router: http.Router<Text>) {
   accounts.add_routes(edit router)
   hosts.add_routes(edit router)
+  keys.add_routes(edit router)
   router.health("/healthz", () => true)
 }
 
@@ -27,7 +29,11 @@ fn main() {
   system.private_file_modes()  // so that this machine's other users can't read what it saves
   address = settings.host("HOST") else "127.0.0.1"
   port = settings.port("PORT") else 8080
-  http_config = http.Config { max_body: 65_536, staff_role: operator_role }
+  http_config = http.Config {
+    max_body: 65_536,
+    staff_role: operator_role,
+    logged_params: ["host", "id"],  // The log shows these for each write. None is a secret.
+  }
 
   // Check the settings first, since opening the data may upgrade it, and that can't be undone.
   http_config.validate(address)

@@ -3,6 +3,7 @@
 import error
 import server/saved_state { Tx }
 import server/store
+import ./access { Overseer }
 
 // The members are the operators, and all of them have this role.
 pub const operator_role = 1
@@ -43,4 +44,19 @@ pub fn State.add_host(edit self, name: Name, now: Moment) {
   }
 
   @hosts.insert(name, Host { added_at: now })
+}
+
+pub fn State.check_host_exists(self, name: Str) {
+  if not @hosts.has(name) {
+    fail error.new(404, "there's no such host", code: "unknown_host")
+  }
+}
+
+pub fn State.page_of_hosts(
+  self,
+  _by: Overseer,
+  cursor: Str,
+  limit: Int,
+) -> store.Page<(Text, Host)> {
+  @hosts.all().page(cursor, limit, (name, host) => some((copy name, host)))
 }

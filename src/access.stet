@@ -1,0 +1,36 @@
+// Who may do what. An operator logs in, and a host or an auditor sends a key that an operator made.
+import error
+import server/api_keys
+import server/http { SignedIn }
+import ./state { database, operator_role }
+
+// For the routes that take a key as well as an operator's session.
+pub const with_keys = http.Options { caller_kinds: ["_", "team_key"] }
+
+// Each key belongs to one of these teams. The prefix keeps a host that's named "auditors" from
+// becoming one.
+pub const auditor_team = "auditors"
+const host_team_prefix = "host:"
+
+pub fn host_team(host: Str) -> Text { host_team_prefix + host }
+
+type Caller = operator | auditor | host(Text)
+
+fn identify(signed_in: SignedIn<Text>) -> Caller {
+  if signed_in.role >= operator_role { return :operator }
+  team =
+    api_keys.team_of(database.members(), signed_in) else fail error.new(401, code: "key_revoked")
+
+  if team == auditor_team { return :auditor }
+  :host(team.strip_prefix(host_team_prefix) else panic("a key is for a host or for auditors"))
+}
+
+// The right to see which hosts there are.
+pub check Overseer {}
+
+pub fn overseer(signed_in: SignedIn<Text>) -> Overseer {
+  match identify(signed_in) {
+    :operator | :auditor => Overseer {}
+    :host(_) => fail error.forbidden("a host can't list the hosts", code: "not_allowed")
+  }
+}
