@@ -34,3 +34,33 @@ pub fn overseer(signed_in: SignedIn<Text>) -> Overseer {
     :host(_) => fail error.forbidden("a host can't list the hosts", code: "not_allowed")
   }
 }
+
+// The right to read one host's tree.
+pub check Reader { pub readonly host: Text }
+
+pub fn reader(signed_in: SignedIn<Text>, host: Str) -> Reader {
+  match identify(signed_in) {
+    :operator | :auditor => {}
+    :host(own) => if own != host { fail unknown_host() }
+  }
+
+  Reader { host }
+}
+
+// The right to change one host's tree.
+pub check Writer { pub readonly host: Text }
+
+pub fn writer(signed_in: SignedIn<Text>, host: Str) -> Writer {
+  match identify(signed_in) {
+    :operator | :auditor =>
+      fail error.forbidden("only a host changes its tree", code: "not_allowed")
+    :host(own) => if own != host { fail unknown_host() }
+  }
+
+  Writer { host }
+}
+
+// A host gets this for every other host, so it can't tell which ones exist.
+pub fn unknown_host() -> error.Error {
+  error.new(404, "there's no such host", code: "unknown_host")
+}

@@ -6,13 +6,13 @@ import server/http { Request, Response, Staff }
 import server/members
 import server/verbs { Verbs }
 import ./access
-import ./state { database }
+import ./state { database, Name }
 
 pub fn add_routes(edit router: http.Router<Text>) {
-  router.read("GET /hosts/:host/keys", (_: Staff<Text>, host: Str) => list(team_for(host)))
+  router.read("GET /hosts/:host/keys", (_: Staff<Text>, host: Name) => list(team_for(host)))
   router.write(
     "DELETE /hosts/:host/keys/:id",
-    (operator: Staff<Text>, request: Request, host: Str, id: Str) => {
+    (operator: Staff<Text>, request: Request, host: Name, id: Str) => {
       revoke(operator, request, team_for(host), id)
     },
   )
@@ -26,7 +26,7 @@ pub fn add_routes(edit router: http.Router<Text>) {
   router.with(members.slow, group => {
     group.write(
       "POST /hosts/:host/keys",
-      (operator: Staff<Text>, request: Request, host: Str, new: NewKey) => {
+      (operator: Staff<Text>, request: Request, host: Name, new: NewKey) => {
         create(operator, request, team_for(host), new)
       },
     )

@@ -12,12 +12,14 @@ import server/saved_state
 import ./accounts
 import ./hosts
 import ./keys
+import ./namespaces
 import ./state { database, operator_role }
 
 fn add_routes(edit router: http.Router<Text>) {
   accounts.add_routes(edit router)
   hosts.add_routes(edit router)
   keys.add_routes(edit router)
+  namespaces.add_routes(edit router)
   router.health("/healthz", () => true)
 }
 
@@ -32,7 +34,7 @@ fn main() {
   http_config = http.Config {
     max_body: 65_536,
     staff_role: operator_role,
-    logged_params: ["host", "id"],  // The log shows these for each write. None is a secret.
+    logged_params: ["host", "name", "id"],  // The log shows these for each write. None is a secret.
   }
 
   // Check the settings first, since opening the data may upgrade it, and that can't be undone.

@@ -35,6 +35,14 @@ fn new_auditor(operator: TestClient) -> TestClient {
   holder_of(make_key(operator, "/auditor-keys", "auditor"))
 }
 
+// Each client that `new_host` makes is named after its host.
+fn path_of(host: TestClient, name: Str) -> Text { "/hosts/{host.name}/namespaces/{name}" }
+
+fn register(host: TestClient, name: Str, parent: Str) -> Reply {
+  body = json.object().put("name", name).put("parent", parent).finish()
+  host.post("/hosts/{host.name}/namespaces", body)
+}
+
 // ## Hosts
 
 test "only an operator adds a host, and it survives a crash" with scenarios {
@@ -116,5 +124,57 @@ test "a key needs a known host, and an old session needs the password" with scen
     expect make_key(operator, "/auditor-keys", "late").status() == 403
     with_password = json.object().put("label", "late").put("password", password).finish()
     expect operator.post("/auditor-keys", with_password).status() == 201
+  })
+}
+
+// ## Namespaces
+
+test "a host's tree grows from a root that has every id" with scenarios {
+  with_server(() => {
+    web = new_host(log_in(), "web")
+    all = `[{"inside":0,"outside":0,"length":4294967296}]`
+    root = web.get(path_of(web, "root"))
+    expect root.json_at("parent") == "null"
+    expect root.json_at("uid_map") == all and root.json_at("gid_map") == all
+
+    expect register(web, "pod", "root").status() == 201
+    expect register(web, "app", "pod").status() == 201
+    expect web.get(path_of(web, "app")).body
+      == `{"name":"app","parent":"pod","uid_map":null,"gid_map":null}`
+    expect register(web, "app", "root").text_at("error") == "namespace_exists"
+    expect register(web, "root", "pod").text_at("error") == "namespace_exists"
+  })
+}
+
+test "a namespace whose parent is unknown is rejected" with scenarios {
+  with_server(() => {
+    operator = log_in()
+    (web, db) = (new_host(operator, "web"), new_host(operator, "db"))
+    expect register(db, "elsewhere", "root").status() == 201
+    for parent in ["nobody", "pod", "elsewhere", "Root"] {
+      reply = register(web, "pod", parent)
+      expect reply.status() == 422 and reply.text_at("error") == "unknown_parent"
+    }
+
+    for body in [`{"name":"pod"}`, `{"name":"pod","parent":null}`, `{"name":"pod","parent":""}`] {
+      expect web.post("/hosts/web/namespaces", body).status() == 400
+    }
+
+    expect web.get(path_of(web, "pod")).text_at("error") == "unknown_namespace"
+  })
+}
+
+test "only a host changes its tree, and other hosts can't see it" with scenarios {
+  with_server(() => {
+    operator = log_in()
+    (web, db) = (new_host(operator, "web"), new_host(operator, "db"))
+    pod = `{"name":"pod","parent":"root"}`
+    expect db.post("/hosts/web/namespaces", pod).status() == 404
+    expect db.get(path_of(web, "root")).text_at("error") == "unknown_host"
+    for client in [operator, new_auditor(operator)] {
+      expect client.post("/hosts/web/namespaces", pod).status() == 403
+      expect client.get(path_of(web, "root")).status() == 200
+      expect client.get("/hosts/mail/namespaces/root").text_at("error") == "unknown_host"
+    }
   })
 }

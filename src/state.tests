@@ -22,3 +22,15 @@ test "only an operator adds a host, and it then stays" {
   expect broken_rule(state => state.hosts.put("db", host)) is not none
   expect broken_rule(state => state.hosts.remove("web"), role: operator_role) is not none
 }
+
+fn State.set(edit self, name: Str, take namespace: Namespace) {
+  @namespaces.put(("web", name), Frozen.of(namespace))
+}
+
+test "a namespace's parent was registered before it" {
+  rule = "a namespace's parent was registered before it"
+  expect broken_rule(state => state.set("a", Namespace { parent: "root" })) is none
+  expect broken_rule(state => state.set("a", Namespace { parent: "nobody" })) == rule
+  expect broken_rule(state => state.set("a", Namespace { parent: "a" })) == rule
+  expect broken_rule(state => state.set("a", Namespace { parent: none })) == rule
+}

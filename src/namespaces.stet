@@ -1,0 +1,42 @@
+// The routes for one namespace in a host's tree.
+import json { Json }
+import server/http { Created, Reply, Request, Response, SignedIn }
+import server/verbs { Verbs }
+import ./access
+import ./id_map { Line }
+import ./state { database, Name, Namespace }
+
+pub fn add_routes(edit router: http.Router<Text>) {
+  router.with(access.with_keys, group => {
+    group.write("POST /hosts/:host/namespaces", register)
+    group.read("GET /hosts/:host/namespaces/:name", show)
+  })
+}
+
+pub data NamespaceView { name: Text, parent: Text?, uid_map: List<Line>?, gid_map: List<Line>? }
+pub NamespaceView is Json { writes_null = true }
+
+pub fn view(name: Str, namespace: Namespace) -> NamespaceView {
+  NamespaceView {
+    name,
+    parent: namespace.parent,
+    uid_map: namespace.uid_map?.lines,
+    gid_map: namespace.gid_map?.lines,
+  }
+}
+
+// The parent is required, since a namespace without one would have nothing to be judged against.
+data NewNamespace is Json { name: Name, parent: Name }
+
+fn register(caller: SignedIn<Text>, request: Request, host: Name, new: NewNamespace) -> Response {
+  writer = access.writer(caller, host)
+  database.write(request, caller, (state, _) => {
+    namespace = state.register(writer, new.name, new.parent)
+    Created(view(new.name, namespace)).respond()
+  })
+}
+
+fn show(caller: SignedIn<Text>, request: Request, host: Name, name: Name) -> NamespaceView {
+  reader = access.reader(caller, host)
+  database.read(request, state => view(name, state.namespace(reader, name)))
+}
