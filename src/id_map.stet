@@ -4,7 +4,7 @@ must only panic explicitly
 import json { Json }
 import server/store
 
-const max_lines = 340
+pub const max_lines = 340
 const id_count = 4_294_967_296  // 2^32
 
 // Maps `length` ids of a namespace, from `inside` on, to its parent's ids from `outside` on. A
@@ -91,6 +91,11 @@ fn overlap(start: Int, length: Int, other_start: Int, other_length: Int) -> Bool
   proved require 0 <= other_start < other_start + other_length <= id_count
 
   start < other_start + other_length and other_start < start + length
+}
+
+// Returns whether the parent has every id in this map's outside ranges.
+pub fn IdMap.fits_in(self, parent: IdMap) -> Bool {
+  @lines.all(line => parent.first_missing_id(line.outside, line.outside + line.length) is none)
 }
 
 // Returns the first id in `start..end` that the namespace with this map doesn't have. The range may

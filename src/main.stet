@@ -12,6 +12,7 @@ import server/saved_state
 import ./accounts
 import ./hosts
 import ./keys
+import ./maps
 import ./namespaces
 import ./state { database, operator_role }
 
@@ -20,6 +21,7 @@ fn add_routes(edit router: http.Router<Text>) {
   hosts.add_routes(edit router)
   keys.add_routes(edit router)
   namespaces.add_routes(edit router)
+  maps.add_routes(edit router)
   router.health("/healthz", () => true)
 }
 

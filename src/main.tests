@@ -1,6 +1,8 @@
 // These tests run the real server on a simulated network, disk and clock.
 import json
+import tasks
 import server/scenarios { Reply, TestClient, anonymous, as_user, kill, start, wait }
+import ./id_map { Line }
 
 const password = "correct horse battery"
 
@@ -41,6 +43,24 @@ fn path_of(host: TestClient, name: Str) -> Text { "/hosts/{host.name}/namespaces
 fn register(host: TestClient, name: Str, parent: Str) -> Reply {
   body = json.object().put("name", name).put("parent", parent).finish()
   host.post("/hosts/{host.name}/namespaces", body)
+}
+
+// Each row is a line's inside start, outside start and length.
+fn lines_json(rows: [(Int, Int, Int)]) -> Text {
+  json.encode(rows.map(((inside, outside, length)) => Line { inside, outside, length }))
+}
+
+fn propose(host: TestClient, name: Str, rows: [(Int, Int, Int)], kind: Str = "uid_map") -> Reply {
+  host.put("{path_of(host, name)}/{kind}", "\{\"lines\":{lines_json(rows)}}")
+}
+
+// Returns a host whose "pod" has uids 0 to 999, and whose "app" is under that with no maps yet.
+fn host_with_pod(operator: TestClient, name: Str) -> TestClient {
+  host = new_host(operator, name)
+  expect register(host, "pod", "root").status() == 201
+  expect propose(host, "pod", [(0, 100_000, 1_000)]).status() == 200
+  expect register(host, "app", "pod").status() == 201
+  host
 }
 
 // ## Hosts
@@ -175,6 +195,98 @@ test "only a host changes its tree, and other hosts can't see it" with scenarios
       expect client.post("/hosts/web/namespaces", pod).status() == 403
       expect client.get(path_of(web, "root")).status() == 200
       expect client.get("/hosts/mail/namespaces/root").text_at("error") == "unknown_host"
+    }
+  })
+}
+
+// ## Maps
+
+test "a grandchild is judged against the map that was stored, even after a crash" with scenarios {
+  with_server(() => {
+    web = host_with_pod(log_in(), "web")
+    expect propose(web, "app", [(7, 990, 10)]).body == `{"verdict":"accepted"}`
+    kill()
+    start([])
+
+    expect web.get(path_of(web, "app")).json_at("uid_map") == lines_json([(7, 990, 10)])
+    expect register(web, "job", "app").status() == 201
+    expect propose(web, "job", [(0, 990, 1)]).text_at("error") == "not_in_parent"
+    expect propose(web, "job", [(0, 7, 10)]).status() == 200
+  })
+}
+
+test "a rejection gives its line and its reason, and stores no map" with scenarios {
+  with_server(() => {
+    web = host_with_pod(log_in(), "web")
+    cases = [
+      ((5, 5, 0), "no_length"),
+      ((-1, 5, 1), "inside_negative"),
+      ((5, -1, 1), "outside_negative"),
+      ((1 << 32, 5, 1), "inside_overflow"),
+      ((5, 1 << 32, 1), "outside_overflow"),
+      ((1, 5, 1), "inside_overlap"),
+      ((5, 1, 1), "outside_overlap"),
+      ((5, 999, 2), "not_in_parent"),
+    ]
+
+    for (row, code) in cases {
+      reply = propose(web, "app", [(0, 0, 1), (1, 1, 1), row])
+      expect reply.status() == 422 and reply.text_at("verdict") == "rejected"
+      expect reply.text_at("error") == code and reply.int_at("line") == 3
+    }
+
+    overlap = propose(web, "app", [(0, 0, 1), (1, 1, 1), (5, 1, 1)])
+    expect overlap.int_at("other_line") == 2
+    expect overlap.text_at("message") == "line 3: its outside range overlaps line 2's"
+    expect propose(web, "app", [(0, 990, 20)]).int_at("id") == 1_000
+    expect web.get(path_of(web, "app")).json_at("uid_map") == "null"
+  })
+}
+
+test "a map has 1 to 340 lines" with scenarios {
+  with_server(() => {
+    web = host_with_pod(log_in(), "web")
+    rows = List.filled_by(341, i => (Int(i), Int(i), 1))
+    expect propose(web, "app", rows[..0]).text_at("error") == "no_lines"
+    too_many = propose(web, "app", rows)
+    expect too_many.text_at("error") == "too_many_lines" and too_many.int_at("line") == 341
+    expect propose(web, "app", rows[..340]).status() == 200
+  })
+}
+
+test "uids and gids are judged apart" with scenarios {
+  with_server(() => {
+    web = host_with_pod(log_in(), "web")
+    expect propose(web, "app", [(0, 0, 1)], "gid_map").text_at("error") == "parent_has_no_map"
+    expect propose(web, "pod", [(2_000, 100_000, 10)], "gid_map").status() == 200
+    expect propose(web, "app", [(0, 0, 1)], "gid_map").text_at("error") == "not_in_parent"
+    expect propose(web, "app", [(0, 2_000, 1)], "gid_map").status() == 200
+
+    app = web.get(path_of(web, "app"))
+    expect app.json_at("gid_map") == lines_json([(0, 2_000, 1)])
+    expect app.json_at("uid_map") == "null"
+  })
+}
+
+test "an accepted map can be sent again, but not replaced" with scenarios {
+  with_server(() => {
+    web = host_with_pod(log_in(), "web")
+    expect propose(web, "pod", [(0, 100_000, 1_000)]).status() == 200
+    for name in ["pod", "root"] {
+      expect propose(web, name, [(0, 100_000, 10)]).text_at("error") == "already_written"
+    }
+
+    expect propose(web, "nobody", [(0, 0, 1)]).text_at("error") == "unknown_namespace"
+  })
+}
+
+test "when several maps are proposed at once, only the stored one is accepted" with scenarios {
+  with_server(() => {
+    web = host_with_pod(log_in(), "web")
+    replies = simulate(only: [], () => tasks.map_index(3, i => propose(web, "app", [(0, i, 1)])))
+    stored = web.get(path_of(web, "app")).int_at("uid_map.0.outside")
+    for i, reply in replies {
+      expect reply.status() == if i == stored { 200 } else { 422 }
     }
   })
 }

@@ -4,7 +4,7 @@ import error
 import server/saved_state { Tx }
 import server/store
 import ./access { Overseer, Reader, Writer }
-import ./id_map { IdMap }
+import ./id_map { IdMap, Line, Rejection }
 
 // The members are the operators, and all of them have this role.
 pub const operator_role = 1
@@ -24,6 +24,18 @@ const max_namespaces_per_host = 100_000
 
 // A map is none until one has been accepted.
 pub data Namespace { parent: Text?, uid_map: IdMap? = none, gid_map: IdMap? = none }
+
+pub type Kind = uid_map | gid_map
+
+fn Namespace.map(self, kind: Kind) -> read IdMap? {
+  match kind {
+    :uid_map => @uid_map
+    :gid_map => @gid_map
+  }
+}
+
+// Why a proposed map wasn't accepted.
+pub type Refusal = already_written | parent_has_no_map | bad_map(Rejection)
 
 // The tables are private, so other modules reach them only through the methods below.
 pub type State {
@@ -56,7 +68,30 @@ pub State is saved_state.Stored {
     })
 
     tx.guard_rule("a namespace's parent was registered before it", has_parent)
+
+    within_parent = namespaces.all_changes(before.namespaces, ((host, _), old_row, row) => {
+      namespace = row else return true
+      parent = namespaces.get((host, namespace.parent else return true)) else return false
+      is_unchanged_or_fits(old_row?.uid_map, namespace.uid_map, parent.uid_map)
+        and is_unchanged_or_fits(old_row?.gid_map, namespace.gid_map, parent.gid_map)
+    })
+
+    tx.guard_rule("a new map lies within the parent's", within_parent)
+
+    // Without this, a parent could be narrowed after its children had been judged.
+    written_once = namespaces.all_changes(before.namespaces, (_, old_row, row) => {
+      (some(was), some(now)) = (old_row, row) else return true
+      now.parent == was.parent
+        and (was.uid_map is none or now.uid_map == was.uid_map)
+        and (was.gid_map is none or now.gid_map == was.gid_map)
+    })
+
+    tx.guard_rule("a namespace keeps its parent and its accepted maps", written_once)
   }
+}
+
+fn is_unchanged_or_fits(was: IdMap?, now: IdMap?, parent_map: IdMap?) -> Bool {
+  now == was or (now is some(map) and parent_map is some(bounds) and map.fits_in(bounds))
 }
 
 // ## Hosts
@@ -112,4 +147,32 @@ pub fn State.namespace(self, by: Reader, name: Name) -> Frozen<Namespace> {
 fn State.find(self, host: Str, name: Str) -> Frozen<Namespace> {
   @namespaces.get((host, name))
     else fail error.new(404, "that namespace isn't registered", code: "unknown_namespace")
+}
+
+// ## Maps
+
+// Saves the map if it's accepted, and otherwise returns why it isn't.
+pub fn State.propose(edit self, by: Writer, name: Name, kind: Kind, lines: [Line]) -> Refusal? {
+  namespace = @find(by.host, name)
+
+  // A host that never got the verdict can send the same lines again.
+  if namespace.map(kind) is some(written) {
+    return if written.lines == lines { none } else { :already_written }
+  }
+
+  parent_name = namespace.parent else panic("a root has both of its maps")
+  parent = @namespaces.get((by.host, parent_name)) else panic("a parent outlasts its children")
+  parent_map = parent.map(kind) else return :parent_has_no_map
+  map = match id_map.judge(lines, parent_map) {
+    :accepted(accepted) => accepted
+    :rejected(why) => return :bad_map(why)
+  }
+
+  with_map = match kind {
+    :uid_map => Namespace { ..namespace.value, uid_map: map }
+    :gid_map => Namespace { ..namespace.value, gid_map: map }
+  }
+
+  @namespaces.put((by.host, name), Frozen.of(with_map))
+  none
 }

@@ -1,9 +1,23 @@
 // These tests break each rule in `State.rules` on purpose. The routes never do, so nothing else
 // would notice if a rule were weakened or removed.
 
+// A map of `length` ids from 0 on, which are the parent's from `outside` on.
+fn shifted(outside: Int, length: Int) -> IdMap {
+  verdict = id_map.judge([Line { inside: 0, outside, length }], id_map.every_id())
+  :accepted(map) = verdict else panic("the test's map is bad")
+  map
+}
+
+fn State.set(edit self, name: Str, take namespace: Namespace) {
+  @namespaces.put(("web", name), Frozen.of(namespace))
+}
+
+// Under the root is "pod", which has 100 uids and no gid_map, and under that is "app".
 fn example_state() -> State {
   var state = State {}
   state.add_host("web", Moment.epoch())
+  state.set("pod", Namespace { parent: "root", uid_map: shifted(5_000, 100) })
+  state.set("app", Namespace { parent: "pod" })
   state
 }
 
@@ -23,14 +37,30 @@ test "only an operator adds a host, and it then stays" {
   expect broken_rule(state => state.hosts.remove("web"), role: operator_role) is not none
 }
 
-fn State.set(edit self, name: Str, take namespace: Namespace) {
-  @namespaces.put(("web", name), Frozen.of(namespace))
-}
-
 test "a namespace's parent was registered before it" {
   rule = "a namespace's parent was registered before it"
   expect broken_rule(state => state.set("a", Namespace { parent: "root" })) is none
   expect broken_rule(state => state.set("a", Namespace { parent: "nobody" })) == rule
   expect broken_rule(state => state.set("a", Namespace { parent: "a" })) == rule
   expect broken_rule(state => state.set("a", Namespace { parent: none })) == rule
+}
+
+test "a new map lies within the parent's" {
+  rule = "a new map lies within the parent's"
+  app = Namespace { parent: "pod" }
+  expect broken_rule(state => state.set("app", Namespace { ..app, uid_map: shifted(1, 99) }))
+    is none
+  expect broken_rule(state => state.set("app", Namespace { ..app, uid_map: shifted(1, 100) }))
+    == rule
+  expect broken_rule(state => state.set("app", Namespace { ..app, gid_map: shifted(0, 1) })) == rule
+}
+
+test "a namespace keeps its parent and its accepted maps" {
+  rule = "a namespace keeps its parent and its accepted maps"
+  narrower = Namespace { parent: "root", uid_map: shifted(5_000, 99) }
+  expect broken_rule(state => state.set("pod", narrower)) == rule
+  expect broken_rule(state => state.set("app", Namespace { parent: "root" })) == rule
+
+  root = Namespace { parent: none, uid_map: id_map.every_id(), gid_map: shifted(0, 1) }
+  expect broken_rule(state => state.set("root", root)) == rule
 }
