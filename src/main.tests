@@ -290,3 +290,38 @@ test "when several maps are proposed at once, only the stored one is accepted" w
     }
   })
 }
+
+// ## Rejected proposals
+
+test "an auditor sees what was rejected and why, even after a crash" with scenarios {
+  with_server(() => {
+    operator = log_in()
+    web = host_with_pod(operator, "web")
+    expect propose(web, "app", [(0, 0, 5), (4, 9, 1)]).json_at("recorded") == "true"
+    expect propose(web, "app", [(0, 0, 1)], "gid_map").status() == 422
+    expect propose(web, "app", [(0, 0, 5)]).status() == 200
+    kill()
+    start([])
+
+    auditor = new_auditor(operator)
+    history = auditor.get("{path_of(web, "app")}/rejections")
+    expect history.int_at("rejections.size") == 2
+    expect history.json_at("rejections.0.lines") == lines_json([(0, 0, 5), (4, 9, 1)])
+    expect history.text_at("rejections.0.error") == "inside_overlap"
+    expect history.int_at("rejections.0.line") == 2
+    expect history.text_at("rejections.1.map") == "gid_map"
+    expect auditor.get("{path_of(web, "pod")}/rejections").int_at("rejections.size") == 0
+    expect auditor.get("{path_of(web, "nobody")}/rejections").status() == 404
+  })
+}
+
+test "a full history says so, and proposals are still judged" with scenarios {
+  with_server(() => {
+    web = host_with_pod(log_in(), "web")
+    for _ in 0..100 { expect propose(web, "app", []).json_at("recorded") == "true" }
+    extra = propose(web, "app", [(0, 0, 0)])
+    expect extra.text_at("error") == "no_length" and extra.json_at("recorded") == "false"
+    expect web.get("{path_of(web, "app")}/rejections").int_at("rejections.size") == 100
+    expect propose(web, "app", [(0, 0, 1)]).status() == 200
+  })
+}

@@ -1,11 +1,12 @@
-// The routes by which a host proposes a namespace's maps.
+// The routes by which a host proposes a namespace's maps, and the history of those rejected.
+import format
 import json { Json }
-import server/http { Response, SignedIn }
+import server/http { Request, Response, SignedIn }
 import server/verbs { Verbs }
 import ./access
 import ./id_map { Line }
-import ./state { database, Kind, Name }
-import ./verdicts
+import ./state { database, Kind, Name, RejectedProposal }
+import ./verdicts { Explanation }
 
 pub fn add_routes(edit router: http.Router<Text>) {
   router.with(access.with_keys, group => {
@@ -22,17 +23,51 @@ pub fn add_routes(edit router: http.Router<Text>) {
         propose(caller, host, name, :gid_map, proposal.lines)
       },
     )
+
+    group.read("GET /hosts/:host/namespaces/:name/rejections", list_rejections)
   })
 }
 
 data Proposal is Json { lines: List<Line> }
 
-// This needs no idempotency key, since the map that was accepted is accepted again.
+data Rejected is Json { explanation: format.Flat<Explanation>, recorded: Bool }
+
+// This can't use database.write, which would discard the rejected proposal along with its 422. It
+// needs no idempotency key, since the map that was accepted is accepted again.
 fn propose(caller: SignedIn<Text>, host: Name, name: Name, kind: Kind, lines: [Line]) -> Response {
   writer = access.writer(caller, host)
-  refusal = database.change(caller, (state, _) => state.propose(writer, name, kind, lines))
-  match refusal {
+  rejected: Rejected? = database.change(caller, (state, tx) => {
+    refusal = state.propose(writer, name, kind, lines) else return none
+    proposal = RejectedProposal { kind, lines, refusal, proposed_at: tx.now }
+    recorded = state.record(writer, name, proposal)
+    Rejected { explanation: format.Flat(verdicts.explain(refusal)), recorded }
+  })
+
+  match rejected {
     none => http.json(200, `{"verdict":"accepted"}`)
-    some(why) => http.json(422, json.encode(verdicts.explain(why)))
+    some(reply) => http.json(422, json.encode(reply))
   }
+}
+
+data RejectionView is Json {
+  map: Kind,
+  proposed_at: Moment,
+  lines: List<Line>,
+  explanation: format.Flat<Explanation>,
+}
+
+data History is Json { rejections: List<RejectionView> }
+
+fn list_rejections(caller: SignedIn<Text>, request: Request, host: Name, name: Name) -> History {
+  reader = access.reader(caller, host)
+  database.read(request, state => {
+    rejections = state.rejections_of(reader, name).map(proposal => RejectionView {
+      map: proposal.kind,
+      proposed_at: proposal.proposed_at,
+      lines: proposal.lines,
+      explanation: format.Flat(verdicts.explain(proposal.refusal)),
+    })
+
+    History { rejections }
+  })
 }

@@ -37,11 +37,17 @@ fn Namespace.map(self, kind: Kind) -> read IdMap? {
 // Why a proposed map wasn't accepted.
 pub type Refusal = already_written | parent_has_no_map | bad_map(Rejection)
 
+const max_rejections_per_namespace = 100
+
+pub data RejectedProposal { kind: Kind, lines: List<Line>, refusal: Refusal, proposed_at: Moment }
+
 // The tables are private, so other modules reach them only through the methods below.
 pub type State {
   hosts: store.Table<Text, Host> = store.Table(),  // by name
   // By host and name. The rows are Frozen, so that reading one doesn't copy its maps.
   namespaces: store.Table<(Text, Text), Frozen<Namespace>> = store.Table(),
+  // By host, namespace, and position in that namespace's history.
+  rejections: store.Table<(Text, Text, Int), RejectedProposal> = store.Table(),
 }
 
 pub State is store.Tables
@@ -53,7 +59,8 @@ pub State is saved_state.Stored {
 
   // This runs after every change, whichever route made it. If a rule is broken, nothing is saved.
   fn rules(before: State, after: State, edit tx: Tx) {
-    State { hosts, namespaces } = after  // A new table won't compile until it's listed here.
+    // A new table won't compile until it's listed here.
+    State { hosts, namespaces, rejections } = after
 
     added_by_operator = hosts.all_changes(before.hosts, (_, old_host, _) => {
       old_host is none and tx.role >= operator_role
@@ -87,6 +94,12 @@ pub State is saved_state.Stored {
     })
 
     tx.guard_rule("a namespace keeps its parent and its accepted maps", written_once)
+
+    history_is_kept = rejections.all_changes(before.rejections, ((host, name, _), old_row, _) => {
+      old_row is none and namespaces.has((host, name))
+    })
+
+    tx.guard_rule("a registered namespace's history only grows", history_is_kept)
   }
 }
 
@@ -175,4 +188,22 @@ pub fn State.propose(edit self, by: Writer, name: Name, kind: Kind, lines: [Line
 
   @namespaces.put((by.host, name), Frozen.of(with_map))
   none
+}
+
+// ## Rejected proposals
+
+// Returns false if the namespace's history is full. The oldest rows aren't dropped to make room, or
+// a host could push an attempt out of the auditors' sight.
+pub fn State.record(edit self, by: Writer, name: Name, take proposal: RejectedProposal) -> Bool {
+  _ = @find(by.host, name)
+  position = @rejections.count_under((by.host, name))
+  if position >= max_rejections_per_namespace { return false }
+  @rejections.insert((by.host, name, position), proposal)
+  true
+}
+
+// Oldest first.
+pub fn State.rejections_of(self, by: Reader, name: Name) -> List<RejectedProposal> {
+  _ = @namespace(by, name)
+  @rejections.all().under((by.host, name)).values()
 }

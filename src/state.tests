@@ -12,12 +12,19 @@ fn State.set(edit self, name: Str, take namespace: Namespace) {
   @namespaces.put(("web", name), Frozen.of(namespace))
 }
 
-// Under the root is "pod", which has 100 uids and no gid_map, and under that is "app".
+fn empty_proposal() -> RejectedProposal {
+  refusal = Refusal.bad_map(:no_lines)
+  RejectedProposal { kind: :uid_map, lines: [], refusal, proposed_at: Moment.epoch() }
+}
+
+// Under the root is "pod", which has 100 uids and no gid_map, and under that is "app", which
+// has had one proposal rejected.
 fn example_state() -> State {
   var state = State {}
   state.add_host("web", Moment.epoch())
   state.set("pod", Namespace { parent: "root", uid_map: shifted(5_000, 100) })
   state.set("app", Namespace { parent: "pod" })
+  state.rejections.put(("web", "app", 0), empty_proposal())
   state
 }
 
@@ -63,4 +70,13 @@ test "a namespace keeps its parent and its accepted maps" {
 
   root = Namespace { parent: none, uid_map: id_map.every_id(), gid_map: shifted(0, 1) }
   expect broken_rule(state => state.set("root", root)) == rule
+}
+
+test "a registered namespace's history only grows" {
+  rule = "a registered namespace's history only grows"
+  other = RejectedProposal { ..empty_proposal(), kind: :gid_map }
+  expect broken_rule(state => state.rejections.put(("web", "app", 1), other)) is none
+  expect broken_rule(state => state.rejections.put(("web", "app", 0), other)) == rule
+  expect broken_rule(state => state.rejections.remove(("web", "app", 0))) == rule
+  expect broken_rule(state => state.rejections.put(("web", "nobody", 0), other)) == rule
 }
