@@ -325,3 +325,37 @@ test "a full history says so, and proposals are still judged" with scenarios {
     expect propose(web, "app", [(0, 0, 1)]).status() == 200
   })
 }
+
+// ## Removing namespaces
+
+test "a namespace is removed after its children, and its name starts afresh" with scenarios {
+  with_server(() => {
+    web = host_with_pod(log_in(), "web")
+    expect propose(web, "pod", [], "gid_map").status() == 422
+    expect web.delete(path_of(web, "pod")).text_at("error") == "has_children"
+    expect web.delete(path_of(web, "app")).status() == 204
+    expect web.delete(path_of(web, "app")).status() == 404
+    expect web.delete(path_of(web, "pod")).status() == 204
+    expect web.delete(path_of(web, "root")).text_at("error") == "is_root"
+    expect register(web, "app", "pod").text_at("error") == "unknown_parent"
+
+    expect register(web, "pod", "root").status() == 201
+    expect web.get(path_of(web, "pod")).json_at("uid_map") == "null"
+    expect web.get("{path_of(web, "pod")}/rejections").int_at("rejections.size") == 0
+  })
+}
+
+test "a parent can't be removed while a child is being registered under it" with scenarios {
+  with_server(() => {
+    web = host_with_pod(log_in(), "web")
+    statuses = simulate(only: [], () => tasks.map_index(2, i => {
+      if i == 0 {
+        register(web, "job", "app").status()
+      } else {
+        web.delete(path_of(web, "app")).status()
+      }
+    }))
+
+    expect statuses == [201, 409] or statuses == [422, 204]
+  })
+}

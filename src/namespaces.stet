@@ -10,6 +10,7 @@ pub fn add_routes(edit router: http.Router<Text>) {
   router.with(access.with_keys, group => {
     group.write("POST /hosts/:host/namespaces", register)
     group.read("GET /hosts/:host/namespaces/:name", show)
+    group.write("DELETE /hosts/:host/namespaces/:name", remove)
   })
 }
 
@@ -39,4 +40,12 @@ fn register(caller: SignedIn<Text>, request: Request, host: Name, new: NewNamesp
 fn show(caller: SignedIn<Text>, request: Request, host: Name, name: Name) -> NamespaceView {
   reader = access.reader(caller, host)
   database.read(request, state => view(name, state.namespace(reader, name)))
+}
+
+fn remove(caller: SignedIn<Text>, request: Request, host: Name, name: Name) -> Response {
+  writer = access.writer(caller, host)
+  database.write(request, caller, (state, _) => {
+    state.remove(writer, name)
+    http.empty(204)
+  })
 }

@@ -25,6 +25,14 @@ const max_namespaces_per_host = 100_000
 // A map is none until one has been accepted.
 pub data Namespace { parent: Text?, uid_map: IdMap? = none, gid_map: IdMap? = none }
 
+pub data NamespaceIndexes { parent: store.Index<(Text, Text)> }
+
+pub NamespaceIndexes is store.Indexes<(Text, Text), Frozen<Namespace>> {
+  fn add_keys(edit self, key: (Text, Text), namespace: Frozen<Namespace>) {
+    if namespace.parent is some(parent) { @parent.add((key.0, parent)) }
+  }
+}
+
 pub type Kind = uid_map | gid_map
 
 fn Namespace.map(self, kind: Kind) -> read IdMap? {
@@ -45,7 +53,8 @@ pub data RejectedProposal { kind: Kind, lines: List<Line>, refusal: Refusal, pro
 pub type State {
   hosts: store.Table<Text, Host> = store.Table(),  // by name
   // By host and name. The rows are Frozen, so that reading one doesn't copy its maps.
-  namespaces: store.Table<(Text, Text), Frozen<Namespace>> = store.Table(),
+  namespaces: store.Table<(Text, Text), Frozen<Namespace>, store.InMemory, NamespaceIndexes> =
+    store.Table(),
   // By host, namespace, and position in that namespace's history.
   rejections: store.Table<(Text, Text, Int), RejectedProposal> = store.Table(),
 }
@@ -76,6 +85,12 @@ pub State is saved_state.Stored {
 
     tx.guard_rule("a namespace's parent was registered before it", has_parent)
 
+    no_orphans = namespaces.all_changes(before.namespaces, (key, _, row) => {
+      row is not none or (key.1 != root_name and namespaces.count_by(it => it.parent, key) == 0)
+    })
+
+    tx.guard_rule("a root or a parent is never removed", no_orphans)
+
     within_parent = namespaces.all_changes(before.namespaces, ((host, _), old_row, row) => {
       namespace = row else return true
       parent = namespaces.get((host, namespace.parent else return true)) else return false
@@ -95,8 +110,8 @@ pub State is saved_state.Stored {
 
     tx.guard_rule("a namespace keeps its parent and its accepted maps", written_once)
 
-    history_is_kept = rejections.all_changes(before.rejections, ((host, name, _), old_row, _) => {
-      old_row is none and namespaces.has((host, name))
+    history_is_kept = rejections.all_changes(before.rejections, ((host, name, _), old_row, row) => {
+      if namespaces.has((host, name)) { old_row is none } else { row is none }
     })
 
     tx.guard_rule("a registered namespace's history only grows", history_is_kept)
@@ -152,6 +167,22 @@ pub fn State.register(edit self, by: Writer, name: Name, parent: Name) -> Namesp
   namespace
 }
 
+// Removes a namespace with its maps and its history, so that a new one of that name inherits
+// nothing.
+pub fn State.remove(edit self, by: Writer, name: Name) {
+  _ = @find(by.host, name)
+  if name == root_name {
+    fail error.conflict("the root can't be removed", code: "is_root")
+  }
+
+  if @namespaces.count_by(it => it.parent, (by.host, name)) > 0 {
+    fail error.conflict("remove its children first", code: "has_children")
+  }
+
+  @namespaces.remove((by.host, name))
+  _ = @rejections.remove_range(:under((by.host, name)))
+}
+
 pub fn State.namespace(self, by: Reader, name: Name) -> Frozen<Namespace> {
   @check_host_exists(by.host)
   @find(by.host, name)
@@ -192,8 +223,8 @@ pub fn State.propose(edit self, by: Writer, name: Name, kind: Kind, lines: [Line
 
 // ## Rejected proposals
 
-// Returns false if the namespace's history is full. The oldest rows aren't dropped to make room, or
-// a host could push an attempt out of the auditors' sight.
+// Returns false if the namespace's history is full. The oldest rows aren't dropped to make room, so
+// a host that keeps retrying doesn't push its first attempts out of the auditors' sight.
 pub fn State.record(edit self, by: Writer, name: Name, take proposal: RejectedProposal) -> Bool {
   _ = @find(by.host, name)
   position = @rejections.count_under((by.host, name))

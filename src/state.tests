@@ -52,6 +52,21 @@ test "a namespace's parent was registered before it" {
   expect broken_rule(state => state.set("a", Namespace { parent: none })) == rule
 }
 
+fn State.remove_app(edit self) {
+  @namespaces.remove(("web", "app"))
+  @rejections.remove(("web", "app", 0))
+}
+
+test "a root or a parent is never removed" {
+  rule = "a root or a parent is never removed"
+  expect broken_rule(state => state.remove_app()) is none
+  expect broken_rule(state => state.namespaces.remove(("web", "pod"))) == rule
+  expect broken_rule(state => {
+    state.remove_app()
+    for name in ["pod", "root"] { state.namespaces.remove(("web", name)) }
+  }) == rule
+}
+
 test "a new map lies within the parent's" {
   rule = "a new map lies within the parent's"
   app = Namespace { parent: "pod" }
