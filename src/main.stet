@@ -15,6 +15,7 @@ import ./keys
 import ./maps
 import ./namespaces
 import ./state { database, operator_role }
+import ./trees
 
 fn add_routes(edit router: http.Router<Text>) {
   accounts.add_routes(edit router)
@@ -22,6 +23,7 @@ fn add_routes(edit router: http.Router<Text>) {
   keys.add_routes(edit router)
   namespaces.add_routes(edit router)
   maps.add_routes(edit router)
+  trees.add_routes(edit router)
   router.health("/healthz", () => true)
 }
 

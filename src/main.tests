@@ -1,4 +1,5 @@
 // These tests run the real server on a simulated network, disk and clock.
+import gzip
 import json
 import tasks
 import server/scenarios { Reply, TestClient, anonymous, as_user, kill, start, wait }
@@ -357,5 +358,44 @@ test "a parent can't be removed while a child is being registered under it" with
     }))
 
     expect statuses == [201, 409] or statuses == [422, 204]
+  })
+}
+
+// ## Trees
+
+test "a tree has all of one host's namespaces, and none of another's" with scenarios {
+  with_server(() => {
+    operator = log_in()
+    (web, other) = (host_with_pod(operator, "web"), host_with_pod(operator, "web2"))
+    every_id = lines_json([(0, 0, 1 << 32)])
+    rows = [
+      `{"name":"app","parent":"pod","uid_map":null,"gid_map":null}`,
+      `{"name":"pod","parent":"root","uid_map":[{"inside":0,"outside":100000,"length":1000}],"gid_map":null}`,
+      `{"name":"root","parent":null,"uid_map":ALL,"gid_map":ALL}`.replace("ALL", every_id),
+    ]
+
+    expected = `{"host":"web","namespaces":[` + rows.join(",") + "]}"
+    for client in [web, operator, new_auditor(operator)] {
+      expect client.get("/hosts/web/tree").body == expected
+      expect client.get("/hosts/mail/tree").status() == 404
+    }
+
+    expect other.get("/hosts/web/tree").status() == 404
+    expect anonymous().get("/hosts/web/tree").status() == 401
+  })
+}
+
+test "a tree is compressed only for a client that accepts gzip" with scenarios {
+  with_server(() => {
+    web = host_with_pod(log_in(), "web")
+    expect propose(web, "app", List.filled_by(340, i => (Int(i), Int(i), 1))).status() == 200
+    plain = web.get("/hosts/web/tree")
+    expect plain.int_at("namespaces.0.uid_map.size") == 340
+    expect web.with_header("accept-encoding", "gzip;q=0").get("/hosts/web/tree").body == plain.body
+
+    packed = web.with_header("accept-encoding", "gzip").get("/hosts/web/tree")
+    expect packed.header("content-encoding") == "gzip"
+    expect packed.bytes().size < plain.body.size / 4
+    expect gzip.decompress(packed.bytes(), 1 << 20) == plain.bytes()
   })
 }

@@ -188,6 +188,12 @@ pub fn State.namespace(self, by: Reader, name: Name) -> Frozen<Namespace> {
   @find(by.host, name)
 }
 
+// Returns all of a host's namespaces, in the order of their names.
+pub fn State.tree(self, by: Reader) -> List<(Text, Frozen<Namespace>)> {
+  @check_host_exists(by.host)
+  @namespaces.all().under(by.host).map(row => (copy row.key().1, row.value()))
+}
+
 fn State.find(self, host: Str, name: Str) -> Frozen<Namespace> {
   @namespaces.get((host, name))
     else fail error.new(404, "that namespace isn't registered", code: "unknown_namespace")
