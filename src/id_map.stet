@@ -44,7 +44,7 @@ pub fn every_id() -> IdMap {
 
 pub fn judge(lines: [Line], parent: IdMap) -> Verdict {
   claim (result is :accepted(_)) == is_allowed(lines, parent)
-  claim if result is :accepted(map) { map.lines == lines }
+  claim if result is :accepted(map) { map.lines == lines and is_within(map, parent) }
   claim if result is :rejected(why) { is_true_rejection(why, lines, parent) }
 
   if lines.is_empty() { return :rejected(:no_lines) }
@@ -95,6 +95,8 @@ fn overlap(start: Int, length: Int, other_start: Int, other_length: Int) -> Bool
 
 // Returns whether the parent has every id in this map's outside ranges.
 pub fn IdMap.fits_in(self, parent: IdMap) -> Bool {
+  claim result == is_within(self, parent)
+
   @lines.all(line => parent.first_missing_id(line.outside, line.outside + line.length) is none)
 }
 
@@ -154,6 +156,10 @@ spec fn has_ids(map: IdMap, start: Int, end: Int) -> Bool {
   every id in start..end { has_id(map, id) }
 }
 
+pub spec fn is_within(map: IdMap, parent: IdMap) -> Bool {
+  every line in map.lines { has_ids(parent, line.outside, line.outside + line.length) }
+}
+
 spec fn is_good(line: Line, earlier: [Line], parent: IdMap) -> Bool {
   is_in_range(line)
     and every other in earlier { are_apart(line, other) }
@@ -164,7 +170,7 @@ spec fn are_good_before(end: Int, lines: [Line], parent: IdMap) -> Bool {
   0 <= end <= lines.size and every at in 0..end { is_good(lines[at], lines[..at], parent) }
 }
 
-spec fn is_allowed(lines: [Line], parent: IdMap) -> Bool {
+pub spec fn is_allowed(lines: [Line], parent: IdMap) -> Bool {
   1 <= lines.size <= 340 and are_good_before(lines.size, lines, parent)
 }
 
@@ -179,7 +185,7 @@ spec fn is_true_fault(fault: Fault, line: Line, earlier: [Line], parent: IdMap) 
   }
 }
 
-spec fn is_true_rejection(why: Rejection, lines: [Line], parent: IdMap) -> Bool {
+pub spec fn is_true_rejection(why: Rejection, lines: [Line], parent: IdMap) -> Bool {
   match why {
     :no_lines => lines.size == 0
     :too_many_lines => lines.size > 340

@@ -83,13 +83,15 @@ pub State is saved_state.Stored {
       before.namespaces.has((host, parent)) and namespaces.has((host, parent))
     })
 
-    tx.guard_rule("a namespace's parent was registered before it", has_parent)
+    kept_has_parent = tx.keeps_rule("a namespace's parent was registered before it", has_parent)
+    proved require kept_has_parent
 
     no_orphans = namespaces.all_changes(before.namespaces, (key, _, row) => {
       row is not none or (key.1 != root_name and namespaces.count_by(it => it.parent, key) == 0)
     })
 
-    tx.guard_rule("a root or a parent is never removed", no_orphans)
+    kept_no_orphans = tx.keeps_rule("a root or a parent is never removed", no_orphans)
+    proved require kept_no_orphans
 
     within_parent = namespaces.all_changes(before.namespaces, ((host, _), old_row, row) => {
       namespace = row else return true
@@ -98,7 +100,8 @@ pub State is saved_state.Stored {
         and is_unchanged_or_fits(old_row?.gid_map, namespace.gid_map, parent.gid_map)
     })
 
-    tx.guard_rule("a new map lies within the parent's", within_parent)
+    kept_within_parent = tx.keeps_rule("a new map lies within the parent's", within_parent)
+    proved require kept_within_parent
 
     // Without this, a parent could be narrowed after its children had been judged.
     written_once = namespaces.all_changes(before.namespaces, (_, old_row, row) => {
@@ -108,15 +111,43 @@ pub State is saved_state.Stored {
         and (was.gid_map is none or now.gid_map == was.gid_map)
     })
 
-    tx.guard_rule("a namespace keeps its parent and its accepted maps", written_once)
+    kept_written_once =
+      tx.keeps_rule("a namespace keeps its parent and its accepted maps", written_once)
+    proved require kept_written_once
 
     history_is_kept = rejections.all_changes(before.rejections, ((host, name, _), old_row, row) => {
       if namespaces.has((host, name)) { old_row is none } else { row is none }
     })
 
     tx.guard_rule("a registered namespace's history only grows", history_is_kept)
+
+    // The rules above look at the rows that changed. This is about all of them.
+    if not tx.skips_proof {
+      proved require if before.is_valid() { after.is_valid() }
+    }
   }
 }
+
+// Every namespace but a root has a registered parent, and has no id that its parent doesn't.
+spec fn State.is_valid(self) -> Bool {
+  every host: Text, name: Text {
+    if @namespaces.row((host, name)) is some(namespace) {
+      if namespace.parent is some(parent_name) {
+        @namespaces.row((host, parent_name)) is some(parent)
+          and stays_within(namespace.uid_map, parent.uid_map)
+          and stays_within(namespace.gid_map, parent.gid_map)
+      } else {
+        name == root_name
+      }
+    }
+  }
+}
+
+spec fn stays_within(own: IdMap?, parent_map: IdMap?) -> Bool {
+  if own is some(map) { parent_map is some(bounds) and id_map.is_within(map, bounds) }
+}
+
+pub proof fn new_state_is_valid() { claim State {}.is_valid() }
 
 fn is_unchanged_or_fits(was: IdMap?, now: IdMap?, parent_map: IdMap?) -> Bool {
   now == was or (now is some(map) and parent_map is some(bounds) and map.fits_in(bounds))
