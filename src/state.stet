@@ -181,6 +181,12 @@ pub fn State.page_of_hosts(
 // ## Namespaces
 
 pub fn State.register(edit self, by: Writer, name: Name, parent: Name) -> Namespace {
+  claim succeeds
+    == ((old @namespaces).has((by.host, parent))
+      and not (old @namespaces).has((by.host, name))
+      and (old @namespaces).count_under(by.host) < 100_000)
+  claim if succeeds { @namespaces.row((by.host, name))?.parent == parent }
+
   if not @namespaces.has((by.host, parent)) {
     fail error.new(422, "the parent namespace isn't registered", code: "unknown_parent")
   }
@@ -234,6 +240,17 @@ fn State.find(self, host: Str, name: Str) -> Frozen<Namespace> {
 
 // Saves the map if it's accepted, and otherwise returns why it isn't.
 pub fn State.propose(edit self, by: Writer, name: Name, kind: Kind, lines: [Line]) -> Refusal? {
+  claim succeeds == (old @namespaces).has((by.host, name))
+  claim if succeeds {
+    is_true_verdict(result, old self, by.host, name, kind, lines)
+  }
+
+  claim if succeeds and result is none {
+    @stored_map(by.host, name, kind) is some(stored) and stored.lines == lines
+  }
+
+  claim if succeeds and result is not none { identical(self, old self) }
+
   namespace = @find(by.host, name)
 
   // A host that never got the verdict can send the same lines again.
@@ -256,6 +273,33 @@ pub fn State.propose(edit self, by: Writer, name: Name, kind: Kind, lines: [Line
 
   @namespaces.put((by.host, name), Frozen.of(with_map))
   none
+}
+
+spec fn State.stored_map(self, host: Str, name: Str, kind: Kind) -> IdMap? {
+  namespace = try @namespaces.row((host, name))
+  if kind is :uid_map { namespace.uid_map } else { namespace.gid_map }
+}
+
+spec fn State.parents_map(self, host: Str, name: Str, kind: Kind) -> IdMap? {
+  @stored_map(host, try @namespaces.row((host, name))?.parent, kind)
+}
+
+// The rules would all hold if every map were refused, so this says exactly which are accepted.
+spec fn is_true_verdict(
+  refusal: Refusal?,
+  state: State,
+  host: Str,
+  name: Str,
+  kind: Kind,
+  lines: [Line],
+) -> Bool {
+  if state.stored_map(host, name, kind) is some(written) {
+    return if written.lines == lines { refusal is none } else { refusal is some(:already_written) }
+  }
+
+  bounds = state.parents_map(host, name, kind) else return refusal is some(:parent_has_no_map)
+  if id_map.is_allowed(lines, bounds) { return refusal is none }
+  refusal is some(:bad_map(why)) and id_map.is_true_rejection(why, lines, bounds)
 }
 
 // ## Rejected proposals
