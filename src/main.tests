@@ -2,7 +2,10 @@
 import gzip
 import json
 import tasks
-import server/scenarios { Reply, TestClient, anonymous, as_user, kill, start, wait }
+import server/access_test { Customer }
+import server/request_search
+import server/scenarios { Reply, TestClient, anonymous, as_user, kill, power_loss, start, wait }
+import server/two_worlds
 import ./id_map { Line }
 
 const password = "correct horse battery"
@@ -397,5 +400,68 @@ test "a tree is compressed only for a client that accepts gzip" with scenarios {
     expect packed.header("content-encoding") == "gzip"
     expect packed.bytes().size < plain.body.size / 4
     expect gzip.decompress(packed.bytes(), 1 << 20) == plain.bytes()
+  })
+}
+
+// ## Failures, and searches of every route
+
+// This runs many times, each with a different crash, power loss, full disk or failed sync.
+test "whatever fails, a verdict that was given is kept, and a retry works" with scenarios {
+  with_server(() => {
+    web = host_with_pod(log_in(), "web")
+    (accepted, rejected) = simulate(() => {
+      (propose(web, "app", [(0, 0, 10)]), propose(web, "app", [(0, 0, 10)], "gid_map"))
+    })
+
+    // A call that was cut off has no status, so these match on how it ended.
+    stored = web.get(path_of(web, "app")).json_at("uid_map")
+    expect stored == lines_json([(0, 0, 10)])
+      or (stored == "null" and accepted.end is not :status(200))
+    expect rejected.end is not :status(200)
+    if rejected.end is :status(422) {
+      expect web.get("{path_of(web, "app")}/rejections").int_at("rejections.size") == 1
+    }
+
+    expect propose(web, "app", [(0, 0, 10)]).status() == 200
+    power_loss()
+    start([])
+    expect web.get(path_of(web, "app")).json_at("uid_map") == lines_json([(0, 0, 10)])
+  })
+}
+
+// A customer is a host. The next three tests find each route by themselves.
+fn set_up_customer(name: Str) -> Customer {
+  operator = log_in()
+  host = host_with_pod(operator, name)
+  expect propose(host, "pod", [(0, 200_000, 10)], "gid_map").status() == 200
+  expect register(host, "{name}-job", "pod").status() == 201
+  expect propose(host, "{name}-job", [(0, 5, 10)], "gid_map").status() == 422
+  spare = make_key(operator, "/hosts/{name}/keys", "{name}-spare")
+  revoke_spare = operator.new_request("DELETE", "/hosts/{name}/keys/{spare.text_at("id")}", "")
+  auditor = new_auditor(operator)
+  Customer {
+    people: [host],
+    staff: [operator, auditor],
+    staff_only: ["/hosts", "/hosts/:host/keys/*", "/auditor-keys/*", "/logout"],
+    refused: [(auditor, "POST PUT DELETE /* except /login")],
+    leavers: [(holder_of(spare), revoke_spare)],
+  }
+}
+
+test "each route keeps hosts apart" with scenarios {
+  set_time_limit(5m)
+  access_test.run(with_server, set_up_customer)
+}
+
+// This fails if a generated request breaks a rule in state.stet, causes a panic or gets a 500.
+test "no sequence of requests breaks a rule" (seed: request_search.Seed) with scenarios {
+  request_search.run(with_server, seed, set_up_customer)
+}
+
+// This runs in two worlds, and fails if an outsider is sent anything different in them.
+test "no other host can tell that a namespace was registered" with scenarios {
+  two_worlds.run(with_server, worlds => {
+    (web, db) = (set_up_customer("web").people[0], set_up_customer("db").people[0])
+    _ = worlds.secretly(owner: web, outsiders: [db, anonymous()], () => register(web, "new", "pod"))
   })
 }
