@@ -67,6 +67,27 @@ fn host_with_pod(operator: TestClient, name: Str) -> TestClient {
   host
 }
 
+// ## Operators
+
+test "a new password ends the operator's sessions, but not the hosts' keys" with scenarios {
+  with_server(() => {
+    (operator, other_session) = (log_in(), log_in())
+    web = new_host(operator, "web")
+    wrong = `{"password":"a wrong guess","new_password":"a brand new secret"}`
+    expect operator.post("/password", wrong).status() == 403
+    expect operator.post("/password", wrong.replace("a wrong guess", password)).status() == 200
+    expect other_session.get("/hosts").status() == 401
+    expect web.get("/hosts/web/tree").status() == 200
+
+    // A restart doesn't bring back the password from the settings.
+    kill()
+    start([])
+    expect anonymous().post("/login", "name=olga&password={password}", :form).status() == 401
+    expect anonymous().post("/login", "name=olga&password=a+brand+new+secret", :form).status()
+      == 200
+  })
+}
+
 // ## Hosts
 
 test "only an operator adds a host, and it survives a crash" with scenarios {
@@ -442,7 +463,7 @@ fn set_up_customer(name: Str) -> Customer {
   Customer {
     people: [host],
     staff: [operator, auditor],
-    staff_only: ["/hosts", "/hosts/:host/keys/*", "/auditor-keys/*", "/logout"],
+    staff_only: ["/hosts", "/hosts/:host/keys/*", "/auditor-keys/*", "/logout", "/password"],
     refused: [(auditor, "POST PUT DELETE /* except /login")],
     leavers: [(holder_of(spare), revoke_spare)],
   }
