@@ -1,0 +1,144 @@
+#!/usr/bin/env python3
+"""Runs the built server at its limits: the longest maps, a full history and a full tree.
+
+The server's path is in PROGRAM, and its port in PORT. FULL_MAPS sets how many namespaces get two
+maps of 340 lines.
+"""
+import gzip
+import http.client
+import json
+import os
+import subprocess
+import time
+from concurrent.futures import ThreadPoolExecutor
+
+MAX_NAMESPACES = 100_000
+MAX_BODY = 65_536
+FULL_MAPS = int(os.environ.get("FULL_MAPS", 500))
+CLIENTS = 32
+LOGIN = {"name": "olga", "password": "correct horse battery"}
+NAMESPACES = "/hosts/web/namespaces"
+
+# These end at 2^32, and have the most digits. In reverse order, they take the longest to judge.
+LONGEST = [{"inside": 2**32 - i, "outside": 2**32 - i, "length": 1} for i in range(1, 341)]
+
+
+class Client:
+    def __init__(self, token=None):
+        self.connection = http.client.HTTPConnection("127.0.0.1", os.environ["PORT"], timeout=120)
+        self.headers = {"content-type": "application/json", "accept-encoding": "gzip"}
+        if token:
+            self.headers["authorization"] = f"Bearer {token}"
+
+    def call(self, status, method, path, body=None):
+        content = None if body is None else json.dumps(body).encode()
+        self.connection.request(method, path, content, self.headers)
+        reply = self.connection.getresponse()
+        content = reply.read()
+        assert reply.status == status, (method, path, reply.status, content[:200])
+        if path.endswith("/tree"):
+            assert reply.getheader("content-encoding") == "gzip"
+            content = gzip.decompress(content)
+        return json.loads(content) if content else None
+
+
+def start():
+    settings = {"OPERATOR_NAME": LOGIN["name"], "OPERATOR_PASSWORD": LOGIN["password"]}
+    with open("server.log", "a") as log:
+        return subprocess.Popen(
+            [os.environ["PROGRAM"]], env=os.environ | settings, stdout=subprocess.PIPE, stderr=log
+        )
+
+
+def wait_until_ready(server):
+    assert server.stdout.readline(), "the server didn't start"
+
+
+def in_parallel(key, numbers, action):
+    def work(first):
+        client = Client(key)
+        for number in numbers[first::CLIENTS]:
+            action(client, number)
+
+    with ThreadPoolExecutor(CLIENTS) as pool:
+        list(pool.map(work, range(CLIENTS)))
+
+
+def name_of(number):
+    return f"{number:06}".ljust(255, "x")
+
+
+def register(client, number):
+    client.call(201, "POST", NAMESPACES, {"name": name_of(number), "parent": name_of(0)})
+
+
+def write_maps(client, number):
+    for kind in ["uid_map", "gid_map"]:
+        client.call(200, "PUT", f"{NAMESPACES}/{name_of(number)}/{kind}", {"lines": LONGEST})
+
+
+def fill_tree(key):
+    host = Client(key)
+    host.call(201, "POST", NAMESPACES, {"name": name_of(0), "parent": "root"})
+    write_maps(host, 0)
+    in_parallel(key, range(1, MAX_NAMESPACES - 1), register)
+    in_parallel(key, range(1, FULL_MAPS), write_maps)
+
+    host = Client(key)
+    extra = {"name": "extra", "parent": "root"}
+    assert host.call(409, "POST", NAMESPACES, extra)["error"] == "too_many_namespaces"
+    host.call(204, "DELETE", f"{NAMESPACES}/{name_of(MAX_NAMESPACES - 2)}")
+    host.call(201, "POST", NAMESPACES, extra)
+
+
+def fill_history(key):
+    host = Client(key)
+    line = {"inside": 0, "outside": 0, "length": 1}
+    lines = [line] * ((MAX_BODY - 20) // len(json.dumps(line) + ", "))
+    for _ in range(100):
+        assert host.call(422, "PUT", f"{NAMESPACES}/extra/uid_map", {"lines": lines})["line"] == 341
+    history = host.call(200, "GET", f"{NAMESPACES}/extra/rejections")["rejections"]
+    assert [proposal["lines"] for proposal in history] == [lines] * 100
+    host.call(413, "PUT", f"{NAMESPACES}/extra/uid_map", {"lines": lines + [line] * 2})
+
+
+def check_tree(key):
+    tree = Client(key).call(200, "GET", "/hosts/web/tree")["namespaces"]
+    names = [name_of(number) for number in range(MAX_NAMESPACES - 2)] + ["extra", "root"]
+    assert [namespace["name"] for namespace in tree] == names
+    for number, namespace in enumerate(tree[:-1]):
+        expected = LONGEST if number < FULL_MAPS else None
+        assert namespace["uid_map"] == expected and namespace["gid_map"] == expected, number
+
+
+def timed(step, argument):
+    began = time.monotonic()
+    step(argument)
+    print(f"{step.__name__}: {time.monotonic() - began:.1f} s", flush=True)
+
+
+def main():
+    server = start()
+    try:
+        wait_until_ready(server)
+        operator = Client(Client().call(200, "POST", "/login", LOGIN)["token"])
+        operator.call(201, "POST", "/hosts", {"name": "web"})
+        host_key = operator.call(201, "POST", "/hosts/web/keys", {"label": "web"})["key"]
+        auditor_key = operator.call(201, "POST", "/auditor-keys", {"label": "audit"})["key"]
+        timed(fill_tree, host_key)
+        timed(fill_history, host_key)
+
+        # Everything is really on the disk.
+        server.kill()
+        server.wait()
+        server = start()
+        timed(wait_until_ready, server)
+        timed(check_tree, auditor_key)
+
+        server.terminate()
+        assert server.wait(30) == 0, "the server didn't stop cleanly"
+    finally:
+        server.kill()
+
+
+main()
