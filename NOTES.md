@@ -22,3 +22,22 @@
 6. Once a host is told that a map is accepted, that map is kept unchanged for as long as its
    namespace is registered.
 7. Only a host's own key can change its tree, and no other host can see it.
+
+## Other rules
+- A name has 1 to 255 ASCII letters, digits, dots, dashes and underscores, doesn't start with a dot,
+  and is case-sensitive. Each host has its own names for namespaces.
+- A root can't be removed or given other maps, and a host can't be removed. To retire a host, revoke
+  its keys.
+- A tree may be of any depth. A host has at most 100,000 namespaces at once, counting its root.
+- Removing a namespace also removes its maps and its rejected proposals, and frees its name. So an
+  auditor sees what's registered now, and not what once was.
+- A namespace's first 100 rejected proposals are kept. Later ones are judged as usual, and their
+  replies say `"recorded":false`.
+- A proposal ignores `idempotency-key`, so a rejected one that's sent again is recorded again.
+- A request that isn't a proposal for a registered namespace gets no verdict, and isn't recorded: 404
+  for an unknown namespace, 413 for a body over 64 KiB, and 400 for a body that can't be read, as
+  when a number isn't a 64-bit integer.
+- Registering a name that's in use gets 409, even under the same parent.
+- An auditor's key reads every host's tree. A host that names another host gets 404.
+- Each host has at most 100 keys, and so do the auditors together. A key works until it's revoked,
+  even if the operator who made it changes their password.

@@ -1,4 +1,92 @@
 # ID Map Write Validator
 
 An HTTP service that approves the uid_map and gid_map of each new user namespace on a container
-host. So far, an operator can log in and add hosts.
+host. A host registers its namespaces and proposes their maps. The service accepts and stores a map,
+or names the line and the reason for rejecting it. Auditors download whole trees, with gzip if they
+ask for it. NOTES.md has the rules, and where they differ from Linux's.
+
+## Running it
+
+    stet build
+    OPERATOR_NAME=olga OPERATOR_PASSWORD='correct horse battery' tmp/main
+
+It listens on `HOST` and `PORT` (127.0.0.1:8080), and saves its data in `DATA` (data/). Once it's
+deployed, set `HOSTS` to the names that it's called by. The two operator settings add an account the
+first time that its name is seen.
+
+The operator logs in, adds a host, and makes keys for it and for an auditor. A key is shown once.
+
+    url=http://127.0.0.1:8080
+    call() { curl -s -H "Authorization: Bearer $1" "$url$2" "${@:3}"; echo; }
+    field() { sed -E "s/.*\"$1\":\"([^\"]*)\".*/\1/"; }
+
+    operator=$(curl -s $url/login --json '{"name":"olga","password":"correct horse battery"}' | field token)
+    call $operator /hosts --json '{"name":"web"}'
+    host=$(call $operator /hosts/web/keys --json '{"label":"web"}' | field key)
+    auditor=$(call $operator /auditor-keys --json '{"label":"Ada"}' | field key)
+
+Each host starts with a namespace named `root`, which has every id. The host registers the others,
+parents first, and proposes their maps.
+
+    call $host /hosts/web/namespaces --json '{"name":"pod","parent":"root"}'
+    call $host /hosts/web/namespaces/pod/uid_map -X PUT --json '{"lines":[{"inside":0,"outside":100000,"length":65536}]}'
+    # {"verdict":"accepted"}
+
+    call $host /hosts/web/namespaces --json '{"name":"app","parent":"pod"}'
+    call $host /hosts/web/namespaces/app/uid_map -X PUT --json '{"lines":[{"inside":0,"outside":65000,"length":1000}]}'
+    # {"verdict":"rejected","error":"not_in_parent","message":"line 1: the parent doesn't map outside id 65536","line":1,"id":65536,"recorded":true}
+
+    call $auditor /hosts/web/tree --compressed
+
+## Routes
+
+| Route | Who | What it does |
+|-|-|-|
+| `POST /hosts/:host/namespaces` | that host | Registers `{name, parent}`. An unknown parent gets 422 `unknown_parent` |
+| `PUT /hosts/:host/namespaces/:name/uid_map`, `…/gid_map` | that host | Judges `{lines}`: 200 if it's accepted, and 422 if it's rejected |
+| `DELETE /hosts/:host/namespaces/:name` | that host | Removes a namespace that has no children |
+| `GET /hosts/:host/namespaces/:name` | that host, auditors, operators | `{name, parent, uid_map, gid_map}`. A map is null until one is accepted |
+| `GET /hosts/:host/namespaces/:name/rejections` | the same | Its rejected proposals, oldest first |
+| `GET /hosts/:host/tree` | the same | `{host, namespaces}`: every namespace at one moment, in a flat list by name |
+| `GET /hosts?from=&limit=` | auditors, operators | A page of hosts. Pass its `next` as `from` |
+| `POST /hosts` | operators | Adds `{name}` |
+| `POST`, `GET /hosts/:host/keys` and `/auditor-keys` | operators | Makes a key from `{label}`, or lists them. Ten minutes after logging in, add `password` |
+| `DELETE /hosts/:host/keys/:id`, `/auditor-keys/:id` | operators | Revokes a key |
+| `POST /login`, `/logout`, `/password` | operators | `/password` takes `{password, new_password}` |
+| `GET /healthz` | anyone | Says that the server is up |
+
+A rejection's `error` is the first of these that applies. The last five rows are tried on each line
+in turn, and `line` counts from 1.
+
+| `error` | Why |
+|-|-|
+| `already_written` | A different map was already accepted. The same lines again are accepted again |
+| `parent_has_no_map` | The parent has no accepted map of this kind yet |
+| `no_lines`, `too_many_lines` | A map has 1 to 340 lines. For too many, `line` is 341 |
+| `no_length` | The length is less than 1 |
+| `inside_negative`, `outside_negative` | That start is less than 0 |
+| `inside_overflow`, `outside_overflow` | That start plus the length passes 2^32 |
+| `inside_overlap`, `outside_overlap` | That range overlaps the one on the earlier `other_line` |
+| `not_in_parent` | `id` is the first id of the outside range that isn't in the parent's inside ranges |
+
+## What's proved, and what's tested
+
+Proved, given that the library's store works as it says:
+- An accepted map has 1 to 340 lines, no start plus its length passes 2^32, and no two lines overlap
+  on either side. So two ids in a namespace are never the same id in its parent, or the reverse.
+- Whatever requests are sent, every stored namespace but a root has a registered parent, and its
+  maps use only ids that the parent's maps have. While it's registered, its parent and its accepted
+  maps never change. The store also checks these rules at each change.
+- A proposal for a registered namespace is accepted exactly when no reason in the table above
+  applies, and the lines that are stored are the ones that were judged.
+- The judge's reason for a rejection is true, and a line that it blames is the first at fault.
+- A namespace is registered exactly when its parent is known, its name is free and the host has room.
+
+Only tested:
+- Reading a request, and turning a verdict into the reply's status, code, line number and words.
+- Who may do what, and that hosts can't see or change each other's trees.
+- That verdicts outlast crashes, power losses and a bad disk, and that racing requests agree.
+- The history of rejections, the tree document and its compression, and the largest sizes.
+
+Checked at run time, on every change: only an operator adds a host, and a registered namespace's
+history only grows.
