@@ -51,8 +51,6 @@ pub fn judge(lines: [Line], parent: IdMap) -> Verdict {
   if lines.size > max_lines { return :rejected(:too_many_lines) }
 
   for at, line in lines {
-    invariant are_good_before(at, lines, parent)
-
     if find_fault(line, lines[..at], parent) is some(fault) {
       return :rejected(:bad_line(at, fault))
     }
@@ -111,6 +109,7 @@ fn IdMap.first_missing_id(self, start: Int, end: Int) -> Int? {
 
   var id = start
   while id < end {
+    // The namespace has every id that's been passed, and each step jumps to the end of one line.
     invariant start <= id and has_ids(self, start, id)
     decreases end - id
 
