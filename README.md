@@ -55,8 +55,8 @@ parents first, and proposes their maps.
 | `POST /login`, `/logout`, `/password` | operators | `/password` takes `{password, new_password}` |
 | `GET /healthz` | anyone | Says that the server is up |
 
-A rejection's `error` is the first of these that applies. The last five rows are tried on each line
-in turn, and `line` counts from 1.
+A rejection's `error` is the first of these that applies, reading each row from the left. The last
+five rows are tried on each line in turn, and `line` counts from 1.
 
 | `error` | Why |
 |-|-|
@@ -66,7 +66,7 @@ in turn, and `line` counts from 1.
 | `no_length` | The length is less than 1 |
 | `inside_negative`, `outside_negative` | That start is less than 0 |
 | `inside_overflow`, `outside_overflow` | That start plus the length passes 2^32 |
-| `inside_overlap`, `outside_overlap` | That range overlaps the one on the earlier `other_line` |
+| `inside_overlap`, `outside_overlap` | That range overlaps an earlier line's. `other_line` is the first such line |
 | `not_in_parent` | `id` is the first id of the outside range that isn't in the parent's inside ranges |
 
 ## What's proved, and what's tested
@@ -79,7 +79,8 @@ Proved, given that the library's store works as it says:
   maps never change. The store also checks these rules at each change.
 - A proposal for a registered namespace is accepted exactly when no reason in the table above
   applies, and the lines that are stored are the ones that were judged.
-- The judge's reason for a rejection is true, and a line that it blames is the first at fault.
+- The judge's reason for a rejection is the first in that table that's true. A line that it blames
+  is the first at fault, and for an overlap it names the first line that's overlapped.
 - A namespace is registered exactly when its parent is known, its name is free and the host has room.
 
 Only tested:

@@ -62,7 +62,7 @@ pub fn judge(lines: [Line], parent: IdMap) -> Verdict {
 fn find_fault(line: Line, earlier: [Line], parent: IdMap) -> Fault? {
   proved require every other in earlier { is_in_range(other) }
   claim (result is none) == is_good(line, earlier, parent)
-  claim if result is some(fault) { is_true_fault(fault, line, earlier, parent) }
+  claim if result is some(fault) { is_first_fault(fault, line, earlier, parent) }
 
   if line.length < 1 { return :no_length }
   if line.inside < 0 { return :negative_start(:inside) }
@@ -75,7 +75,9 @@ fn find_fault(line: Line, earlier: [Line], parent: IdMap) -> Fault? {
     if overlap(line.inside, line.length, other.inside, other.length) {
       return :overlap(:inside, at)
     }
+  }
 
+  for at, other in earlier {
     if overlap(line.outside, line.length, other.outside, other.length) {
       return :overlap(:outside, at)
     }
@@ -184,13 +186,39 @@ spec fn is_true_fault(fault: Fault, line: Line, earlier: [Line], parent: IdMap) 
   }
 }
 
+// A fault's place in README.md's table of reasons.
+spec fn Fault.rank(self) -> Int {
+  match self {
+    :no_length => 1
+    :negative_start(:inside) => 2
+    :negative_start(:outside) => 3
+    :past_last_id(:inside) => 4
+    :past_last_id(:outside) => 5
+    :overlap(:inside, _) => 6
+    :overlap(:outside, _) => 7
+    :not_in_parent(_) => 8
+  }
+}
+
+// Of two overlaps on the same side, the one with the earlier line comes first.
+spec fn Fault.comes_before(self, other: Fault) -> Bool {
+  if @rank() != other.rank() { return @rank() < other.rank() }
+  self is :overlap(_, at) and other is :overlap(_, other_at) and at < other_at
+}
+
+spec fn is_first_fault(fault: Fault, line: Line, earlier: [Line], parent: IdMap) -> Bool {
+  is_true_fault(fault, line, earlier, parent) and every other: Fault {
+    if other.comes_before(fault) { not is_true_fault(other, line, earlier, parent) }
+  }
+}
+
 pub spec fn is_true_rejection(why: Rejection, lines: [Line], parent: IdMap) -> Bool {
   match why {
     :no_lines => lines.size == 0
     :too_many_lines => lines.size > 340
-    :bad_line(at, fault) => at < lines.size
+    :bad_line(at, fault) => at < lines.size <= 340
       and are_good_before(at, lines, parent)
-      and is_true_fault(fault, lines[at], lines[..at], parent)
+      and is_first_fault(fault, lines[at], lines[..at], parent)
   }
 }
 

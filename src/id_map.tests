@@ -59,6 +59,7 @@ test "a map has 1 to 340 lines" {
   expect rejection(rows[..0]) == :no_lines
   expect rejection(rows[..340]) is none
   expect rejection(rows) == :too_many_lines
+  expect rejection([(0, 0, 0)] + rows[..340]) == :too_many_lines
 }
 
 test "outside ranges are judged against the parent's inside ranges" {
@@ -77,6 +78,34 @@ test "a range may span adjacent lines of the parent, but not a gap" {
 test "the first line that's at fault is the one that's named" {
   parent = map_of([(0, 0, 10)])
   expect rejection([(0, 0, 1), (1, 10, 1), (0, 0, 0)], parent) == :bad_line(1, :not_in_parent(10))
+}
+
+test "a line with several faults gets the first in the README's table" {
+  parent = map_of([(0, 0, 10)])
+  top = 1 << 32
+  cases: List<((Int, Int, Int), Fault)> = [
+    ((-1, -1, 0), :no_length),
+    ((-1, -1, top + 2), :negative_start(:inside)),
+    ((0, -1, top + 2), :negative_start(:outside)),
+    ((0, 0, top + 1), :past_last_id(:inside)),
+    ((0, 1, top), :past_last_id(:outside)),
+    ((0, 0, top), :overlap(:inside, 0)),
+    ((5, 0, 20), :overlap(:outside, 0)),
+  ]
+
+  for (row, fault) in cases {
+    expect rejection([(0, 0, 5), row], parent) == :bad_line(1, fault)
+  }
+}
+
+test "an inside overlap is named before an outside overlap with an earlier line" {
+  expect rejection([(0, 100, 1), (1, 101, 1), (1, 100, 1)]) == :bad_line(2, :overlap(:inside, 1))
+}
+
+test "a line that overlaps several names the first that was sent" {
+  rows = [(50, 150, 1), (2, 102, 1), (1, 101, 1), (3, 103, 1)]
+  expect rejection(rows + [(0, 200, 9)]) == :bad_line(4, :overlap(:inside, 1))
+  expect rejection(rows + [(200, 100, 9)]) == :bad_line(4, :overlap(:outside, 1))
 }
 
 // ## A model that goes through the ids one at a time
