@@ -81,10 +81,11 @@ Proved, given that the library's store works as it says:
   applies, and the lines that are stored are the ones that were judged.
 - The judge's reason for a rejection is the first in that table that's true. A line that it blames
   is the first at fault, and for an overlap it names the first line that's overlapped.
+- A rejection's `error`, `line`, `other_line` and `id` are the ones for that reason.
 - A namespace is registered exactly when its parent is known, its name is free and the host has room.
 
 Only tested:
-- Reading a request, and turning a verdict into the reply's status, code, line number and words.
+- Reading a request, and a reply's status, words and JSON.
 - Who may do what, and that hosts can't see or change each other's trees.
 - That verdicts outlast crashes, power losses and a bad disk, and that racing requests agree.
 - The history of rejections, the tree document and its compression, and the largest sizes.

@@ -268,6 +268,54 @@ test "a rejection gives its line and its reason, and stores no map" with scenari
   })
 }
 
+// Expects exactly this reply. `more` is the fields that follow the message.
+fn expect_rejection(reply: Reply, code: Str, message: Str, more: Str = "") {
+  expect reply.status() == 422
+  expect reply.body
+    == `{"verdict":"rejected","error":"CODE","message":"MESSAGE"MORE,"recorded":true}`
+      .replace("CODE", code)
+      .replace("MESSAGE", message)
+      .replace("MORE", more)
+}
+
+// No two numbers in a reply are the same, so that a message can't give one in place of another.
+test "each reason for blaming a line is given in the right words" with scenarios {
+  with_server(() => {
+    web = host_with_pod(log_in(), "web")
+    cases = [
+      ((50, 60, 0), "no_length", "its length has to be at least 1", ""),
+      ((-1, 60, 1), "inside_negative", "its inside start is negative", ""),
+      ((50, -1, 1), "outside_negative", "its outside start is negative", ""),
+      ((1 << 32, 60, 1), "inside_overflow", "its inside start plus its length passes 2^32", ""),
+      ((50, 1 << 32, 1), "outside_overflow", "its outside start plus its length passes 2^32", ""),
+      ((11, 60, 1), "inside_overlap", "its inside range overlaps line 2's", `,"other_line":2`),
+      ((50, 22, 1), "outside_overlap", "its outside range overlaps line 3's", `,"other_line":3`),
+      ((50, 990, 30), "not_in_parent", "the parent doesn't map outside id 1000", `,"id":1000`),
+    ]
+
+    for (row, code, reason, more) in cases {
+      rows = [(10, 20, 1), (11, 21, 1), (12, 22, 1), (13, 23, 1), row, (14, 24, 1)]
+      expect_rejection(propose(web, "app", rows), code, "line 5: {reason}", `,"line":5` + more)
+    }
+  })
+}
+
+test "each reason for rejecting a whole map is given in the right words" with scenarios {
+  with_server(() => {
+    web = host_with_pod(log_in(), "web")
+    rewrite = propose(web, "pod", [])
+    expect_rejection(rewrite, "already_written", "a different map was already accepted")
+
+    early = propose(web, "app", [], "gid_map")
+    expect_rejection(early, "parent_has_no_map", "the parent has no accepted map of this kind")
+
+    expect_rejection(propose(web, "app", []), "no_lines", "a map needs a line")
+
+    long = propose(web, "app", List.filled(400, (0, 0, 0)))
+    expect_rejection(long, "too_many_lines", "line 341: a map has at most 340 lines", `,"line":341`)
+  })
+}
+
 test "a map has 1 to 340 lines" with scenarios {
   with_server(() => {
     web = host_with_pod(log_in(), "web")

@@ -14,6 +14,9 @@ pub data Explanation is Json {
 }
 
 pub fn explain(refusal: Refusal) -> Explanation {
+  claim result.verdict == "rejected" and result.error == code_of(refusal)
+  claim points_at(result, refusal)
+
   match refusal {
     :already_written => Explanation {
       error: "already_written",
@@ -50,4 +53,44 @@ fn explain_fault(line: Int, fault: Fault) -> Explanation {
 
 fn at_line(line: Int, error: Str, reason: Str) -> Explanation {
   Explanation { error, message: "line {line}: {reason}", line }
+}
+
+// ## The reply, as README.md gives it
+// These are only for claims. The messages are tested, word for word, in main.tests.
+
+spec fn code_of(refusal: Refusal) -> Str {
+  match refusal {
+    :already_written => "already_written"
+    :parent_has_no_map => "parent_has_no_map"
+    :bad_map(:no_lines) => "no_lines"
+    :bad_map(:too_many_lines) => "too_many_lines"
+    :bad_map(:bad_line(_, fault)) => match fault {
+      :no_length => "no_length"
+      :negative_start(:inside) => "inside_negative"
+      :negative_start(:outside) => "outside_negative"
+      :past_last_id(:inside) => "inside_overflow"
+      :past_last_id(:outside) => "outside_overflow"
+      :overlap(:inside, _) => "inside_overlap"
+      :overlap(:outside, _) => "outside_overlap"
+      :not_in_parent(_) => "not_in_parent"
+    }
+  }
+}
+
+// The reply has the lines and the id that the judge named, and no others.
+spec fn points_at(reply: Explanation, refusal: Refusal) -> Bool {
+  match refusal {
+    :already_written | :parent_has_no_map | :bad_map(:no_lines) =>
+      reply.line is none and reply.other_line is none and reply.id is none
+    :bad_map(:too_many_lines) => reply.line == 341 and reply.other_line is none and reply.id is none
+    :bad_map(:bad_line(at, fault)) => is_number_of(reply.line, at) and match fault {
+      :overlap(_, other_at) => is_number_of(reply.other_line, other_at) and reply.id is none
+      :not_in_parent(id) => reply.other_line is none and reply.id == id
+      else => reply.other_line is none and reply.id is none
+    }
+  }
+}
+
+spec fn is_number_of(line: Int?, index: Int) -> Bool {
+  line is some(number) and number == index + 1
 }
