@@ -82,13 +82,15 @@ Proved, given that the library's store works as it says:
 - The judge's reason for a rejection is the first in that table that's true. A line that it blames
   is the first at fault, and for an overlap it names the first line that's overlapped.
 - A rejection's `error`, `line`, `other_line` and `id` are the ones for that reason.
+- A rejected proposal is saved with its kind, its lines, its time and the reason that it was given,
+  exactly when its namespace has fewer than 100. Whatever requests are sent, a registered
+  namespace's history only grows.
 - A namespace is registered exactly when its parent is known, its name is free and the host has room.
 
 Only tested:
 - Reading a request, and a reply's status, words and JSON.
 - Who may do what, and that hosts can't see or change each other's trees.
 - That verdicts outlast crashes, power losses and a bad disk, and that racing requests agree.
-- The history of rejections, the tree document and its compression, and the largest sizes.
+- The history's JSON, the tree document and its compression, and the largest sizes.
 
-Checked at run time, on every change: only an operator adds a host, and a registered namespace's
-history only grows.
+Checked at run time, on every change: only an operator adds a host.

@@ -2,9 +2,12 @@
 import gzip
 import json
 import tasks
+import time
 import server/access_test { Customer }
 import server/request_search
-import server/scenarios { Reply, TestClient, anonymous, as_user, kill, power_loss, start, wait }
+import server/scenarios {
+  Reply, TestClient, anonymous, as_user, checkpoint, kill, move_clock, power_loss, start, wait,
+}
 import server/two_worlds
 import ./id_map { Line }
 
@@ -388,13 +391,44 @@ test "an auditor sees what was rejected and why, even after a crash" with scenar
   })
 }
 
+test "the history gives each proposal's kind, time and lines, and the host's reply" with scenarios {
+  with_server(() => {
+    web = host_with_pod(log_in(), "web")
+    sent = [("uid_map", [(0, 995, 9)]), ("gid_map", [(1, 2, 3)]), ("uid_map", [(4, -5, 6)])]
+    var entries = List<Text>()
+    for (kind, rows) in sent {
+      move_clock(24h)
+      began = Moment.from_ms(checkpoint().at)
+      reply = propose(web, "app", rows, kind)
+      ended = Moment.from_ms(checkpoint().at)
+
+      // The time is the proposal's, and not that of the request for the history.
+      move_clock(1h)
+      history = web.get("{path_of(web, "app")}/rejections")
+      proposed_at = history.text_at("rejections.{entries.size}.proposed_at")
+      expect time.parse(proposed_at) is some(moment) and began <= moment <= ended
+
+      fields = "\"map\":\"{kind}\",\"proposed_at\":\"{proposed_at}\",\"lines\":{lines_json(rows)}"
+      explanation = reply.body.trim_prefix("\{").trim_suffix(`,"recorded":true}`)
+      entries.push("\{{fields},{explanation}}")
+      expect history.body == `{"rejections":[` + entries.join(",") + "]}"
+    }
+  })
+}
+
 test "a full history says so, and proposals are still judged" with scenarios {
   with_server(() => {
     web = host_with_pod(log_in(), "web")
-    for _ in 0..100 { expect propose(web, "app", []).json_at("recorded") == "true" }
+    for i in 0..100 {
+      expect propose(web, "app", [(i, 0, 0)]).json_at("recorded") == "true"
+    }
+
     extra = propose(web, "app", [(0, 0, 0)])
     expect extra.text_at("error") == "no_length" and extra.json_at("recorded") == "false"
-    expect web.get("{path_of(web, "app")}/rejections").int_at("rejections.size") == 100
+    history = web.get("{path_of(web, "app")}/rejections")
+    expect history.int_at("rejections.size") == 100
+    for i in 0..100 { expect history.int_at("rejections.{i}.lines.0.inside") == i }
+    expect propose(web, "pod", []).json_at("recorded") == "true"
     expect propose(web, "app", [(0, 0, 1)]).status() == 200
   })
 }

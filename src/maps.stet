@@ -5,7 +5,7 @@ import server/http { Request, Response, SignedIn }
 import server/verbs { Verbs }
 import ./access
 import ./id_map { Line }
-import ./state { database, Kind, Name, RejectedProposal }
+import ./state { database, Kind, Name }
 import ./verdicts { Explanation }
 
 pub fn add_routes(edit router: http.Router<Text>) {
@@ -36,16 +36,12 @@ data Rejected is Json { explanation: format.Flat<Explanation>, recorded: Bool }
 // needs no idempotency key, since the map that was accepted is accepted again.
 fn propose(caller: SignedIn<Text>, host: Name, name: Name, kind: Kind, lines: [Line]) -> Response {
   writer = access.writer(caller, host)
-  rejected: Rejected? = database.change(caller, (state, tx) => {
-    refusal = state.propose(writer, name, kind, lines) else return none
-    proposal = RejectedProposal { kind, lines, refusal, proposed_at: tx.now }
-    recorded = state.record(writer, name, proposal)
-    Rejected { explanation: format.Flat(verdicts.explain(refusal)), recorded }
-  })
-
-  match rejected {
-    none => http.json(200, `{"verdict":"accepted"}`)
-    some(reply) => http.json(422, json.encode(reply))
+  match database.change(caller, (state, tx) => state.propose(writer, name, kind, lines, tx.now)) {
+    :accepted => http.json(200, `{"verdict":"accepted"}`)
+    :rejected(refusal, recorded) => {
+      reply = Rejected { explanation: format.Flat(verdicts.explain(refusal)), recorded }
+      http.json(422, json.encode(reply))
+    }
   }
 }
 

@@ -119,7 +119,16 @@ pub State is saved_state.Stored {
       if namespaces.has((host, name)) { old_row is none } else { row is none }
     })
 
-    tx.guard_rule("a registered namespace's history only grows", history_is_kept)
+    kept_history = tx.keeps_rule("a registered namespace's history only grows", history_is_kept)
+    proved require kept_history
+
+    dated_now = rejections.all_changes(before.rejections, (_, _, row) => {
+      proposal = row else return true
+      proposal.proposed_at == tx.now
+    })
+
+    kept_dated_now = tx.keeps_rule("a rejected proposal has the time it was judged", dated_now)
+    proved require kept_dated_now
 
     // The rules above look at the rows that changed. This is about all of them.
     if not tx.skips_proof {
@@ -238,8 +247,44 @@ fn State.find(self, host: Str, name: Str) -> Frozen<Namespace> {
 
 // ## Maps
 
+pub type Outcome = accepted | rejected(Refusal, Bool)  // and whether the history had room for it
+
+// Saves the map if it's accepted, and otherwise adds the proposal to the namespace's history.
+pub fn State.propose(
+  edit self,
+  by: Writer,
+  name: Name,
+  kind: Kind,
+  lines: [Line],
+  now: Moment,
+) -> Outcome {
+  claim succeeds == (old @namespaces).has((by.host, name))
+  claim if succeeds and result is :accepted {
+    is_true_verdict(none, old self, by.host, name, kind, lines)
+      and @stored_map(by.host, name, kind) is some(stored)
+      and stored.lines == lines
+  }
+
+  // An auditor is shown what was proposed, and the reason that the host was given.
+  spec position = (old @rejections).count_in(:under((by.host, name)))
+  claim if succeeds and result is :rejected(refusal, is_recorded) {
+    is_true_verdict(refusal, old self, by.host, name, kind, lines)
+      and is_recorded == (position < 100)
+      and if is_recorded {
+        @rejections.row((by.host, name, position)) is some(saved)
+          and saved.kind == kind
+          and saved.lines == lines
+          and saved.refusal == refusal
+          and saved.proposed_at == now
+      }
+  }
+
+  refusal = @write_map(by, name, kind, lines) else return :accepted
+  :rejected(refusal, @record(by, name, RejectedProposal { kind, lines, refusal, proposed_at: now }))
+}
+
 // Saves the map if it's accepted, and otherwise returns why it isn't.
-pub fn State.propose(edit self, by: Writer, name: Name, kind: Kind, lines: [Line]) -> Refusal? {
+fn State.write_map(edit self, by: Writer, name: Name, kind: Kind, lines: [Line]) -> Refusal? {
   claim succeeds == (old @namespaces).has((by.host, name))
   claim if succeeds {
     is_true_verdict(result, old self, by.host, name, kind, lines)
@@ -306,8 +351,7 @@ spec fn is_true_verdict(
 
 // Returns false if the namespace's history is full. The oldest rows aren't dropped to make room, so
 // a host that keeps retrying doesn't push its first attempts out of the auditors' sight.
-pub fn State.record(edit self, by: Writer, name: Name, take proposal: RejectedProposal) -> Bool {
-  _ = @find(by.host, name)
+fn State.record(edit self, by: Writer, name: Name, take proposal: RejectedProposal) -> Bool {
   position = @rejections.count_under((by.host, name))
   if position >= max_rejections_per_namespace { return false }
   @rejections.insert((by.host, name, position), proposal)

@@ -95,3 +95,9 @@ test "a registered namespace's history only grows" {
   expect broken_rule(state => state.rejections.remove(("web", "app", 0))) == rule
   expect broken_rule(state => state.rejections.put(("web", "nobody", 0), other)) == rule
 }
+
+test "a rejected proposal has the time it was judged" {
+  misdated = RejectedProposal { ..empty_proposal(), proposed_at: Moment.epoch() + each(1ms, -1ms) }
+  expect broken_rule(state => state.rejections.put(("web", "app", 1), misdated))
+    == "a rejected proposal has the time it was judged"
+}
