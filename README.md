@@ -86,6 +86,12 @@ Proved, given that the library's store works as it says:
   exactly when its namespace has fewer than 100. Whatever requests are sent, a registered
   namespace's history only grows.
 - A namespace is registered exactly when its parent is known, its name is free and the host has room.
+  It starts with no maps and no history.
+- A namespace is removed exactly when it's registered, isn't the root and has no children. Its maps
+  and its whole history go with it.
+- A registration, a proposal or a removal leaves every other namespace, history and host as it was.
+  An accepted map leaves its namespace's other map alone, and a rejected one changes no map. Adding
+  a host changes no other host's tree.
 
 Only tested:
 - Reading a request, and a reply's status, words and JSON.

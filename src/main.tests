@@ -452,6 +452,25 @@ test "a namespace is removed after its children, and its name starts afresh" wit
   })
 }
 
+test "a removal spares a name that starts alike, and another host's namesake" with scenarios {
+  with_server(() => {
+    operator = log_in()
+    (web, web2) = (host_with_pod(operator, "web"), host_with_pod(operator, "web2"))
+    expect register(web, "app2", "pod").status() == 201
+    spared = [(web, "app2"), (web2, "app")]
+    for (host, name) in spared[..] + [(web, "app")] {
+      expect propose(host, name, []).status() == 422
+      expect propose(host, name, [(0, 0, 1)]).status() == 200
+    }
+
+    expect web.delete(path_of(web, "app")).status() == 204
+    for (host, name) in spared {
+      expect host.get(path_of(host, name)).json_at("uid_map") == lines_json([(0, 0, 1)])
+      expect host.get("{path_of(host, name)}/rejections").int_at("rejections.size") == 1
+    }
+  })
+}
+
 test "a parent can't be removed while a child is being registered under it" with scenarios {
   with_server(() => {
     web = host_with_pod(log_in(), "web")

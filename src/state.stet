@@ -133,6 +133,7 @@ pub State is saved_state.Stored {
     // The rules above look at the rows that changed. This is about all of them.
     if not tx.skips_proof {
       proved require if before.is_valid() { after.is_valid() }
+      proved require if before.has_no_stray_history() { after.has_no_stray_history() }
     }
   }
 }
@@ -156,7 +157,37 @@ spec fn stays_within(own: IdMap?, parent_map: IdMap?) -> Bool {
   if own is some(map) { parent_map is some(bounds) and id_map.is_within(map, bounds) }
 }
 
-pub proof fn new_state_is_valid() { claim State {}.is_valid() }
+// So a namespace never starts with the history of an earlier one that had its name.
+spec fn State.has_no_stray_history(self) -> Bool {
+  every host: Text, name: Text, at: Int {
+    if @rejections.row((host, name, at)) is not none { @namespaces.row((host, name)) is not none }
+  }
+}
+
+pub proof fn new_state_is_valid() {
+  claim State {}.is_valid() and State {}.has_no_stray_history()
+}
+
+// No host has changed, and nor has any namespace or history but this one's.
+spec fn State.differs_only_in(self, was: State, host: Str, name: Str) -> Bool {
+  // A new table won't compile until it's listed here.
+  State { hosts, namespaces, rejections } = self
+
+  identical(hosts, was.hosts)
+    and every other_host: Text, other: Text {
+      if other_host != host or other != name {
+        identical(namespaces.row((other_host, other)), was.namespaces.row((other_host, other)))
+      }
+    }
+    and every other_host: Text, other: Text, at: Int {
+      if other_host != host or other != name {
+        identical(
+          rejections.row((other_host, other, at)),
+          was.rejections.row((other_host, other, at)),
+        )
+      }
+    }
+}
 
 fn is_unchanged_or_fits(was: IdMap?, now: IdMap?, parent_map: IdMap?) -> Bool {
   now == was or (now is some(map) and parent_map is some(bounds) and map.fits_in(bounds))
@@ -165,6 +196,15 @@ fn is_unchanged_or_fits(was: IdMap?, now: IdMap?, parent_map: IdMap?) -> Bool {
 // ## Hosts
 
 pub fn State.add_host(edit self, name: Name, now: Moment) {
+  claim succeeds == not (old @hosts).has(name)
+  claim if succeeds {
+    @hosts.has(name) and @hosts.differs_only_at(old @hosts, name)
+  }
+
+  claim if succeeds { @namespaces.differs_only_at(old @namespaces, (name, "root")) }
+  claim identical(@rejections, old @rejections)
+  claim if fails { identical(self, old self) }
+
   if @hosts.has(name) {
     fail error.conflict("that host already exists", code: "host_exists")
   }
@@ -195,6 +235,12 @@ pub fn State.register(edit self, by: Writer, name: Name, parent: Name) -> Namesp
       and not (old @namespaces).has((by.host, name))
       and (old @namespaces).count_under(by.host) < 100_000)
   claim if succeeds { @namespaces.row((by.host, name))?.parent == parent }
+  claim if succeeds {
+    every kind: Kind { @stored_map(by.host, name, kind) is none }
+  }
+
+  claim @differs_only_in(old self, by.host, name) and identical(@rejections, old @rejections)
+  claim if fails { identical(self, old self) }
 
   if not @namespaces.has((by.host, parent)) {
     fail error.new(422, "the parent namespace isn't registered", code: "unknown_parent")
@@ -216,6 +262,18 @@ pub fn State.register(edit self, by: Writer, name: Name, parent: Name) -> Namesp
 // Removes a namespace with its maps and its history, so that a new one of that name inherits
 // nothing.
 pub fn State.remove(edit self, by: Writer, name: Name) {
+  claim succeeds
+    == ((old @namespaces).has((by.host, name))
+      and name != "root"
+      and not (old self).has_child(by.host, name))
+  claim if succeeds { @namespaces.row((by.host, name)) is none }
+  claim if succeeds {
+    every at: Int { @rejections.row((by.host, name, at)) is none }
+  }
+
+  claim @differs_only_in(old self, by.host, name)
+  claim if fails { identical(self, old self) }
+
   _ = @find(by.host, name)
   if name == root_name {
     fail error.conflict("the root can't be removed", code: "is_root")
@@ -227,6 +285,11 @@ pub fn State.remove(edit self, by: Writer, name: Name) {
 
   @namespaces.remove((by.host, name))
   _ = @rejections.remove_range(:under((by.host, name)))
+}
+
+// This doesn't use the index, so that a mistake there can't change the claims along with the code.
+spec fn State.has_child(self, host: Str, name: Str) -> Bool {
+  any child: Text { @namespaces.row((host, child))?.parent == name }
 }
 
 pub fn State.namespace(self, by: Reader, name: Name) -> Frozen<Namespace> {
@@ -278,6 +341,25 @@ pub fn State.propose(
           and saved.proposed_at == now
       }
   }
+
+  // All else is left as it was, including the namespace's other map.
+  claim @differs_only_in(old self, by.host, name)
+  claim every other: Kind {
+    other == kind
+      or @stored_map(by.host, name, other) == (old self).stored_map(by.host, name, other)
+  }
+
+  claim if succeeds and result is :accepted { identical(@rejections, old @rejections) }
+  claim if succeeds and result is :rejected(_, is_recorded) {
+    identical(@namespaces, old @namespaces)
+      and if is_recorded {
+        @rejections.differs_only_at(old @rejections, (by.host, name, position))
+      } else {
+        identical(@rejections, old @rejections)
+      }
+  }
+
+  claim if fails { identical(self, old self) }
 
   refusal = @write_map(by, name, kind, lines) else return :accepted
   :rejected(refusal, @record(by, name, RejectedProposal { kind, lines, refusal, proposed_at: now }))
