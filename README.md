@@ -97,6 +97,7 @@ Only tested:
 - Reading a request, and a reply's status, words and JSON.
 - Who may do what, and that hosts can't see or change each other's trees.
 - That verdicts outlast crashes, power losses and a bad disk, and that racing requests agree.
+- That a tree which changes during a download is sent as it was at the start.
 - The history's JSON, the tree document and its compression, and the largest sizes.
 
 Checked at run time, on every change: only an operator adds a host.

@@ -7,6 +7,7 @@ import server/access_test { Customer }
 import server/request_search
 import server/scenarios {
   Reply, TestClient, anonymous, as_user, checkpoint, kill, move_clock, power_loss, start, wait,
+  write_bytes_until,
 }
 import server/two_worlds
 import ./id_map { Line }
@@ -522,6 +523,59 @@ test "a tree is compressed only for a client that accepts gzip" with scenarios {
     expect packed.header("content-encoding") == "gzip"
     expect packed.bytes().size < plain.body.size / 4
     expect gzip.decompress(packed.bytes(), 1 << 20) == plain.bytes()
+  })
+}
+
+// Asks for a host's own tree on a connection that has its name, and reads nothing yet. So the
+// server has to stop partway, once 64 KB is unread.
+fn begin_download(host: TestClient) {
+  headers = host.headers.map(((name, value)) => "{name}: {value}\r\n").join("")
+  request = "GET /hosts/{host.name}/tree HTTP/1.1\r\nhost: localhost\r\nconnection: close\r\n"
+  expect write_bytes_until(host.name, "{request}{headers}\r\n", 0s, _ => true).body == ""
+  wait(1s)
+}
+
+// Reads the response, and returns its body.
+fn finish_download(host: TestClient) -> Text {
+  response = write_bytes_until(host.name, "", 30s, reply => reply.is_closed()).body
+  expect response.starts_with("HTTP/1.1 200 ") and response.ends_with("\r\n0\r\n\r\n")
+
+  // JSON has no line breaks here, so the lines are a chunk's size and its text by turns.
+  chunks = response.cut_text("\r\n\r\n").1 else panic("the response has no body")
+  var body = ""
+  for at, line in chunks.lines() {
+    if at % 2 == 1 { body.add(line) }
+  }
+
+  body
+}
+
+test "a tree that changes during a slow download is sent as it was at the start" with scenarios {
+  with_server(() => {
+    web = host_with_pod(log_in(), "web")
+
+    // These come first in the document, and fill the buffers several times over.
+    long_map = List.filled_by(340, i => (4_000_000_000 + i, 4_000_000_000 + i, 1))
+    for i in 0..20 {
+      expect register(web, "a{i}", "root").status() == 201
+      expect propose(web, "a{i}", long_map).status() == 200
+    }
+
+    before = web.get("/hosts/web/tree").body
+    begin_download(web)
+
+    // The changes are on both sides of the point that has been reached, and don't wait for it.
+    expect web.delete(path_of(web, "a0")).status() == 204
+    expect web.delete(path_of(web, "app")).status() == 204
+    expect propose(web, "pod", [(0, 7, 1)], "gid_map").status() == 200
+    expect register(web, "a00", "pod").status() == 201
+    expect register(web, "worker", "a00").status() == 201
+    wait(40s)
+    expect finish_download(web) == before
+
+    after = web.get("/hosts/web/tree")
+    expect after.text_at("namespaces.0.name") == "a00"
+    expect after.text_at("namespaces.22.name") == "worker"
   })
 }
 
