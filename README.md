@@ -92,6 +92,10 @@ Proved, given that the library's store works as it says:
 - A registration, a proposal or a removal leaves every other namespace, history and host as it was.
   An accepted map leaves its namespace's other map alone, and a rejected one changes no map. Adding
   a host changes no other host's tree.
+- The rows that are read for a namespace, a tree or a history are those stored for it, with none
+  left out and none from another host. Their order is only tested.
+- Nothing in one host's tree or history makes a difference to the verdicts and refusals that another
+  gets about its own. That leaves out timing, and the 507 that all get if the memory or disk is full.
 
 Only tested:
 - Reading a request, and a reply's status, words and JSON.

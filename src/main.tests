@@ -641,3 +641,35 @@ test "no other host can tell that a namespace was registered" with scenarios {
     _ = worlds.secretly(owner: web, outsiders: [db, anonymous()], () => register(web, "new", "pod"))
   })
 }
+
+test "no other host can tell what a host proposed or removed" with scenarios {
+  set_time_limit(5m)
+  secret = each("accepted", "rejected", "removed")
+  two_worlds.run(with_server, worlds => {
+    (web, db) = (set_up_customer("web").people[0], set_up_customer("db").people[0])
+    _ = worlds.secretly(owner: web, outsiders: [db, anonymous()], () => match secret {
+      "accepted" => propose(web, "app", [(0, 0, 1)])
+      "rejected" => propose(web, "app", [(0, 0, 0)])
+      else => web.delete(path_of(web, "web-job"))
+    })
+
+    // The writes that are made up after the scene don't reach all of these refusals.
+    expect register(db, "new", "web-job").text_at("error") == "unknown_parent"
+    expect register(db, "app", "pod").text_at("error") == "namespace_exists"
+    expect propose(db, "app", [(0, 0, 0)]).text_at("error") == "no_length"
+    expect db.delete(path_of(db, "pod")).text_at("error") == "has_children"
+    expect db.delete(path_of(db, "root")).text_at("error") == "is_root"
+    expect db.delete(path_of(db, "web-job")).text_at("error") == "unknown_namespace"
+  })
+}
+
+test "a host can't tell which other hosts there are" with scenarios {
+  two_worlds.run(with_server, worlds => {
+    (operator, db) = (log_in(), set_up_customer("db").people[0])
+    _ = worlds.secretly(
+      owner: operator,
+      outsiders: [db, anonymous()],
+      () => add_host(operator, "web"),
+    )
+  })
+}

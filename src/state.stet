@@ -1,5 +1,7 @@
 // The stored data, and the rules that it follows. Rows are kept in memory, and each change is
 // synced to a log on disk before its response is sent.
+part privacy
+
 import error
 import server/saved_state { Tx }
 import server/store
@@ -293,12 +295,28 @@ spec fn State.has_child(self, host: Str, name: Str) -> Bool {
 }
 
 pub fn State.namespace(self, by: Reader, name: Name) -> Frozen<Namespace> {
+  claim succeeds == (@hosts.has(by.host) and @namespaces.has((by.host, name)))
+  claim if succeeds { identical(@namespaces.row((by.host, name)), some(result)) }
+
   @check_host_exists(by.host)
   @find(by.host, name)
 }
 
 // Returns all of a host's namespaces, in the order of their names.
 pub fn State.tree(self, by: Reader) -> List<(Text, Frozen<Namespace>)> {
+  claim succeeds == @hosts.has(by.host)
+  claim if succeeds {
+    every (name, namespace) in result {
+      identical(@namespaces.row((by.host, name)), some(namespace))
+    }
+  }
+
+  claim if succeeds {
+    every name: Text {
+      if @namespaces.row((by.host, name)) is not none { result.any(row => row.0 == name) }
+    }
+  }
+
   @check_host_exists(by.host)
   @namespaces.all().under(by.host).map(row => (copy row.key().1, row.value()))
 }
@@ -442,6 +460,21 @@ fn State.record(edit self, by: Writer, name: Name, take proposal: RejectedPropos
 
 // Oldest first.
 pub fn State.rejections_of(self, by: Reader, name: Name) -> List<RejectedProposal> {
+  claim succeeds == (@hosts.has(by.host) and @namespaces.has((by.host, name)))
+  claim if succeeds {
+    every proposal in result {
+      any at: Int { @rejections.row((by.host, name, at)) == proposal }
+    }
+  }
+
+  claim if succeeds {
+    every at: Int {
+      if @rejections.row((by.host, name, at)) is some(proposal) { result.has(proposal) }
+    }
+  }
+
   _ = @namespace(by, name)
-  @rejections.all().under((by.host, name)).values()
+  rows = @rejections.all().under((by.host, name)).to_list()
+  prove every (key, proposal) in rows { @rejections.row((by.host, name, key.2)) == proposal }
+  rows.map(((_, proposal)) => proposal)
 }

@@ -1,0 +1,126 @@
+// Proves that what one host has stored makes no difference to the answers that another is given,
+// including its refusals. Nothing calls this code. It's a part so that it can edit the tables.
+part of state
+
+// Adds, replaces or removes one of a host's rows. Any change to a host is a series of these.
+pub data RowEdit { host: Text, row: EditedRow }
+
+pub type EditedRow =
+  | host(Host?)
+  | namespace(Text, Frozen<Namespace>?)
+  | rejection(Text, Int, RejectedProposal?)
+
+fn State.edit_row(edit self, change: RowEdit) {
+  match change.row {
+    :host(some(row)) => @hosts.put(change.host, row)
+    :host(none) => @hosts.remove(change.host)
+    :namespace(name, some(row)) => @namespaces.put((change.host, name), row)
+    :namespace(name, none) => @namespaces.remove((change.host, name))
+    :rejection(name, at, some(row)) => @rejections.put((change.host, name, at), row)
+    :rejection(name, at, none) => @rejections.remove((change.host, name, at))
+  }
+}
+
+type Answer<T> = given(T) | refused(error.Error)
+
+inline fn answer<T>(call: fn() -> T fails error.Error) -> Answer<T> {
+  :given(call() catch refusal { return :refused(refusal) })
+}
+
+// Makes a call for `host`, with and without another host's edit, and compares the answers.
+inline fn answers_alike<T>(
+  edit state: State,
+  change: RowEdit,
+  host: Str,
+  call: fn(edit State) -> T fails error.Error,
+) -> ProofOnly<Bool> fails nothing {
+  if change.host == host { return proof_only(true) }
+  var unedited = copy state
+  state.edit_row(change)
+
+  // The host has the same namespaces in both, and its quotas count the same rows.
+  prove every name: Text {
+    identical(state.namespaces.row((host, name)), unedited.namespaces.row((host, name)))
+  }
+
+  prove every name: Text {
+    state.rejections.count_in(:under((host, name)))
+      == unedited.rejections.count_in(:under((host, name)))
+  }
+
+  prove state.namespaces.count_in(:under(host)) == unedited.namespaces.count_in(:under(host))
+
+  // allow(lost-edit): only the answer is wanted.
+  before = answer(() => call(edit unedited))
+  after = answer(() => call(edit state))
+  proof_only(identical(before, after))
+}
+
+// ## One proof for each method of State that takes a Reader or a Writer
+
+pub fn register_leaks_nothing(
+  edit state: State,
+  change: RowEdit,
+  by: Writer,
+  name: Name,
+  parent: Name,
+) -> ProofOnly<Bool> {
+  claim result
+
+  answers_alike(edit state, change, by.host, it => it.register(by, name, parent))
+}
+
+pub fn remove_leaks_nothing(
+  edit state: State,
+  change: RowEdit,
+  by: Writer,
+  name: Name,
+) -> ProofOnly<Bool> {
+  claim result
+
+  answers_alike(edit state, change, by.host, it => it.remove(by, name))
+}
+
+pub fn propose_leaks_nothing(
+  edit state: State,
+  change: RowEdit,
+  by: Writer,
+  name: Name,
+  kind: Kind,
+  lines: [Line],
+  now: Moment,
+) -> ProofOnly<Bool> {
+  claim result
+
+  answers_alike(edit state, change, by.host, it => it.propose(by, name, kind, lines, now))
+}
+
+pub fn namespace_leaks_nothing(
+  edit state: State,
+  change: RowEdit,
+  by: Reader,
+  name: Name,
+) -> ProofOnly<Bool> {
+  claim result
+
+  answers_alike(edit state, change, by.host, it => it.namespace(by, name))
+}
+
+// A proof can't compare two walks, so the last two compare only refusals. The methods' own claims
+// say that their lists hold just the reader's rows.
+pub fn tree_leaks_nothing(edit state: State, change: RowEdit, by: Reader) -> ProofOnly<Bool> {
+  claim result
+
+  answers_alike(edit state, change, by.host, it => { _ = it.tree(by) })
+}
+
+pub fn history_leaks_nothing(
+  edit state: State,
+  change: RowEdit,
+  by: Reader,
+  name: Name,
+) -> ProofOnly<Bool> {
+  claim result
+
+  answers_alike(edit state, change, by.host, it => { _ = it.rejections_of(by, name) })
+}
