@@ -40,4 +40,5 @@
 - Registering a name that's in use gets 409, even under the same parent.
 - An auditor's key reads every host's tree. A host that names another host gets 404.
 - Each host has at most 100 keys, and so do the auditors together. A key works until it's revoked,
-  even if the operator who made it changes their password.
+  even if the operator who made it changes their password. Revoking it also stops a proposal
+  that's still arriving, and breaks off a download within about 30 seconds.

@@ -96,10 +96,13 @@ Proved, given that the library's store works as it says:
   left out and none from another host. Their order is only tested.
 - Nothing in one host's tree or history makes a difference to the verdicts and refusals that another
   gets about its own. That leaves out timing, and the 507 that all get if the memory or disk is full.
+- Given who the library says that a caller is, the right to change a tree goes to exactly that
+  host's keys, and the right to read it to those, auditors and operators. Only auditors and
+  operators may list the hosts.
 
 Only tested:
 - Reading a request, and a reply's status, words and JSON.
-- Who may do what, and that hosts can't see or change each other's trees.
+- Logging in, making and revoking keys, and that each route asks for the right that it needs.
 - That verdicts outlast crashes, power losses and a bad disk, and that racing requests agree.
 - That a tree which changes during a download is sent as it was at the start.
 - The history's JSON, the tree document and its compression, and the largest sizes.

@@ -12,7 +12,11 @@ pub const with_keys = http.Options { caller_kinds: ["_", "team_key"] }
 pub const auditor_team = "auditors"
 const host_team_prefix = "host:"
 
-pub fn host_team(host: Str) -> Text { host_team_prefix + host }
+pub fn host_team(host: Str) -> Text {
+  claim result == "host:" + host
+
+  host_team_prefix + host
+}
 
 type Caller = operator | auditor | host(Text)
 
@@ -25,10 +29,18 @@ fn identify(signed_in: SignedIn<Text>) -> Caller {
   :host(team.strip_prefix(host_team_prefix) else panic("a key is for a host or for auditors"))
 }
 
+// The claims below spell out the role and the teams, so that they share no mistake with `identify`.
+// A team's name is stored with its keys, so it can't change.
+
 // The right to see which hosts there are.
 pub check Overseer {}
 
 pub fn overseer(signed_in: SignedIn<Text>) -> Overseer {
+  claim succeeds
+    == (signed_in.role >= 1 or any api_keys.team_of(_, caller) returned some(team) {
+      identical(caller, signed_in) and team == "auditors"
+    })
+
   match identify(signed_in) {
     :operator | :auditor => Overseer {}
     :host(_) => fail error.forbidden("a host can't list the hosts", code: "not_allowed")
@@ -39,6 +51,13 @@ pub fn overseer(signed_in: SignedIn<Text>) -> Overseer {
 pub check Reader { pub readonly host: Text }
 
 pub fn reader(signed_in: SignedIn<Text>, host: Str) -> Reader {
+  claim succeeds
+    == (signed_in.role >= 1 or any api_keys.team_of(_, caller) returned some(team) {
+      identical(caller, signed_in) and (team == "auditors" or team == "host:" + host)
+    })
+
+  claim if succeeds { result.host == host }
+
   match identify(signed_in) {
     :operator | :auditor => {}
     :host(own) => if own != host { fail unknown_host() }
@@ -51,6 +70,13 @@ pub fn reader(signed_in: SignedIn<Text>, host: Str) -> Reader {
 pub check Writer { pub readonly host: Text }
 
 pub fn writer(signed_in: SignedIn<Text>, host: Str) -> Writer {
+  claim succeeds
+    == (signed_in.role < 1 and any api_keys.team_of(_, caller) returned some(team) {
+      identical(caller, signed_in) and team == "host:" + host
+    })
+
+  claim if succeeds { result.host == host }
+
   match identify(signed_in) {
     :operator | :auditor =>
       fail error.forbidden("only a host changes its tree", code: "not_allowed")

@@ -48,6 +48,11 @@ fn new_auditor(operator: TestClient) -> TestClient {
 // Each client that `new_host` makes is named after its host.
 fn path_of(host: TestClient, name: Str) -> Text { "/hosts/{host.name}/namespaces/{name}" }
 
+fn revoke_first_key(operator: TestClient, host: TestClient) {
+  path = "/hosts/{host.name}/keys"
+  expect operator.delete("{path}/{operator.get(path).text_at("keys.0.id")}").status() == 204
+}
+
 fn register(host: TestClient, name: Str, parent: Str) -> Reply {
   body = json.object().put("name", name).put("parent", parent).finish()
   host.post("/hosts/{host.name}/namespaces", body)
@@ -89,6 +94,15 @@ test "a new password ends the operator's sessions, but not the hosts' keys" with
     expect anonymous().post("/login", "name=olga&password={password}", :form).status() == 401
     expect anonymous().post("/login", "name=olga&password=a+brand+new+secret", :form).status()
       == 200
+  })
+}
+
+test "logging out ends just that session" with scenarios {
+  with_server(() => {
+    (operator, other_session) = (log_in(), log_in())
+    expect operator.post("/logout", "").status() == 204
+    expect add_host(operator, "web").status() == 401
+    expect add_host(other_session, "web").status() == 201
   })
 }
 
@@ -150,6 +164,48 @@ test "a key is shown once, and stops working when it's revoked" with scenarios {
       expect operator.delete("{path}/{key.text_at("id")}").status() == 204
       expect holder_of(key).get("/hosts").status() == 401
     }
+  })
+}
+
+test "a key that's revoked while its proposal is arriving changes nothing" with scenarios {
+  with_server(() => {
+    operator = log_in()
+    (web, db) = (host_with_pod(operator, "web"), host_with_pod(operator, "db"))
+    (revoked, other, _) = tasks.all(
+      () => propose(web.with_slow_body(10s), "app", [(0, 0, 1)]),
+      () => propose(db.with_slow_body(10s), "app", [(0, 0, 1)]),
+      () => {
+        wait(2s)
+        revoke_first_key(operator, web)
+      },
+    )
+
+    // The library drops that request with a 503, and it's the retry that's told why.
+    expect revoked.status() == 503 and other.status() == 200
+    expect propose(web, "app", [(0, 0, 1)]).status() == 401
+    expect operator.get(path_of(web, "app")).json_at("uid_map") == "null"
+    expect operator.get("{path_of(web, "app")}/rejections").int_at("rejections.size") == 0
+  })
+}
+
+test "a host has at most 100 keys, which are listed and revoked under it alone" with scenarios {
+  with_server(() => {
+    operator = log_in()
+    (web, _) = (new_host(operator, "web"), new_host(operator, "db"))
+    for _ in 1..100 {
+      expect make_key(operator, "/hosts/web/keys", "more").status() == 201
+    }
+
+    expect make_key(operator, "/hosts/web/keys", "more").text_at("error") == "too_many_keys"
+    expect make_key(operator, "/hosts/db/keys", "more").status() == 201
+    expect operator.get("/hosts/db/keys").int_at("keys.size") == 2
+
+    id = operator.get("/hosts/web/keys").text_at("keys.0.id")
+    for path in ["/hosts/db/keys", "/auditor-keys"] {
+      expect operator.delete("{path}/{id}").status() == 404
+    }
+
+    expect web.get("/hosts/web/tree").status() == 200
   })
 }
 
@@ -526,6 +582,18 @@ test "a tree is compressed only for a client that accepts gzip" with scenarios {
   })
 }
 
+// The added namespaces come first in the document, and fill the buffers several times over.
+fn host_with_large_tree(operator: TestClient, name: Str) -> TestClient {
+  host = host_with_pod(operator, name)
+  long_map = List.filled_by(340, i => (4_000_000_000 + i, 4_000_000_000 + i, 1))
+  for i in 0..20 {
+    expect register(host, "a{i}", "root").status() == 201
+    expect propose(host, "a{i}", long_map).status() == 200
+  }
+
+  host
+}
+
 // Asks for a host's own tree on a connection that has its name, and reads nothing yet. So the
 // server has to stop partway, once 64 KB is unread.
 fn begin_download(host: TestClient) {
@@ -552,15 +620,7 @@ fn finish_download(host: TestClient) -> Text {
 
 test "a tree that changes during a slow download is sent as it was at the start" with scenarios {
   with_server(() => {
-    web = host_with_pod(log_in(), "web")
-
-    // These come first in the document, and fill the buffers several times over.
-    long_map = List.filled_by(340, i => (4_000_000_000 + i, 4_000_000_000 + i, 1))
-    for i in 0..20 {
-      expect register(web, "a{i}", "root").status() == 201
-      expect propose(web, "a{i}", long_map).status() == 200
-    }
-
+    web = host_with_large_tree(log_in(), "web")
     before = web.get("/hosts/web/tree").body
     begin_download(web)
 
@@ -576,6 +636,17 @@ test "a tree that changes during a slow download is sent as it was at the start"
     after = web.get("/hosts/web/tree")
     expect after.text_at("namespaces.0.name") == "a00"
     expect after.text_at("namespaces.22.name") == "worker"
+  })
+}
+
+test "a download breaks off once its key has been revoked" with scenarios {
+  with_server(() => {
+    operator = log_in()
+    web = host_with_large_tree(operator, "web")
+    begin_download(web)
+    revoke_first_key(operator, web)
+    wait(40s)
+    expect write_bytes_until(web.name, "", 30s, reply => reply.is_closed()).end is :truncated
   })
 }
 
