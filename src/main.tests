@@ -112,10 +112,12 @@ test "only an operator adds a host, and it survives a crash" with scenarios {
   with_server(() => {
     operator = log_in()
     expect add_host(anonymous(), "web-1").status() == 401
-    expect add_host(operator, "web-1").status() == 201
+    added = add_host(operator, "web-1")
+    expect added.status() == 201 and added.is_time_near("added_at", 0s)
 
     kill()
     start([])
+    expect operator.get("/hosts").json_at("hosts.0") == added.body
     expect add_host(operator, "web-1").text_at("error") == "host_exists"
   })
 }
@@ -387,6 +389,49 @@ test "a map has 1 to 340 lines" with scenarios {
   })
 }
 
+test "a body that can't be read gets no verdict, and nothing is stored" with scenarios {
+  with_server(() => {
+    web = host_with_pod(log_in(), "web")
+    path = path_of(web, "app")
+    bad_lines = [
+      `{"inside":0,"outside":0}`,
+      `{"inside":0,"length":1}`,
+      `{"outside":0,"length":1}`,
+      `{"inside":0,"outside":null,"length":1}`,
+      `{"inside":0,"outside":0,"length":1.5}`,
+      `{"inside":0,"outside":0,"length":18446744073709551617}`,  // 1, if it wrapped at 2^64
+      `{"inside":0,"outside":5000,"outside":0,"length":1}`,      // A host might write either.
+      `{"inside":0,"outside":0,"length":1,"count":5000}`,
+    ]
+
+    for body in bad_lines.map(line => "\{\"lines\":[{line}]}") + ["", "\{}", `{"lines":null}`] {
+      expect web.put("{path}/uid_map", body).status() == 400
+    }
+
+    expect web.get(path).json_at("uid_map") == "null"
+    expect web.get("{path}/rejections").int_at("rejections.size") == 0
+  })
+}
+
+test "a map is judged against its own parent's, however deep the tree" with scenarios {
+  with_server(() => {
+    web = new_host(log_in(), "web")
+
+    // Linux stops at 32 levels. Each one here has an id fewer than its parent.
+    for depth in 1..=40 {
+      name = "level-{depth}"
+      expect register(web, name, if depth == 1 { "root" } else { "level-{depth - 1}" }).status()
+        == 201
+      length = (1 << 32) - depth
+      if depth > 1 {
+        expect propose(web, name, [(0, 2, length)]).int_at("id") == length + 1
+      }
+
+      expect propose(web, name, [(0, 1, length)]).status() == 200
+    }
+  })
+}
+
 test "uids and gids are judged apart" with scenarios {
   with_server(() => {
     web = host_with_pod(log_in(), "web")
@@ -487,6 +532,28 @@ test "a full history says so, and proposals are still judged" with scenarios {
     for i in 0..100 { expect history.int_at("rejections.{i}.lines.0.inside") == i }
     expect propose(web, "pod", []).json_at("recorded") == "true"
     expect propose(web, "app", [(0, 0, 1)]).status() == 200
+  })
+}
+
+test "a rejected proposal is recorded each time, whatever its idempotency key" with scenarios {
+  with_server(() => {
+    web = host_with_pod(log_in(), "web").with_header("idempotency-key", "the-same-key-each-time")
+    for _ in 0..2 { expect propose(web, "app", []).json_at("recorded") == "true" }
+    expect web.get("{path_of(web, "app")}/rejections").int_at("rejections.size") == 2
+    expect propose(web, "app", [(0, 0, 1)]).status() == 200
+  })
+}
+
+test "proposals that are rejected at once are all recorded" with scenarios {
+  with_server(() => {
+    web = host_with_pod(log_in(), "web")
+    replies = simulate(only: [], () => tasks.map_index(3, i => propose(web, "app", [(i, 0, 0)])))
+    expect replies.all(reply => reply.json_at("recorded") == "true")
+
+    history = web.get("{path_of(web, "app")}/rejections")
+    expect history.int_at("rejections.size") == 3
+    expect List.filled_by(3, i => history.int_at("rejections.{i}.lines.0.inside")).sorted()
+      == [0, 1, 2]
   })
 }
 
@@ -676,7 +743,33 @@ test "whatever fails, a verdict that was given is kept, and a retry works" with 
   })
 }
 
-// A customer is a host. The next three tests find each route by themselves.
+test "whatever fails, a removal is whole or not at all, and a registration is kept" with scenarios {
+  with_server(() => {
+    web = host_with_pod(log_in(), "web")
+    expect propose(web, "app", []).status() == 422
+    expect propose(web, "app", [(0, 0, 10)]).status() == 200
+    path = path_of(web, "app")
+    (removed, registered) = simulate(() => (web.delete(path), register(web, "job", "pod")))
+    power_loss()
+    start([])
+
+    if registered.end is :status(201) {
+      expect web.get(path_of(web, "job")).text_at("parent") == "pod"
+    }
+
+    is_kept = web.get(path).status() == 200
+    if is_kept {
+      expect removed.end is not :status(204)
+      expect web.get(path).json_at("uid_map") == lines_json([(0, 0, 10)])
+    } else {
+      expect register(web, "app", "pod").status() == 201
+    }
+
+    expect web.get("{path}/rejections").int_at("rejections.size") == if is_kept { 1 } else { 0 }
+  })
+}
+
+// A customer is a host. The tests below find each route by themselves.
 fn set_up_customer(name: Str) -> Customer {
   operator = log_in()
   host = host_with_pod(operator, name)
