@@ -11,6 +11,16 @@ pub type EditedRow =
   | rejection(Text, Int, RejectedProposal?)
 
 fn State.edit_row(edit self, change: RowEdit) {
+  // Every other host has the same namespaces, and its quotas count the same rows.
+  claim every host: Text, name: Text {
+    if host != change.host {
+      identical(@namespaces.row((host, name)), (old @namespaces).row((host, name)))
+        and @namespaces.count_in(:under(host)) == (old @namespaces).count_in(:under(host))
+        and @rejections.count_in(:under((host, name)))
+          == (old @rejections).count_in(:under((host, name)))
+    }
+  }
+
   match change.row {
     :host(some(row)) => @hosts.put(change.host, row)
     :host(none) => @hosts.remove(change.host)
@@ -37,18 +47,6 @@ inline fn answers_alike<T>(
   if change.host == host { return proof_only(true) }
   var unedited = copy state
   state.edit_row(change)
-
-  // The host has the same namespaces in both, and its quotas count the same rows.
-  prove every name: Text {
-    identical(state.namespaces.row((host, name)), unedited.namespaces.row((host, name)))
-  }
-
-  prove every name: Text {
-    state.rejections.count_in(:under((host, name)))
-      == unedited.rejections.count_in(:under((host, name)))
-  }
-
-  prove state.namespaces.count_in(:under(host)) == unedited.namespaces.count_in(:under(host))
 
   // allow(lost-edit): only the answer is wanted.
   before = answer(() => call(edit unedited))
