@@ -305,6 +305,7 @@ pub fn State.namespace(self, by: Reader, name: Name) -> Frozen<Namespace> {
 // Returns all of a host's namespaces, in the order of their names.
 pub fn State.tree(self, by: Reader) -> List<(Text, Frozen<Namespace>)> {
   claim succeeds == @hosts.has(by.host)
+  claim if succeeds { result.size == @namespaces.count_in(:under(by.host)) }
   claim if succeeds {
     every (name, namespace) in result {
       identical(@namespaces.row((by.host, name)), some(namespace))
@@ -461,6 +462,7 @@ fn State.record(edit self, by: Writer, name: Name, take proposal: RejectedPropos
 // Oldest first.
 pub fn State.rejections_of(self, by: Reader, name: Name) -> List<RejectedProposal> {
   claim succeeds == (@hosts.has(by.host) and @namespaces.has((by.host, name)))
+  claim if succeeds { result.size == @rejections.count_in(:under((by.host, name))) }
   claim if succeeds {
     every proposal in result {
       any at: Int { @rejections.row((by.host, name, at)) == proposal }
