@@ -79,14 +79,14 @@ Proved, given that the library's store works as it says:
   maps never change. The store also checks these rules at each change.
 - A proposal for a registered namespace is accepted exactly when no reason in the table above
   applies, and the lines that are stored are the ones that were judged.
-- The judge's reason for a rejection is the first in that table that's true. A line that it blames
-  is the first at fault, and for an overlap it names the first line that's overlapped.
-- A rejection's `error`, `line`, `other_line` and `id` are the ones for that reason.
+- A rejection's `error` is the first in that table that applies. Its `line` is the first at fault,
+  and its `other_line` and `id` are as the table says.
 - A rejected proposal is saved with its kind, its lines, its time and the reason that it was given,
   exactly when its namespace has fewer than 100. Whatever requests are sent, a registered
-  namespace's history only grows.
-- A namespace is registered exactly when its parent is known, its name is free and the host has room.
-  It starts with no maps and no history.
+  namespace's history only grows, and each entry has the time it was judged. The store checks those
+  two rules at each change as well.
+- A namespace is registered exactly when its parent is known, its name is free and the host has
+  room. It starts with no maps and no history.
 - A namespace is removed exactly when it's registered, isn't the root and has no children. Its maps
   and its whole history go with it.
 - A registration, a proposal or a removal leaves every other namespace, history and host as it was.
@@ -100,10 +100,17 @@ Proved, given that the library's store works as it says:
   host's keys, and the right to read it to those, auditors and operators. Only auditors and
   operators may list the hosts.
 
+Those that say "whatever requests are sent" cover every route, starting from an empty store. The
+others stop at the functions that the routes call, and say nothing of a call that panics.
+
 Only tested:
-- Reading a request, and a reply's status, words and JSON.
-- Logging in, making and revoking keys, and that each route asks for the right that it needs.
-- That verdicts outlast crashes, power losses and a bad disk, and that racing requests agree.
+- That each route reads its request, passes it to the right function and sends that answer, and that
+  no request causes a panic.
+- A reply's status and JSON, and each rejection's message, word for word.
+- That no route's reply tells a host about another, or that it exists.
+- Logging in and out, and making and revoking keys.
+- That verdicts, registrations and removals outlast crashes, power losses and a bad disk, and that
+  racing requests agree.
 - That a tree which changes during a download is sent as it was at the start.
 - The history's JSON, the tree document and its compression, and the largest sizes.
 
