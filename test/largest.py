@@ -1,67 +1,23 @@
 #!/usr/bin/env python3
 """Runs the built server at its limits: the longest maps, a full history and a full tree.
 
-The server's path is in PROGRAM, and its port in PORT. FULL_MAPS sets how many namespaces get two
-maps of 340 lines.
+FULL_MAPS sets how many namespaces get two maps of 340 lines.
 """
-import gzip
-import http.client
 import json
 import os
-import subprocess
 import time
-from concurrent.futures import ThreadPoolExecutor
+
+from harness import (
+    Client, in_parallel, log_in, new_auditor_key, new_host_key, start, wait_until_ready
+)
 
 MAX_NAMESPACES = 100_000
 MAX_BODY = 65_536
 FULL_MAPS = int(os.environ.get("FULL_MAPS", 500))
-CLIENTS = 32
-LOGIN = {"name": "olga", "password": "correct horse battery"}
 NAMESPACES = "/hosts/web/namespaces"
 
 # These end at 2^32, and have the most digits. In reverse order, they take the longest to judge.
 LONGEST = [{"inside": 2**32 - i, "outside": 2**32 - i, "length": 1} for i in range(1, 341)]
-
-
-class Client:
-    def __init__(self, token=None):
-        self.connection = http.client.HTTPConnection("127.0.0.1", os.environ["PORT"], timeout=120)
-        self.headers = {"content-type": "application/json", "accept-encoding": "gzip"}
-        if token:
-            self.headers["authorization"] = f"Bearer {token}"
-
-    def call(self, status, method, path, body=None):
-        content = None if body is None else json.dumps(body).encode()
-        self.connection.request(method, path, content, self.headers)
-        reply = self.connection.getresponse()
-        content = reply.read()
-        assert reply.status == status, (method, path, reply.status, content[:200])
-        if path.endswith("/tree"):
-            assert reply.getheader("content-encoding") == "gzip"
-            content = gzip.decompress(content)
-        return json.loads(content) if content else None
-
-
-def start():
-    settings = {"OPERATOR_NAME": LOGIN["name"], "OPERATOR_PASSWORD": LOGIN["password"]}
-    with open("server.log", "a") as log:
-        return subprocess.Popen(
-            [os.environ["PROGRAM"]], env=os.environ | settings, stdout=subprocess.PIPE, stderr=log
-        )
-
-
-def wait_until_ready(server):
-    assert server.stdout.readline(), "the server didn't start"
-
-
-def in_parallel(key, numbers, action):
-    def work(first):
-        client = Client(key)
-        for number in numbers[first::CLIENTS]:
-            action(client, number)
-
-    with ThreadPoolExecutor(CLIENTS) as pool:
-        list(pool.map(work, range(CLIENTS)))
 
 
 def name_of(number):
@@ -121,10 +77,8 @@ def main():
     server = start()
     try:
         wait_until_ready(server)
-        operator = Client(Client().call(200, "POST", "/login", LOGIN)["token"])
-        operator.call(201, "POST", "/hosts", {"name": "web"})
-        host_key = operator.call(201, "POST", "/hosts/web/keys", {"label": "web"})["key"]
-        auditor_key = operator.call(201, "POST", "/auditor-keys", {"label": "audit"})["key"]
+        operator = log_in()
+        host_key, auditor_key = new_host_key(operator, "web"), new_auditor_key(operator)
         timed(fill_tree, host_key)
         timed(fill_history, host_key)
 

@@ -1,0 +1,67 @@
+"""Starts and calls the built server, for the scripts beside this file.
+
+The server's path is in PROGRAM, and its port in PORT.
+"""
+import gzip
+import http.client
+import json
+import os
+import subprocess
+from concurrent.futures import ThreadPoolExecutor
+
+CLIENTS = 32
+LOGIN = {"name": "olga", "password": "correct horse battery"}
+
+
+class Client:
+    def __init__(self, token=None):
+        self.connection = http.client.HTTPConnection("127.0.0.1", os.environ["PORT"], timeout=120)
+        self.headers = {"content-type": "application/json", "accept-encoding": "gzip"}
+        if token:
+            self.headers["authorization"] = f"Bearer {token}"
+
+    def call(self, status, method, path, body=None):
+        content = None if body is None else json.dumps(body).encode()
+        self.connection.request(method, path, content, self.headers)
+        reply = self.connection.getresponse()
+        content = reply.read()
+        assert reply.status == status, (method, path, reply.status, content[:200])
+        if path.endswith("/tree"):
+            assert reply.getheader("content-encoding") == "gzip"
+            content = gzip.decompress(content)
+        return json.loads(content) if content else None
+
+
+def start(**settings):
+    settings |= {"OPERATOR_NAME": LOGIN["name"], "OPERATOR_PASSWORD": LOGIN["password"]}
+    with open("server.log", "a") as log:
+        return subprocess.Popen(
+            [os.environ["PROGRAM"]], env=os.environ | settings, stdout=subprocess.PIPE, stderr=log
+        )
+
+
+def wait_until_ready(server):
+    assert server.stdout.readline(), "the server didn't start"
+
+
+def in_parallel(key, numbers, action):
+    def work(first):
+        client = Client(key)
+        for number in numbers[first::CLIENTS]:
+            action(client, number)
+
+    with ThreadPoolExecutor(CLIENTS) as pool:
+        list(pool.map(work, range(CLIENTS)))
+
+
+def log_in():
+    return Client(Client().call(200, "POST", "/login", LOGIN)["token"])
+
+
+def new_host_key(operator, host):
+    operator.call(201, "POST", "/hosts", {"name": host})
+    return operator.call(201, "POST", f"/hosts/{host}/keys", {"label": host})["key"]
+
+
+def new_auditor_key(operator):
+    return operator.call(201, "POST", "/auditor-keys", {"label": "audit"})["key"]
