@@ -5,9 +5,9 @@ The server's path is in PROGRAM, and its port in PORT.
 import gzip
 import http.client
 import json
+import multiprocessing
 import os
 import subprocess
-from concurrent.futures import ThreadPoolExecutor
 
 CLIENTS = 32
 LOGIN = {"name": "olga", "password": "correct horse battery"}
@@ -44,14 +44,16 @@ def wait_until_ready(server):
     assert server.stdout.readline(), "the server didn't start"
 
 
-def in_parallel(key, numbers, action):
-    def work(first):
-        client = Client(key)
-        for number in numbers[first::CLIENTS]:
-            action(client, number)
+def call_each(key, numbers, action):
+    client = Client(key)
+    for number in numbers:
+        action(client, number)
 
-    with ThreadPoolExecutor(CLIENTS) as pool:
-        list(pool.map(work, range(CLIENTS)))
+
+# The clients are processes, since Python's threads would take turns.
+def in_parallel(key, numbers, action):
+    with multiprocessing.Pool(CLIENTS) as pool:
+        pool.starmap(call_each, [(key, numbers[at::CLIENTS], action) for at in range(CLIENTS)])
 
 
 def log_in():
@@ -60,7 +62,7 @@ def log_in():
 
 def new_host_key(operator, host):
     operator.call(201, "POST", "/hosts", {"name": host})
-    return operator.call(201, "POST", f"/hosts/{host}/keys", {"label": host})["key"]
+    return operator.call(201, "POST", f"/hosts/{host}/keys", {"label": "host"})["key"]
 
 
 def new_auditor_key(operator):

@@ -4,6 +4,7 @@
 FULL_MAPS sets how many namespaces get two maps of 340 lines.
 """
 import json
+import multiprocessing
 import os
 import time
 
@@ -14,7 +15,10 @@ from harness import (
 MAX_NAMESPACES = 100_000
 MAX_BODY = 65_536
 FULL_MAPS = int(os.environ.get("FULL_MAPS", 500))
-NAMESPACES = "/hosts/web/namespaces"
+AUDITORS = 8
+RESTARTS = 2
+HOST = "h" * 255
+NAMESPACES = f"/hosts/{HOST}/namespaces"
 
 # These end at 2^32, and have the most digits. In reverse order, they take the longest to judge.
 LONGEST = [{"inside": 2**32 - i, "outside": 2**32 - i, "length": 1} for i in range(1, 341)]
@@ -59,12 +63,24 @@ def fill_history(key):
 
 
 def check_tree(key):
-    tree = Client(key).call(200, "GET", "/hosts/web/tree")["namespaces"]
+    tree = Client(key).call(200, "GET", f"/hosts/{HOST}/tree")["namespaces"]
     names = [name_of(number) for number in range(MAX_NAMESPACES - 2)] + ["extra", "root"]
     assert [namespace["name"] for namespace in tree] == names
     for number, namespace in enumerate(tree[:-1]):
         expected = LONGEST if number < FULL_MAPS else None
         assert namespace["uid_map"] == expected and namespace["gid_map"] == expected, number
+
+
+def audit(key):
+    check_tree(key)
+    assert len(Client(key).call(200, "GET", f"{NAMESPACES}/extra/rejections")["rejections"]) == 100
+
+
+# These are the two reads whose work grows with the data. Each takes longest just after a start, and
+# beside others.
+def audit_at_once(keys):
+    with multiprocessing.Pool(len(keys)) as pool:
+        pool.map(audit, keys)
 
 
 def timed(step, argument):
@@ -78,16 +94,18 @@ def main():
     try:
         wait_until_ready(server)
         operator = log_in()
-        host_key, auditor_key = new_host_key(operator, "web"), new_auditor_key(operator)
+        host_key = new_host_key(operator, HOST)
+        auditor_keys = [new_auditor_key(operator) for _ in range(AUDITORS)]
         timed(fill_tree, host_key)
         timed(fill_history, host_key)
 
         # Everything is really on the disk.
-        server.kill()
-        server.wait()
-        server = start()
-        timed(wait_until_ready, server)
-        timed(check_tree, auditor_key)
+        for _ in range(RESTARTS):
+            server.kill()
+            server.wait()
+            server = start()
+            timed(wait_until_ready, server)
+            timed(audit_at_once, auditor_keys)
 
         server.terminate()
         assert server.wait(30) == 0, "the server didn't stop cleanly"
@@ -95,4 +113,5 @@ def main():
         server.kill()
 
 
-main()
+if __name__ == "__main__":
+    main()
