@@ -7,8 +7,12 @@ import ./access
 import ./namespaces
 import ./state { database, Name }
 
+// Listing a full tree's rows takes about the 250 ms that a stream usually gets between two writes.
+// Other requests are served meanwhile.
+const options = http.Options { ..access.with_keys, cpu: 10s }
+
 pub fn add_routes(edit router: http.Router<Text>) {
-  router.with(access.with_keys, group => group.stream("GET /hosts/:host/tree", send_tree))
+  router.with(options, group => group.stream("GET /hosts/:host/tree", send_tree))
 }
 
 // The document can run to gigabytes, so it's written and compressed as the client reads it. It's a
