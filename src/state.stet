@@ -49,7 +49,23 @@ pub type Refusal = already_written | parent_has_no_map | bad_map(Rejection)
 
 const max_rejections_per_namespace = 100
 
+// All hosts' rows are in the same memory, so each host's histories are limited as a whole too. A
+// long proposal may fill a request's body, which is about 1,800 lines, so few of those are kept.
+const max_rejections_per_host = 100_000
+const max_long_rejections_per_host = 1_000
+const max_short_lines = 10
+
 pub data RejectedProposal { kind: Kind, lines: List<Line>, refusal: Refusal, proposed_at: Moment }
+
+fn RejectedProposal.is_long(self) -> Bool { @lines.size > max_short_lines }
+
+pub data RejectionIndexes { long_by_host: store.Index<Text> }
+
+pub RejectionIndexes is store.Indexes<(Text, Text, Int), RejectedProposal> {
+  fn add_keys(edit self, key: (Text, Text, Int), proposal: RejectedProposal) {
+    if proposal.is_long() { @long_by_host.add(key.0) }
+  }
+}
 
 // The tables are private, so other modules reach them only through the methods below.
 pub type State {
@@ -58,7 +74,8 @@ pub type State {
   namespaces: store.Table<(Text, Text), Frozen<Namespace>, store.InMemory, NamespaceIndexes> =
     store.Table(),
   // By host, namespace, and position in that namespace's history.
-  rejections: store.Table<(Text, Text, Int), RejectedProposal> = store.Table(),
+  rejections: store.Table<(Text, Text, Int), RejectedProposal, store.InMemory, RejectionIndexes> =
+    store.Table(),
 }
 
 pub State is store.Tables
@@ -131,6 +148,25 @@ pub State is saved_state.Stored {
 
     kept_dated_now = tx.keeps_rule("a rejected proposal has the time it was judged", dated_now)
     proved require kept_dated_now
+
+    // Whatever a host adds has to be counted here, or it could leave no memory for the others.
+    has_few_namespaces = namespaces.all_changes(before.namespaces, ((host, name), old_row, row) => {
+      is_added_by_host = old_row is none and row is not none and name != root_name
+      not is_added_by_host or namespaces.count_under(host) <= max_namespaces_per_host
+    })
+
+    has_few_rejections = rejections.all_changes(before.rejections, ((host, _, _), _, row) => {
+      proposal = row else return true
+      long_count = rejections.count_by(it => it.long_by_host, host)
+      rejections.count_under(host) <= max_rejections_per_host
+        and (not proposal.is_long() or long_count <= max_long_rejections_per_host)
+    })
+
+    kept_within_share = tx.keeps_rule(
+      "a host stores no more than its share",
+      has_few_namespaces and has_few_rejections,
+    )
+    proved require kept_within_share
 
     // The rules above look at the rows that changed. This is about all of them.
     if not tx.skips_proof {

@@ -101,3 +101,26 @@ test "a rejected proposal has the time it was judged" {
   expect broken_rule(state => state.rejections.put(("web", "app", 1), misdated))
     == "a rejected proposal has the time it was judged"
 }
+
+fn proposal_of(line_count: Size) -> RejectedProposal {
+  lines = List.filled(line_count, Line { inside: 0, outside: 0, length: 1 })
+  RejectedProposal { ..empty_proposal(), lines }
+}
+
+// Each edit takes the example to one limit, or just past it.
+test "a host stores no more than its share" {
+  excess = each(0, 1)
+  expected = if excess > 0 { some("a host stores no more than its share") } else { none }
+  expect broken_rule(state => {
+    for i in 3..100_000 + excess { state.set("n{i}", Namespace { parent: "root" }) }
+  }) == expected
+
+  expect broken_rule(state => {
+    for at in 1..100_000 + excess { state.rejections.put(("web", "pod", at), empty_proposal()) }
+  }) == expected
+
+  expect broken_rule(state => {
+    state.rejections.put(("web", "app", 1), proposal_of(10 + excess))
+    for at in 0..1_000 { state.rejections.put(("web", "pod", at), proposal_of(11)) }
+  }) == expected
+}
