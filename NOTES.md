@@ -22,6 +22,7 @@
 6. Once a host is told that a map is accepted, that map is kept unchanged for as long as its
    namespace is registered.
 7. Only a host's own key can change its tree, and no other host can see it.
+8. A host stores no more than its share: the limits below on its namespaces and rejected proposals.
 
 ## Other rules
 - A name has 1 to 255 ASCII letters, digits, dots, dashes and underscores, doesn't start with a dot,
@@ -31,7 +32,8 @@
 - A tree may be of any depth. A host has at most 100,000 namespaces at once, counting its root.
 - Removing a namespace also removes its maps and its rejected proposals, and frees its name. So an
   auditor sees what's registered now, and not what once was.
-- A namespace's first 100 rejected proposals are kept. Later ones are judged as usual, and their
+- A namespace's first 100 rejected proposals are kept, while the host has room. It has room for
+  100,000 in all, of which 1,000 may have over ten lines. Others are judged as usual, and their
   replies say `"recorded":false`.
 - A proposal ignores `idempotency-key`, so a rejected one that's sent again is recorded again.
 - A request that isn't a proposal for a registered namespace gets no verdict, and isn't recorded: 404

@@ -82,9 +82,12 @@ Proved, given that the library's store works as it says:
 - A rejection's `error` is the first in that table that applies. Its `line` is the first at fault,
   and its `other_line` and `id` are as the table says.
 - A rejected proposal is saved with its kind, its lines, its time and the reason that it was given,
-  exactly when its namespace has fewer than 100. Whatever requests are sent, a registered
-  namespace's history only grows, and each entry has the time it was judged. The store checks those
-  two rules at each change as well.
+  exactly when its namespace has fewer than 100 and its host has room. Whatever requests are sent, a
+  registered namespace's history only grows, and each entry has the time it was judged. The store
+  checks those two rules at each change as well.
+- Whatever requests are sent, no change takes a host past NOTES.md's limits on its namespaces and
+  its rejected proposals. The store checks that too. That each long proposal is counted as one is
+  only tested.
 - A namespace is registered exactly when its parent is known, its name is free and the host has
   room. It starts with no maps and no history.
 - A namespace is removed exactly when it's registered, isn't the root and has no children. Its maps

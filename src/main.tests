@@ -535,6 +535,33 @@ test "a full history says so, and proposals are still judged" with scenarios {
   })
 }
 
+test "a host's histories hold 1,000 long proposals, and a removal makes room" with scenarios {
+  set_time_limit(120s)
+  with_server(() => {
+    operator = log_in()
+    (web, db) = (host_with_pod(operator, "web"), host_with_pod(operator, "db"))
+    long = List.filled(11, (0, 0, 1))
+    for i in 0..10 {
+      expect register(web, "bad-{i}", "root").status() == 201
+      for _ in 0..100 {
+        expect propose(web, "bad-{i}", long).json_at("recorded") == "true"
+      }
+    }
+
+    extra = propose(web, "app", long)
+    expect extra.text_at("error") == "inside_overlap" and extra.json_at("recorded") == "false"
+    expect propose(web, "app", long[..10]).json_at("recorded") == "true"
+    expect propose(db, "app", long).json_at("recorded") == "true"
+    expect propose(web, "app", List.filled_by(11, i => (Int(i), Int(i), 1))).status() == 200
+
+    kill()
+    start([])
+    expect propose(web, "app", long).json_at("recorded") == "false"
+    expect web.delete(path_of(web, "bad-0")).status() == 204
+    expect propose(web, "app", long).json_at("recorded") == "true"
+  })
+}
+
 test "a rejected proposal is recorded each time, whatever its idempotency key" with scenarios {
   with_server(() => {
     web = host_with_pod(log_in(), "web").with_header("idempotency-key", "the-same-key-each-time")

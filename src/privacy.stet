@@ -18,6 +18,9 @@ fn State.edit_row(edit self, change: RowEdit) {
         and @namespaces.count_in(:under(host)) == (old @namespaces).count_in(:under(host))
         and @rejections.count_in(:under((host, name)))
           == (old @rejections).count_in(:under((host, name)))
+        and @rejections.count_in(:under(host)) == (old @rejections).count_in(:under(host))
+        and @rejections.count_by(it => it.long_by_host, host)
+          == (old @rejections).count_by(it => it.long_by_host, host)
     }
   }
 

@@ -387,7 +387,7 @@ pub fn State.propose(
   spec position = (old @rejections).count_in(:under((by.host, name)))
   claim if succeeds and result is :rejected(refusal, is_recorded) {
     is_true_verdict(refusal, old self, by.host, name, kind, lines)
-      and is_recorded == (position < 100)
+      and is_recorded == (position < 100 and (old self).has_share_left(by.host, lines))
       and if is_recorded {
         @rejections.row((by.host, name, position)) is some(saved)
           and saved.kind == kind
@@ -486,13 +486,24 @@ spec fn is_true_verdict(
 
 // ## Rejected proposals
 
-// Returns false if the namespace's history is full. The oldest rows aren't dropped to make room, so
-// a host that keeps retrying doesn't push its first attempts out of the auditors' sight.
+// Returns false if there's no room, in the namespace's history or in the host's share. The oldest
+// rows aren't dropped to make room, so a host that keeps retrying doesn't push its first attempts
+// out of the auditors' sight.
 fn State.record(edit self, by: Writer, name: Name, take proposal: RejectedProposal) -> Bool {
   position = @rejections.count_under((by.host, name))
   if position >= max_rejections_per_namespace { return false }
+  if @rejections.count_under(by.host) >= max_rejections_per_host { return false }
+
+  long_count = @rejections.count_by(it => it.long_by_host, by.host)
+  if proposal.is_long() and long_count >= max_long_rejections_per_host { return false }
+
   @rejections.insert((by.host, name, position), proposal)
   true
+}
+
+spec fn State.has_share_left(self, host: Str, lines: [Line]) -> Bool {
+  @rejections.count_in(:under(host)) < 100_000
+    and (lines.size <= 10 or @rejections.count_by(it => it.long_by_host, host) < 1_000)
 }
 
 // Oldest first.
