@@ -1,9 +1,17 @@
 #!/usr/bin/env python3
 """Has one host take all the memory that it can, and expects everyone else to be served."""
-from harness import Client, in_parallel, log_in, new_host_key, start, wait_until_ready
+import os
+import socket
+import time
+from functools import partial
+
+from harness import (
+    Client, in_parallel, log_in, new_auditor_key, new_host_key, start, wait_until_ready
+)
 
 MEMORY = "256M"
 LINE = {"inside": 0, "outside": 0, "length": 1}
+LONG_MAP = {"lines": [{"inside": i, "outside": i, "length": 1} for i in range(340)]}
 
 
 def expect_db_is_served(key, name):
@@ -20,12 +28,42 @@ def fill_history(web, number):
         assert web.call(422, "PUT", path, {"lines": [LINE] * 1_500})["error"] == "too_many_lines"
 
 
+def register(host, client, number):
+    name = f"{number:06}".ljust(255, "x")
+    client.call(201, "POST", f"/hosts/{host}/namespaces", {"name": name, "parent": "root"})
+
+    # These make the document too large for a socket's buffers.
+    if number < 500:
+        client.call(200, "PUT", f"/hosts/{host}/namespaces/{name}/uid_map", LONG_MAP)
+
+
+# Asks for web's tree, and reads none of it.
+def stall_download(key):
+    connection = socket.create_connection(("127.0.0.1", os.environ["PORT"]))
+    headers = f"host: localhost\r\nauthorization: Bearer {key}\r\n"
+    connection.sendall(f"GET /hosts/web/tree HTTP/1.1\r\n{headers}\r\n".encode())
+    time.sleep(0.02)
+    return connection
+
+
 def main():
     server = start(STET_MEMORY=MEMORY)
     try:
         wait_until_ready(server)
         operator = log_in()
         web_key, db_key = new_host_key(operator, "web"), new_host_key(operator, "db")
+        auditor_key = new_auditor_key(operator)
+        in_parallel(web_key, range(4_000), partial(register, "web"))
+        in_parallel(db_key, range(20_000), partial(register, "db"))
+
+        # These downloads would hold over 300 MB.
+        downloads = [stall_download(web_key) for _ in range(200)]
+        auditor = Client(auditor_key)
+        assert len(auditor.call(200, "GET", "/hosts/db/tree")["namespaces"]) == 20_001
+        assert len(auditor.call(200, "GET", "/hosts/web/tree")["namespaces"]) == 4_001
+        expect_db_is_served(db_key, "during-downloads")
+        for download in downloads:
+            download.close()
 
         # These lines would take 230 MB.
         in_parallel(web_key, range(64), fill_history)
