@@ -22,7 +22,8 @@
 6. Once a host is told that a map is accepted, that map is kept unchanged for as long as its
    namespace is registered.
 7. Only a host's own key can change its tree, and no other host can see it.
-8. A host stores no more than its share: the limits below on its namespaces and rejected proposals.
+8. A host takes no more than its share: the limits below on its namespaces, rejected proposals and
+   downloads.
 
 ## Other rules
 - A name has 1 to 255 ASCII letters, digits, dots, dashes and underscores, doesn't start with a dot,
@@ -41,6 +42,8 @@
   when a number isn't a 64-bit integer.
 - Registering a name that's in use gets 409, even under the same parent.
 - An auditor's key reads every host's tree. A host that names another host gets 404.
+- A host, an auditor's key or an operator has at most four downloads of one tree at once. Another
+  waits up to 10 seconds for its turn, and then gets 429 `too_many_downloads`.
 - Each host has at most 100 keys, and so do the auditors together. A key works until it's revoked,
   even if the operator who made it changes their password. Revoking it also stops a proposal
   that's still arriving, and breaks off a download within about 30 seconds.

@@ -114,6 +114,9 @@ Only tested:
 - Logging in and out, and making and revoking keys.
 - That verdicts, registrations and removals outlast crashes, power losses and a bad disk, and that
   racing requests agree.
+- That a caller gets four downloads of a tree at once. It's only proved that each download goes
+  through a limit.
+- That others are still served while a host floods the server with bad maps or stalled downloads.
 - That a tree which changes during a download is sent as it was at the start.
 - The history's JSON, the tree document and its compression, and the largest sizes.
 

@@ -29,6 +29,11 @@ fn identify(signed_in: SignedIn<Text>) -> Caller {
   :host(team.strip_prefix(host_team_prefix) else panic("a key is for a host or for auditors"))
 }
 
+// Whom a request counts against. A host's keys share its limits, but each auditor has their own.
+pub fn account_of(signed_in: SignedIn<Text>) -> Text {
+  if identify(signed_in) is :host(name) { host_team(name) } else { signed_in.id }
+}
+
 // The claims below spell out the role and the teams, so that they share no mistake with `identify`.
 // A team's name is stored with its keys, so it can't change.
 

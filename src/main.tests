@@ -688,18 +688,18 @@ fn host_with_large_tree(operator: TestClient, name: Str) -> TestClient {
   host
 }
 
-// Asks for a host's own tree on a connection that has its name, and reads nothing yet. So the
-// server has to stop partway, once 64 KB is unread.
-fn begin_download(host: TestClient) {
-  headers = host.headers.map(((name, value)) => "{name}: {value}\r\n").join("")
-  request = "GET /hosts/{host.name}/tree HTTP/1.1\r\nhost: localhost\r\nconnection: close\r\n"
-  expect write_bytes_until(host.name, "{request}{headers}\r\n", 0s, _ => true).body == ""
+// Asks for web's tree on the connection with this name, and reads nothing yet. So the server has to
+// stop partway, once 64 KB is unread.
+fn begin_download(client: TestClient, connection: Str) {
+  headers = client.headers.map(((name, value)) => "{name}: {value}\r\n").join("")
+  request = "GET /hosts/web/tree HTTP/1.1\r\nhost: localhost\r\nconnection: close\r\n"
+  expect write_bytes_until(connection, "{request}{headers}\r\n", 0s, _ => true).body == ""
   wait(1s)
 }
 
 // Reads the response, and returns its body.
-fn finish_download(host: TestClient) -> Text {
-  response = write_bytes_until(host.name, "", 30s, reply => reply.is_closed()).body
+fn finish_download(connection: Str) -> Text {
+  response = write_bytes_until(connection, "", 30s, reply => reply.is_closed()).body
   expect response.starts_with("HTTP/1.1 200 ") and response.ends_with("\r\n0\r\n\r\n")
 
   // JSON has no line breaks here, so the lines are a chunk's size and its text by turns.
@@ -716,7 +716,7 @@ test "a tree that changes during a slow download is sent as it was at the start"
   with_server(() => {
     web = host_with_large_tree(log_in(), "web")
     before = web.get("/hosts/web/tree").body
-    begin_download(web)
+    begin_download(web, "slow")
 
     // The changes are on both sides of the point that has been reached, and don't wait for it.
     expect web.delete(path_of(web, "a0")).status() == 204
@@ -725,7 +725,7 @@ test "a tree that changes during a slow download is sent as it was at the start"
     expect register(web, "a00", "pod").status() == 201
     expect register(web, "worker", "a00").status() == 201
     wait(40s)
-    expect finish_download(web) == before
+    expect finish_download("slow") == before
 
     after = web.get("/hosts/web/tree")
     expect after.text_at("namespaces.0.name") == "a00"
@@ -737,10 +737,65 @@ test "a download breaks off once its key has been revoked" with scenarios {
   with_server(() => {
     operator = log_in()
     web = host_with_large_tree(operator, "web")
-    begin_download(web)
+    begin_download(web, "slow")
     revoke_first_key(operator, web)
     wait(40s)
-    expect write_bytes_until(web.name, "", 30s, reply => reply.is_closed()).end is :truncated
+    expect write_bytes_until("slow", "", 30s, reply => reply.is_closed()).end is :truncated
+  })
+}
+
+test "a host's keys share four downloads at once, and a fifth waits its turn" with scenarios {
+  with_server(() => {
+    operator = log_in()
+    web = host_with_large_tree(operator, "web")
+    spare = holder_of(make_key(operator, "/hosts/web/keys", "spare"))
+    tree = web.get("/hosts/web/tree").body
+    for i in 0..4 { begin_download(web, "slow-{i}") }
+
+    refused = spare.get("/hosts/web/tree")
+    expect refused.status() == 429 and refused.text_at("error") == "too_many_downloads"
+    expect new_auditor(operator).get("/hosts/web/tree").body == tree
+
+    begin_download(spare, "fifth")
+    expect finish_download("slow-3") == tree
+    expect finish_download("fifth") == tree
+
+    // The three that are never read are dropped in the end.
+    wait(2m)
+    for i in 4..8 { begin_download(web, "slow-{i}") }
+    expect finish_download("slow-7") == tree
+  })
+}
+
+test "an auditor's downloads of one tree don't hold up another tree or auditor" with scenarios {
+  with_server(() => {
+    operator = log_in()
+    _ = (host_with_large_tree(operator, "web"), new_host(operator, "db"))
+    (auditor, other) = (new_auditor(operator), new_auditor(operator))
+    for i in 0..4 { begin_download(auditor, "slow-{i}") }
+
+    expect auditor.get("/hosts/web/tree").status() == 429
+    expect other.get("/hosts/web/tree").status() == 200
+    expect tasks.map_index(12, _ => auditor.get("/hosts/db/tree").status()) == List.filled(12, 200)
+  })
+}
+
+test "a key that's revoked while it waits for a download gets none of it" with scenarios {
+  with_server(() => {
+    operator = log_in()
+    web = host_with_large_tree(operator, "web")
+    spare = holder_of(make_key(operator, "/hosts/web/keys", "spare"))
+    for i in 0..4 { begin_download(spare, "slow-{i}") }
+    (waiting, _) = tasks.all(
+      () => web.get("/hosts/web/tree"),
+      () => {
+        wait(2s)
+        revoke_first_key(operator, web)
+        _ = finish_download("slow-0")
+      },
+    )
+
+    expect waiting.status() == 401
   })
 }
 
