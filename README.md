@@ -88,6 +88,7 @@ Proved, given that the library's store works as it says:
 - Whatever requests are sent, no change takes a host past NOTES.md's limits on its namespaces and
   its rejected proposals. The store checks that too. That each long proposal is counted as one is
   only tested.
+- A new host's root has every id, in both of its maps.
 - A namespace is registered exactly when its parent is known, its name is free and the host has
   room. It starts with no maps and no history.
 - A namespace is removed exactly when it's registered, isn't the root and has no children. Its maps

@@ -11,6 +11,13 @@ pub type EditedRow =
   | rejection(Text, Int, RejectedProposal?)
 
 fn State.edit_row(edit self, change: RowEdit) {
+  // The edit is made, or the proofs below would only compare a state with itself.
+  claim match change.row {
+    :host(row) => identical(@hosts.row(change.host), row)
+    :namespace(name, row) => identical(@namespaces.row((change.host, name)), row)
+    :rejection(name, at, row) => identical(@rejections.row((change.host, name, at)), row)
+  }
+
   // Every other host has the same namespaces, and its quotas count the same rows.
   claim every host: Text, name: Text {
     if host != change.host {

@@ -239,6 +239,14 @@ pub fn State.add_host(edit self, name: Name, now: Moment) {
     @hosts.has(name) and @hosts.differs_only_at(old @hosts, name)
   }
 
+  // Every other map is judged against these in the end.
+  claim if succeeds {
+    every kind: Kind {
+      @stored_map(name, "root", kind) is some(map)
+        and map.lines == [Line { inside: 0, outside: 0, length: 1 << 32 }]
+    }
+  }
+
   claim if succeeds { @namespaces.differs_only_at(old @namespaces, (name, "root")) }
   claim identical(@rejections, old @rejections)
   claim if fails { identical(self, old self) }
