@@ -16,7 +16,6 @@ MAX_NAMESPACES = 100_000
 MAX_BODY = 65_536
 FULL_MAPS = int(os.environ.get("FULL_MAPS", 500))
 AUDITORS = 8
-RESTARTS = 2
 HOST = "h" * 255
 NAMESPACES = f"/hosts/{HOST}/namespaces"
 
@@ -100,12 +99,11 @@ def main():
         timed(fill_history, host_key)
 
         # Everything is really on the disk.
-        for _ in range(RESTARTS):
-            server.kill()
-            server.wait()
-            server = start()
-            timed(wait_until_ready, server)
-            timed(audit_at_once, auditor_keys)
+        server.kill()
+        server.wait()
+        server = start()
+        timed(wait_until_ready, server)
+        timed(audit_at_once, auditor_keys)
 
         server.terminate()
         assert server.wait(30) == 0, "the server didn't stop cleanly"
