@@ -10,6 +10,12 @@
    more, usually 4,096 bytes, which 340 lines of large numbers exceed.
 4. **May an accepted map be replaced?** Here it may not, as in Linux. A narrower map could leave
    the children's accepted maps outside it.
+5. **Should a host's accepted maps have a limit in all?** Here they don't, since a limit would refuse
+   maps that the spec allows. So one host can store about 2 GB of them, and on a smaller server,
+   other hosts then get 507. Only a key of that host can remove them.
+6. **Should it be possible to remove an operator?** Here it isn't. Changing `OPERATOR_NAME` adds
+   another, and the first can still log in and make a key for any host. To shut one out, someone who
+   knows their password has to change it.
 
 ## Rules that must always hold
 1. No two lines of an accepted map overlap, on the inside or on the outside.
@@ -39,11 +45,12 @@
 - A proposal ignores `idempotency-key`, so a rejected one that's sent again is recorded again.
 - A request that isn't a proposal for a registered namespace gets no verdict, and isn't recorded: 404
   for an unknown namespace, 413 for a body over 64 KiB, and 400 for a body that can't be read, as
-  when a number isn't a 64-bit integer.
+  when a number isn't a signed 64-bit integer.
 - Registering a name that's in use gets 409, even under the same parent.
+- A `from` that `GET /hosts` never gave out, such as a host's name, gets the first page.
 - An auditor's key reads every host's tree. A host that names another host gets 404.
 - A host, an auditor's key or an operator has at most four downloads of one tree at once. Another
   waits up to 10 seconds for its turn, and then gets 429 `too_many_downloads`.
 - Each host has at most 100 keys, and so do the auditors together. A key works until it's revoked,
   even if the operator who made it changes their password. Revoking it also stops a proposal
-  that's still arriving, and breaks off a download within about 30 seconds.
+  that's still arriving, with a 401 or a 503, and breaks off a download within about 30 seconds.

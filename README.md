@@ -14,6 +14,10 @@ It listens on `HOST` and `PORT` (127.0.0.1:8080), and saves its data in `DATA` (
 deployed, set `HOSTS` to the names that it's called by. The two operator settings add an account the
 first time that its name is seen.
 
+All the data is kept in memory, which `STET_MEMORY` limits. A host with 100,000 namespaces takes
+about 100 MB if its maps are short, and its rejected proposals may take as much again. If every map
+has 340 lines, it takes 2 to 3 GB, and adds about a minute to each start.
+
 The operator logs in, adds a host, and makes keys for it and for an auditor. A key is shown once.
 
     url=http://127.0.0.1:8080
@@ -99,7 +103,8 @@ Proved, given that the library's store works as it says:
 - The rows that are read for a namespace, a tree or a history are those stored for it, with none
   left out and none from another host. Their order is only tested.
 - Nothing in one host's tree or history makes a difference to the verdicts and refusals that another
-  gets about its own. That leaves out timing, and the 507 that all get if the memory or disk is full.
+  gets about its own. That leaves out timing, and the 507 or 503 that all get if the memory or disk
+  is full.
 - Given who the library says that a caller is, the right to change a tree goes to exactly that
   host's keys, and the right to read it to those, auditors and operators. Only auditors and
   operators may list the hosts.
