@@ -469,6 +469,53 @@ test "when several maps are proposed at once, only the stored one is accepted" w
   })
 }
 
+// ## Maps that Linux refuses
+
+fn expect_span(reply: Reply, line: Int, id: Int) {
+  message = "line {line}: its outside range crosses into another line of the parent's at id {id}"
+  expect_rejection(reply, "spans_parent_lines", message, ",\"line\":{line},\"id\":{id}")
+}
+
+test "a range that spans two lines of a rootless parent has to be split" with scenarios {
+  with_server(() => {
+    web = new_host(log_in(), "web")
+    expect register(web, "pod", "root").status() == 201
+    expect register(web, "app", "pod").status() == 201
+    for at, kind in ["uid_map", "gid_map"] {
+      expect propose(web, "pod", [(0, 1_000, 1), (1, 100_000, 65_536)], kind).status() == 200
+      expect_span(propose(web, "app", [(0, 0, 65_536)], kind), line: 1, id: 1)
+
+      history = web.get("{path_of(web, "app")}/rejections")
+      expect history.text_at("rejections.{at}.map") == kind
+      expect history.text_at("rejections.{at}.error") == "spans_parent_lines"
+      expect history.int_at("rejections.{at}.line") == 1
+      expect history.int_at("rejections.{at}.id") == 1
+
+      expect propose(web, "app", [(0, 0, 1), (1, 1, 65_535)], kind).status() == 200
+    }
+  })
+}
+
+test "a range can't span the parent's lines, even if they adjoin on both sides" with scenarios {
+  with_server(() => {
+    web = new_host(log_in(), "web")
+    expect register(web, "pod", "root").status() == 201
+    expect propose(web, "pod", [(10, 100_010, 10), (0, 100_000, 10)]).status() == 200
+    expect register(web, "app", "pod").status() == 201
+
+    expect_span(propose(web, "app", [(0, 0, 2), (2, 5, 10)]), line: 2, id: 10)
+    expect_span(propose(web, "app", [(0, 5, 10), (0, 0, 1)]), line: 1, id: 10)
+    expect_rejection(
+      propose(web, "app", [(0, 5, 20)]),
+      "not_in_parent",
+      "line 1: the parent doesn't map outside id 20",
+      `,"line":1,"id":20`,
+    )
+
+    expect propose(web, "app", [(0, 10, 10)]).status() == 200
+  })
+}
+
 // ## Rejected proposals
 
 test "an auditor sees what was rejected and why, even after a crash" with scenarios {
