@@ -45,6 +45,7 @@ pub fn every_id() -> IdMap {
 pub fn judge(lines: [Line], parent: IdMap) -> Verdict {
   claim (result is :accepted(_)) == is_allowed(lines, parent)
   claim if result is :accepted(map) { map.lines == lines and is_within(map, parent) }
+  claim if result is :accepted(_) { linux_takes(lines, parent) }
   claim if result is :rejected(why) { is_true_rejection(why, lines, parent) }
 
   if lines.is_empty() { return :rejected(:no_lines) }
@@ -93,11 +94,21 @@ fn overlap(start: Int, length: Int, other_start: Int, other_length: Int) -> Bool
   start < other_start + other_length and other_start < start + length
 }
 
-// Returns whether the parent has every id in this map's outside ranges.
-pub fn IdMap.fits_in(self, parent: IdMap) -> Bool {
-  claim result == is_within(self, parent)
+// Returns whether Linux would take this map under the parent's. That isn't a claim on IdMap, since
+// a stored map stays even if it would be rejected today.
+pub fn IdMap.is_writable_under(self, parent: IdMap) -> Bool {
+  claim result == linux_takes(@lines, parent)
+  claim if result { is_within(self, parent) }
 
-  @lines.all(line => parent.first_missing_id(line.outside, line.outside + line.length) is none)
+  @lines.all(line => {
+    parent.end_of_line_with(line.outside) is some(end) and line.outside + line.length <= end
+  })
+}
+
+// Returns the first id past the line whose inside range has `id`, or none if no line's does.
+fn IdMap.end_of_line_with(self, id: Int) -> Int? {
+  line = try @lines.first_where(it => it.inside <= id < it.inside + it.length)
+  line.inside + line.length
 }
 
 // Returns the first id in `start..end` that the namespace with this map doesn't have. The range may
@@ -115,8 +126,7 @@ fn IdMap.first_missing_id(self, start: Int, end: Int) -> Int? {
     invariant start <= id and has_ids(self, start, id)
     decreases end - id
 
-    line = @lines.first_where(it => it.inside <= id < it.inside + it.length) else return id
-    id = line.inside + line.length
+    id = @end_of_line_with(id) else return id
   }
 
   none
@@ -159,6 +169,17 @@ spec fn has_ids(map: IdMap, start: Int, end: Int) -> Bool {
 
 pub spec fn is_within(map: IdMap, parent: IdMap) -> Bool {
   every line in map.lines { has_ids(parent, line.outside, line.outside + line.length) }
+}
+
+spec fn is_in_one_line(line: Line, parent: IdMap) -> Bool {
+  any outer in parent.lines {
+    outer.inside <= line.outside and line.outside + line.length <= outer.inside + outer.length
+  }
+}
+
+// What Linux asks of a map, beyond what every IdMap has.
+spec fn linux_takes(lines: [Line], parent: IdMap) -> Bool {
+  every line in lines { is_in_one_line(line, parent) }
 }
 
 spec fn is_good(line: Line, earlier: [Line], parent: IdMap) -> Bool {

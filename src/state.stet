@@ -112,15 +112,16 @@ pub State is saved_state.Stored {
     kept_no_orphans = tx.keeps_rule("a root or a parent is never removed", no_orphans)
     proved require kept_no_orphans
 
-    within_parent = namespaces.all_changes(before.namespaces, ((host, _), old_row, row) => {
+    // Linux only takes ids that the parent has, so this also keeps each map within its parent's.
+    writable = namespaces.all_changes(before.namespaces, ((host, _), old_row, row) => {
       namespace = row else return true
       parent = namespaces.get((host, namespace.parent else return true)) else return false
       is_unchanged_or_fits(old_row?.uid_map, namespace.uid_map, parent.uid_map)
         and is_unchanged_or_fits(old_row?.gid_map, namespace.gid_map, parent.gid_map)
     })
 
-    kept_within_parent = tx.keeps_rule("a new map lies within the parent's", within_parent)
-    proved require kept_within_parent
+    kept_writable = tx.keeps_rule("Linux would take a new map under the parent's", writable)
+    proved require kept_writable
 
     // Without this, a parent could be narrowed after its children had been judged.
     written_once = namespaces.all_changes(before.namespaces, (_, old_row, row) => {
@@ -228,7 +229,7 @@ spec fn State.differs_only_in(self, was: State, host: Str, name: Str) -> Bool {
 }
 
 fn is_unchanged_or_fits(was: IdMap?, now: IdMap?, parent_map: IdMap?) -> Bool {
-  now == was or (now is some(map) and parent_map is some(bounds) and map.fits_in(bounds))
+  now == was or (now is some(map) and parent_map is some(bounds) and map.is_writable_under(bounds))
 }
 
 // ## Hosts
