@@ -30,8 +30,9 @@ pub type Fault =
   | no_length
   | negative_start(Side)
   | past_last_id(Side)
-  | overlap(Side, Size)  // with the earlier line at this index
-  | not_in_parent(Int)   // the first outside id that the parent doesn't have
+  | overlap(Side, Size)      // with the earlier line at this index
+  | not_in_parent(Int)       // the first outside id that the parent doesn't have
+  | spans_parent_lines(Int)  // the first outside id past the parent's line in which it starts
 
 pub type Rejection = no_lines | too_many_lines | bad_line(Size, Fault)  // by index
 
@@ -84,7 +85,14 @@ fn find_fault(line: Line, earlier: [Line], parent: IdMap) -> Fault? {
     }
   }
 
-  :not_in_parent(try parent.first_missing_id(line.outside, line.outside + line.length))
+  outside_end = line.outside + line.length
+  if parent.first_missing_id(line.outside, outside_end) is some(id) { return :not_in_parent(id) }
+
+  if parent.end_of_line_with(line.outside) is some(end) and end < outside_end {
+    return :spans_parent_lines(end)
+  }
+
+  none
 }
 
 fn overlap(start: Int, length: Int, other_start: Int, other_length: Int) -> Bool {
@@ -185,7 +193,7 @@ spec fn linux_takes(lines: [Line], parent: IdMap) -> Bool {
 spec fn is_good(line: Line, earlier: [Line], parent: IdMap) -> Bool {
   is_in_range(line)
     and every other in earlier { are_apart(line, other) }
-    and has_ids(parent, line.outside, line.outside + line.length)
+    and is_in_one_line(line, parent)
 }
 
 spec fn are_good_before(end: Int, lines: [Line], parent: IdMap) -> Bool {
@@ -204,6 +212,9 @@ spec fn is_true_fault(fault: Fault, line: Line, earlier: [Line], parent: IdMap) 
     :overlap(side, at) => at < earlier.size and not are_apart_on(side, line, earlier[at])
     :not_in_parent(id) =>
       line.holds(:outside, id) and not has_id(parent, id) and has_ids(parent, line.outside, id)
+    :spans_parent_lines(id) => line.holds(:outside, id) and any outer in parent.lines {
+      outer.holds(:inside, line.outside) and id == outer.inside + outer.length
+    }
   }
 }
 
@@ -218,6 +229,7 @@ spec fn Fault.rank(self) -> Int {
     :overlap(:inside, _) => 6
     :overlap(:outside, _) => 7
     :not_in_parent(_) => 8
+    :spans_parent_lines(_) => 9
   }
 }
 

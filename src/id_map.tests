@@ -69,10 +69,17 @@ test "outside ranges are judged against the parent's inside ranges" {
   expect rejection([(0, 100_000, 1)], parent) == :bad_line(0, :not_in_parent(100_000))
 }
 
-test "a range may span adjacent lines of the parent, but not a gap" {
+test "a range can't span adjacent lines of the parent, and a gap is named first" {
   parent = map_of([(21, 900, 9), (10, 700, 10), (0, 500, 10)])
-  expect rejection([(0, 5, 15)], parent) is none
+  expect rejection([(0, 5, 5), (5, 10, 10)], parent) is none
+  expect rejection([(0, 5, 15)], parent) == :bad_line(0, :spans_parent_lines(10))
+  expect rejection([(0, 9, 2)], parent) == :bad_line(0, :spans_parent_lines(10))
   expect rejection([(0, 5, 20)], parent) == :bad_line(0, :not_in_parent(20))
+}
+
+test "a range over three of the parent's lines is told where the first ends" {
+  parent = map_of([(20, 20, 10), (0, 0, 10), (10, 10, 10)])
+  expect rejection([(0, 5, 20)], parent) == :bad_line(0, :spans_parent_lines(10))
 }
 
 test "the first line that's at fault is the one that's named" {
@@ -113,13 +120,15 @@ test "a line that overlaps several names the first that was sent" {
 type SmallId = Int where 0 <= it <= 24
 type SmallLength = Int where 1 <= it <= 6
 
-// Returns the index of the first line that uses an id twice, or an id that the parent lacks.
-fn first_bad_line(lines: [Line], parent_ids: Set<Int>) -> Int? {
+// Returns the index of the first line that uses an id twice, an id that the parent lacks, or ids
+// from two of the parent's lines. `line_of` gives each of the parent's ids the index of its line.
+fn first_bad_line(lines: [Line], line_of: Map<Int, Int>) -> Int? {
   var inside = Set<Int>(), outside = Set<Int>()
   for at, line in lines {
     for step in 0..line.length {
       (own_id, parent_id) = (line.inside + step, line.outside + step)
-      if inside.has(own_id) or outside.has(parent_id) or not parent_ids.has(parent_id) { return at }
+      if inside.has(own_id) or outside.has(parent_id) or not line_of.has(parent_id) { return at }
+      if line_of.get(parent_id) != line_of.get(line.outside) { return at }
       inside.add(own_id)
       outside.add(parent_id)
     }
@@ -128,12 +137,22 @@ fn first_bad_line(lines: [Line], parent_ids: Set<Int>) -> Int? {
   none
 }
 
-test "the judge agrees with the model" (rows: List<(SmallId, SmallId, SmallLength)>, gap: SmallId) {
-  parent_ids = List.filled_by(30, i => 29 - i).filter(id => id != gap)
-  parent = map_of(parent_ids.map(id => (id, id + 100, 1)))
+// The parent has the ids up to 29 but for `gap`, in lines of up to `width + 1`, last first.
+test "the judge agrees with the model" (
+  rows: List<(SmallId, SmallId, SmallLength)>,
+  gap: SmallId,
+  width: SmallId,
+) {
+  ids = List.filled_by(30, id => Int(id)).filter(id => id != gap)
+  var parent_rows = List<(Int, Int, Int)>(), line_of = Map<Int, Int>()
+  for run in ids.chunks_by(id => (id / (width + 1), id < gap)) {
+    for id in run { line_of[id] = parent_rows.size }
+    parent_rows.push((run[0], run[0] + 100, run.size))
+  }
+
   lines = rows.first_items(340).map(((inside, outside, length)) => Line { inside, outside, length })
-  expected = first_bad_line(lines, Set.of(parent_ids))
-  match judge(lines, parent) {
+  expected = first_bad_line(lines, line_of)
+  match judge(lines, map_of(parent_rows.reversed())) {
     :accepted(_) => expect expected is none
     :rejected(:bad_line(at, _)) => expect expected == at
     :rejected(why) => expect why == :no_lines and lines.is_empty()

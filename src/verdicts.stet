@@ -10,7 +10,7 @@ pub data Explanation is Json {
   message: Text,
   line: Int? = none,
   other_line: Int? = none,  // the earlier line that it overlaps
-  id: Int? = none,          // the first outside id that the parent doesn't have
+  id: Int? = none,          // the outside id from which its range is at fault
 }
 
 pub fn explain(refusal: Refusal) -> Explanation {
@@ -48,6 +48,10 @@ fn explain_fault(line: Int, fault: Fault) -> Explanation {
       ..at_line(line, "not_in_parent", "the parent doesn't map outside id {id}"),
       id,
     }
+    :spans_parent_lines(id) => {
+      reason = "its outside range crosses into another line of the parent's at id {id}"
+      Explanation { ..at_line(line, "spans_parent_lines", reason), id }
+    }
   }
 }
 
@@ -73,6 +77,7 @@ spec fn code_of(refusal: Refusal) -> Str {
       :overlap(:inside, _) => "inside_overlap"
       :overlap(:outside, _) => "outside_overlap"
       :not_in_parent(_) => "not_in_parent"
+      :spans_parent_lines(_) => "spans_parent_lines"
     }
   }
 }
@@ -85,7 +90,7 @@ spec fn points_at(reply: Explanation, refusal: Refusal) -> Bool {
     :bad_map(:too_many_lines) => reply.line == 341 and reply.other_line is none and reply.id is none
     :bad_map(:bad_line(at, fault)) => is_number_of(reply.line, at) and match fault {
       :overlap(_, other_at) => is_number_of(reply.other_line, other_at) and reply.id is none
-      :not_in_parent(id) => reply.other_line is none and reply.id == id
+      :not_in_parent(id) | :spans_parent_lines(id) => reply.other_line is none and reply.id == id
       else => reply.other_line is none and reply.id is none
     }
   }
