@@ -516,6 +516,27 @@ test "a range can't span the parent's lines, even if they adjoin on both sides" 
   })
 }
 
+test "no range may include id 4294967295, though the root has it" with scenarios {
+  with_server(() => {
+    web = new_host(log_in(), "web")
+    expect register(web, "pod", "root").status() == 201
+    cases = [
+      ((4_294_967_295, 0, 1), "inside"),
+      ((0, 0, 4_294_967_296), "inside"),
+      ((0, 4_294_967_295, 1), "outside"),
+    ]
+
+    for (row, side) in cases {
+      message = "line 1: its {side} range includes the reserved id 4294967295"
+      expect_rejection(propose(web, "pod", [row]), "{side}_reserved", message, `,"line":1`)
+    }
+
+    expect propose(web, "pod", [(0, 1, 4_294_967_296)]).text_at("error") == "outside_overflow"
+    expect propose(web, "pod", [(0, 0, 4_294_967_295)]).status() == 200
+    expect propose(web, "root", [(0, 0, 4_294_967_296)]).status() == 200
+  })
+}
+
 // ## Rejected proposals
 
 test "an auditor sees what was rejected and why, even after a crash" with scenarios {
