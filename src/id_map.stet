@@ -5,7 +5,8 @@ import json { Json }
 import server/store
 
 pub const max_lines = 340
-const id_count = 4_294_967_296  // 2^32
+const id_count = 4_294_967_296         // 2^32
+pub const reserved_id = 4_294_967_295  // To Linux, this is -1, which means no id.
 
 // Maps `length` ids of a namespace, from `inside` on, to its parent's ids from `outside` on. A
 // proposed line may hold any numbers, so that the judge can say what's wrong with them.
@@ -109,7 +110,9 @@ pub fn IdMap.is_writable_under(self, parent: IdMap) -> Bool {
   claim if result { is_within(self, parent) }
 
   @lines.all(line => {
-    parent.end_of_line_with(line.outside) is some(end) and line.outside + line.length <= end
+    parent.end_of_line_with(line.outside) is some(end)
+      and line.outside + line.length <= end
+      and max(line.inside, line.outside) + line.length <= reserved_id
   })
 }
 
@@ -185,9 +188,13 @@ spec fn is_in_one_line(line: Line, parent: IdMap) -> Bool {
   }
 }
 
+spec fn has_reserved_id(line: Line) -> Bool {
+  line.holds(:inside, 0xFFFF_FFFF) or line.holds(:outside, 0xFFFF_FFFF)
+}
+
 // What Linux asks of a map, beyond what every IdMap has.
 spec fn linux_takes(lines: [Line], parent: IdMap) -> Bool {
-  every line in lines { is_in_one_line(line, parent) }
+  every line in lines { is_in_one_line(line, parent) and not has_reserved_id(line) }
 }
 
 spec fn is_good(line: Line, earlier: [Line], parent: IdMap) -> Bool {
