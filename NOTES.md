@@ -1,16 +1,14 @@
 # Notes
 
 ## Open questions about the spec
-1. **May a range include id 4294967295?** Here it may, since the spec only refuses a start plus a
-   length that *passes* 2^32. Linux reserves that id, and refuses a sum of exactly 2^32.
-2. **Should a map's size as text be limited?** Here it isn't. Linux refuses a write of a page or
+1. **Should a map's size as text be limited?** Here it isn't. Linux refuses a write of a page or
    more, usually 4,096 bytes, which 340 lines of large numbers exceed.
-3. **May an accepted map be replaced?** Here it may not, as in Linux. A narrower map could leave
+2. **May an accepted map be replaced?** Here it may not, as in Linux. A narrower map could leave
    the children's accepted maps outside it.
-4. **Should a host's accepted maps have a limit in all?** Here they don't, since a limit would refuse
+3. **Should a host's accepted maps have a limit in all?** Here they don't, since a limit would refuse
    maps that the spec allows. So one host can store about 2 GB of them, and on a smaller server,
    other hosts then get 507. Only a key of that host can remove them.
-5. **Should it be possible to remove an operator?** Here it isn't. Changing `OPERATOR_NAME` adds
+4. **Should it be possible to remove an operator?** Here it isn't. Changing `OPERATOR_NAME` adds
    another, and the first can still log in and make a key for any host. To shut one out, someone who
    knows their password has to change it.
 
@@ -28,15 +26,15 @@
 8. A host takes no more than its share: the limits below on its namespaces, rejected proposals and
    downloads.
 9. A map is newly accepted only if Linux would take it: each outside range lies within one line of
-   its parent's map.
+   its parent's map, and no range includes id 4294967295.
 
 ## Other rules
 - A stored map stays, even if it would be rejected today. It's still shown, it's accepted when it's
   sent again, and children are judged against it.
 - A name has 1 to 255 ASCII letters, digits, dots, dashes and underscores, doesn't start with a dot,
   and is case-sensitive. Each host has its own names for namespaces.
-- A root can't be removed or given other maps, and a host can't be removed. To retire a host, revoke
-  its keys.
+- A root's maps are `0 0 4294967296`. It can't be removed or given others, and a host can't be
+  removed. To retire a host, revoke its keys.
 - A tree may be of any depth. A host has at most 100,000 namespaces at once, counting its root.
 - Removing a namespace also removes its maps and its rejected proposals, and frees its name. So an
   auditor sees what's registered now, and not what once was.

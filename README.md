@@ -72,6 +72,7 @@ from `no_length` on are tried on each line in turn, and `line` counts from 1.
 | `inside_overflow`, `outside_overflow` | That start plus the length passes 2^32 |
 | `inside_overlap`, `outside_overlap` | That range overlaps an earlier line's. `other_line` is the first such line |
 | `not_in_parent` | `id` is the first id of the outside range that isn't in the parent's inside ranges |
+| `inside_reserved`, `outside_reserved` | That range includes id 4294967295, which Linux reserves |
 | `spans_parent_lines` | The outside range isn't within a single line of the parent's, even if those lines adjoin. `id` is its first id past the line in which it starts, so split it there |
 
 ## What's proved, and what's tested

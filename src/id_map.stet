@@ -31,15 +31,16 @@ pub type Fault =
   | no_length
   | negative_start(Side)
   | past_last_id(Side)
-  | overlap(Side, Size)      // with the earlier line at this index
-  | not_in_parent(Int)       // the first outside id that the parent doesn't have
+  | overlap(Side, Size)  // with the earlier line at this index
+  | not_in_parent(Int)   // the first outside id that the parent doesn't have
+  | reserved(Side)
   | spans_parent_lines(Int)  // the first outside id past the parent's line in which it starts
 
 pub type Rejection = no_lines | too_many_lines | bad_line(Size, Fault)  // by index
 
 pub type Verdict = accepted(IdMap) | rejected(Rejection)
 
-// The map of a host's initial namespace, which has every id.
+// The map of a host's initial namespace, which has every id, even the reserved one.
 pub fn every_id() -> IdMap {
   IdMap { lines: [Line { inside: 0, outside: 0, length: id_count }] }
 }
@@ -88,6 +89,8 @@ fn find_fault(line: Line, earlier: [Line], parent: IdMap) -> Fault? {
 
   outside_end = line.outside + line.length
   if parent.first_missing_id(line.outside, outside_end) is some(id) { return :not_in_parent(id) }
+  if line.inside + line.length > reserved_id { return :reserved(:inside) }
+  if outside_end > reserved_id { return :reserved(:outside) }
 
   if parent.end_of_line_with(line.outside) is some(end) and end < outside_end {
     return :spans_parent_lines(end)
@@ -200,6 +203,7 @@ spec fn linux_takes(lines: [Line], parent: IdMap) -> Bool {
 spec fn is_good(line: Line, earlier: [Line], parent: IdMap) -> Bool {
   is_in_range(line)
     and every other in earlier { are_apart(line, other) }
+    and not has_reserved_id(line)
     and is_in_one_line(line, parent)
 }
 
@@ -219,6 +223,7 @@ spec fn is_true_fault(fault: Fault, line: Line, earlier: [Line], parent: IdMap) 
     :overlap(side, at) => at < earlier.size and not are_apart_on(side, line, earlier[at])
     :not_in_parent(id) =>
       line.holds(:outside, id) and not has_id(parent, id) and has_ids(parent, line.outside, id)
+    :reserved(side) => line.holds(side, 0xFFFF_FFFF)
     :spans_parent_lines(id) => line.holds(:outside, id) and any outer in parent.lines {
       outer.holds(:inside, line.outside) and id == outer.inside + outer.length
     }
@@ -236,7 +241,9 @@ spec fn Fault.rank(self) -> Int {
     :overlap(:inside, _) => 6
     :overlap(:outside, _) => 7
     :not_in_parent(_) => 8
-    :spans_parent_lines(_) => 9
+    :reserved(:inside) => 9
+    :reserved(:outside) => 10
+    :spans_parent_lines(_) => 11
   }
 }
 

@@ -37,10 +37,13 @@ test "one line's inside range may overlap another's outside range" {
   expect rejection([(0, 10, 10), (10, 0, 10)]) is none
 }
 
-test "a start plus its length may reach 2^32, but not pass it" {
+test "a range has to end before the reserved id, and one that passes 2^32 overflows" {
   top = 1 << 32
-  expect rejection([(0, 0, top)]) is none
-  expect rejection([(top - 1, top - 1, 1)]) is none
+  expect rejection([(0, 0, top - 1)]) is none
+  expect rejection([(top - 2, top - 2, 1)]) is none
+  expect rejection([(0, 0, top)]) == :bad_line(0, :reserved(:inside))
+  expect rejection([(top - 1, top - 1, 1)]) == :bad_line(0, :reserved(:inside))
+  expect rejection([(0, top - 2, 2)]) == :bad_line(0, :reserved(:outside))
   expect rejection([(top - 1, 0, 2)]) == :bad_line(0, :past_last_id(:inside))
   expect rejection([(0, top, 1)]) == :bad_line(0, :past_last_id(:outside))
 
@@ -98,11 +101,20 @@ test "a line with several faults gets the first in the README's table" {
     ((0, 1, top), :past_last_id(:outside)),
     ((0, 0, top), :overlap(:inside, 0)),
     ((5, 0, 20), :overlap(:outside, 0)),
+    ((top - 20, 5, 20), :not_in_parent(10)),
+    ((5, top - 1, 1), :not_in_parent(top - 1)),
   ]
 
   for (row, fault) in cases {
     expect rejection([(0, 0, 5), row], parent) == :bad_line(1, fault)
   }
+}
+
+test "a reserved id is named before a span of the parent's lines" {
+  top = 1 << 32
+  parent = IdMap { lines: lines_of([(0, 0, 10), (10, 10, top - 10)]) }
+  expect rejection([(top - 20, 0, 20)], parent) == :bad_line(0, :reserved(:inside))
+  expect rejection([(0, 5, top - 5)], parent) == :bad_line(0, :reserved(:outside))
 }
 
 test "an inside overlap is named before an outside overlap with an earlier line" {

@@ -422,7 +422,7 @@ test "a map is judged against its own parent's, however deep the tree" with scen
       name = "level-{depth}"
       expect register(web, name, if depth == 1 { "root" } else { "level-{depth - 1}" }).status()
         == 201
-      length = (1 << 32) - depth
+      length = 4_294_967_295 - depth
       if depth > 1 {
         expect propose(web, name, [(0, 2, length)]).int_at("id") == length + 1
       }

@@ -1,6 +1,6 @@
 // How a rejection is put to a client.
 import json { Json }
-import ./id_map { Fault, max_lines }
+import ./id_map { Fault, max_lines, reserved_id }
 import ./state { Refusal }
 
 // `error` and `message` are as in the server's other errors. Lines are counted from 1.
@@ -48,6 +48,10 @@ fn explain_fault(line: Int, fault: Fault) -> Explanation {
       ..at_line(line, "not_in_parent", "the parent doesn't map outside id {id}"),
       id,
     }
+    :reserved(side) => {
+      reason = "its {side.name} range includes the reserved id {reserved_id}"
+      at_line(line, "{side.name}_reserved", reason)
+    }
     :spans_parent_lines(id) => {
       reason = "its outside range crosses into another line of the parent's at id {id}"
       Explanation { ..at_line(line, "spans_parent_lines", reason), id }
@@ -77,6 +81,8 @@ spec fn code_of(refusal: Refusal) -> Str {
       :overlap(:inside, _) => "inside_overlap"
       :overlap(:outside, _) => "outside_overlap"
       :not_in_parent(_) => "not_in_parent"
+      :reserved(:inside) => "inside_reserved"
+      :reserved(:outside) => "outside_reserved"
       :spans_parent_lines(_) => "spans_parent_lines"
     }
   }

@@ -19,8 +19,8 @@ AUDITORS = 8
 HOST = "h" * 255
 NAMESPACES = f"/hosts/{HOST}/namespaces"
 
-# These end at 2^32, and have the most digits. In reverse order, they take the longest to judge.
-LONGEST = [{"inside": 2**32 - i, "outside": 2**32 - i, "length": 1} for i in range(1, 341)]
+# These have the highest ids, and so the most digits. In reverse order, they take longest to judge.
+LONGEST = [{"inside": 2**32 - i, "outside": 2**32 - i, "length": 1} for i in range(2, 342)]
 
 
 def name_of(number):
