@@ -537,6 +537,28 @@ test "no range may include id 4294967295, though the root has it" with scenarios
   })
 }
 
+fn expect_too_long(reply: Reply, line: Int) {
+  message = "line {line}: it takes the map's text past 4095 bytes"
+  expect_rejection(reply, "text_too_long", message, ",\"line\":{line}")
+}
+
+test "a map takes at most 4,095 bytes as text" with scenarios {
+  with_server(() => {
+    web = new_host(log_in(), "web")
+    expect register(web, "pod", "root").status() == 201
+    rows = List.filled_by(341, i => (Int(i), 100_000 + i, 1))
+    expect_too_long(propose(web, "pod", rows[..324]), line: 324)
+    expect_too_long(propose(web, "pod", rows[..340]), line: 324)
+    expect propose(web, "pod", rows).text_at("error") == "too_many_lines"
+
+    // These take 4,096, 4,095 and 3,180 bytes.
+    expect_too_long(propose(web, "pod", rows[..322] + [(322, 100_322, 10_000_000)]), line: 323)
+    expect propose(web, "pod", rows[..322] + [(322, 100_322, 1_000_000)]).status() == 200
+    expect propose(web, "pod", List.filled_by(340, i => (Int(i), Int(i), 1)), "gid_map").status()
+      == 200
+  })
+}
+
 // ## Rejected proposals
 
 test "an auditor sees what was rejected and why, even after a crash" with scenarios {
