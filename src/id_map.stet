@@ -5,12 +5,21 @@ import json { Json }
 import server/store
 
 pub const max_lines = 340
+pub const max_text_size = 4_095        // Linux takes less than a page, which is at least 4 KiB.
 const id_count = 4_294_967_296         // 2^32
 pub const reserved_id = 4_294_967_295  // To Linux, this is -1, which means no id.
 
 // Maps `length` ids of a namespace, from `inside` on, to its parent's ids from `outside` on. A
 // proposed line may hold any numbers, so that the judge can say what's wrong with them.
 pub data Line is Json { inside: Int, outside: Int, length: Int }
+
+// The bytes that this line takes when a host writes it.
+fn Line.text_size(self) -> Size {
+  claim result == written_size(self)
+  claim result <= 63  // An Int takes up to 20.
+
+  "{@inside} {@outside} {@length}\n".size
+}
 
 pub type Side = inside | outside
 
@@ -112,7 +121,7 @@ pub fn IdMap.is_writable_under(self, parent: IdMap) -> Bool {
   claim result == linux_takes(@lines, parent)
   claim if result { is_within(self, parent) }
 
-  @lines.all(line => {
+  @lines.sum(line => line.text_size()) <= max_text_size and @lines.all(line => {
     parent.end_of_line_with(line.outside) is some(end)
       and line.outside + line.length <= end
       and max(line.inside, line.outside) + line.length <= reserved_id
@@ -195,9 +204,20 @@ spec fn has_reserved_id(line: Line) -> Bool {
   line.holds(:inside, 0xFFFF_FFFF) or line.holds(:outside, 0xFFFF_FFFF)
 }
 
+// Three numbers in decimal, two spaces and a newline.
+spec fn written_size(line: Line) -> Int {
+  signed_decimal(line.inside).size
+    + signed_decimal(line.outside).size
+    + signed_decimal(line.length).size
+    + 3
+}
+
+spec fn total_size(lines: [Line]) -> Int { lines.sum(line => written_size(line)) }
+
 // What Linux asks of a map, beyond what every IdMap has.
 spec fn linux_takes(lines: [Line], parent: IdMap) -> Bool {
-  every line in lines { is_in_one_line(line, parent) and not has_reserved_id(line) }
+  total_size(lines) < 4_096
+    and every line in lines { is_in_one_line(line, parent) and not has_reserved_id(line) }
 }
 
 spec fn is_good(line: Line, earlier: [Line], parent: IdMap) -> Bool {

@@ -127,6 +127,15 @@ test "a line that overlaps several names the first that was sent" {
   expect rejection(rows + [(200, 100, 9)]) == :bad_line(4, :overlap(:outside, 1))
 }
 
+// This is for the store's rule. It's tested here, since only this module can make such a map.
+test "a map whose text takes 4,096 bytes isn't writable" {
+  rows = List.filled_by(322, i => (Int(i), 100_000 + i, 1))
+  for (length, is_writable) in [(1_000_000, true), (10_000_000, false)] {
+    map = IdMap { lines: lines_of(rows + [(322, 100_322, length)]) }
+    expect map.is_writable_under(every_id()) == is_writable
+  }
+}
+
 // ## A model that goes through the ids one at a time
 
 type SmallId = Int where 0 <= it <= 24
