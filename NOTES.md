@@ -1,14 +1,10 @@
 # Notes
 
 ## Open questions about the spec
-1. **Should a map's size as text be limited?** Here it isn't. Linux refuses a write of a page or
-   more, usually 4,096 bytes, which 340 lines of large numbers exceed.
-2. **May an accepted map be replaced?** Here it may not, as in Linux. A narrower map could leave
-   the children's accepted maps outside it.
-3. **Should a host's accepted maps have a limit in all?** Here they don't, since a limit would refuse
+1. **Should a host's accepted maps have a limit in all?** Here they don't, since a limit would refuse
    maps that the spec allows. So one host can store about 2 GB of them, and on a smaller server,
    other hosts then get 507. Only a key of that host can remove them.
-4. **Should it be possible to remove an operator?** Here it isn't. Changing `OPERATOR_NAME` adds
+2. **Should it be possible to remove an operator?** Here it isn't. Changing `OPERATOR_NAME` adds
    another, and the first can still log in and make a key for any host. To shut one out, someone who
    knows their password has to change it.
 
@@ -26,7 +22,7 @@
 8. A host takes no more than its share: the limits below on its namespaces, rejected proposals and
    downloads.
 9. A map is newly accepted only if Linux would take it: each outside range lies within one line of
-   its parent's map, and no range includes id 4294967295.
+   its parent's map, no range includes id 4294967295, and its text is under 4,096 bytes.
 
 ## Other rules
 - A stored map stays, even if it would be rejected today. It's still shown, it's accepted when it's

@@ -3,7 +3,7 @@
 An HTTP service that approves the uid_map and gid_map of each new user namespace on a container
 host. A host registers its namespaces and proposes their maps. The service accepts and stores a map,
 or names the line and the reason for rejecting it. Auditors download whole trees, with gzip if they
-ask for it. NOTES.md has the rules, and where they differ from Linux's.
+ask for it. NOTES.md has the rules.
 
 ## Running it
 
@@ -74,12 +74,16 @@ from `no_length` on are tried on each line in turn, and `line` counts from 1.
 | `not_in_parent` | `id` is the first id of the outside range that isn't in the parent's inside ranges |
 | `inside_reserved`, `outside_reserved` | That range includes id 4294967295, which Linux reserves |
 | `spans_parent_lines` | The outside range isn't within a single line of the parent's, even if those lines adjoin. `id` is its first id past the line in which it starts, so split it there |
+| `text_too_long` | This line takes the map past 4,095 bytes, counting for each line its three numbers in decimal, two spaces and a newline. The limit is the same whatever the host's page size |
 
 ## What's proved, and what's tested
 
 Proved, given that the library's store works as it says:
 - An accepted map has 1 to 340 lines, no start plus its length passes 2^32, and no two lines overlap
   on either side. So two ids in a namespace are never the same id in its parent, or the reverse.
+- Whatever requests are sent, a map is newly accepted only if each outside range lies within one
+  line of its parent's map, no range includes id 4294967295, and its text is under 4,096 bytes. The
+  store checks that at each change too. That Linux asks no more isn't proved or tested.
 - Whatever requests are sent, every stored namespace but a root has a registered parent, and its
   maps use only ids that the parent's maps have. While it's registered, its parent and its accepted
   maps never change. The store also checks these rules at each change.

@@ -44,6 +44,7 @@ pub type Fault =
   | not_in_parent(Int)   // the first outside id that the parent doesn't have
   | reserved(Side)
   | spans_parent_lines(Int)  // the first outside id past the parent's line in which it starts
+  | text_too_long            // with the lines before it
 
 pub type Rejection = no_lines | too_many_lines | bad_line(Size, Fault)  // by index
 
@@ -63,8 +64,12 @@ pub fn judge(lines: [Line], parent: IdMap) -> Verdict {
   if lines.is_empty() { return :rejected(:no_lines) }
   if lines.size > max_lines { return :rejected(:too_many_lines) }
 
+  var text_size = 0
   for at, line in lines {
-    if find_fault(line, lines[..at], parent) is some(fault) {
+    invariant text_size == total_size(lines[..at]) and text_size <= max_text_size
+
+    text_size += line.text_size()
+    if find_fault(line, lines[..at], text_size, parent) is some(fault) {
       return :rejected(:bad_line(at, fault))
     }
   }
@@ -72,8 +77,10 @@ pub fn judge(lines: [Line], parent: IdMap) -> Verdict {
   :accepted(IdMap { lines })
 }
 
-fn find_fault(line: Line, earlier: [Line], parent: IdMap) -> Fault? {
+// `text_size` is the size of the map's text up to the end of this line.
+fn find_fault(line: Line, earlier: [Line], text_size: Int, parent: IdMap) -> Fault? {
   proved require every other in earlier { is_in_range(other) }
+  proved require text_size == total_size(earlier) + written_size(line)
   claim (result is none) == is_good(line, earlier, parent)
   claim if result is some(fault) { is_first_fault(fault, line, earlier, parent) }
 
@@ -105,7 +112,7 @@ fn find_fault(line: Line, earlier: [Line], parent: IdMap) -> Fault? {
     return :spans_parent_lines(end)
   }
 
-  none
+  if text_size > max_text_size { :text_too_long } else { none }
 }
 
 fn overlap(start: Int, length: Int, other_start: Int, other_length: Int) -> Bool {
@@ -225,6 +232,7 @@ spec fn is_good(line: Line, earlier: [Line], parent: IdMap) -> Bool {
     and every other in earlier { are_apart(line, other) }
     and not has_reserved_id(line)
     and is_in_one_line(line, parent)
+    and total_size(earlier) + written_size(line) <= 4_095
 }
 
 spec fn are_good_before(end: Int, lines: [Line], parent: IdMap) -> Bool {
@@ -247,6 +255,7 @@ spec fn is_true_fault(fault: Fault, line: Line, earlier: [Line], parent: IdMap) 
     :spans_parent_lines(id) => line.holds(:outside, id) and any outer in parent.lines {
       outer.holds(:inside, line.outside) and id == outer.inside + outer.length
     }
+    :text_too_long => total_size(earlier) + written_size(line) > 4_095
   }
 }
 
@@ -264,6 +273,7 @@ spec fn Fault.rank(self) -> Int {
     :reserved(:inside) => 9
     :reserved(:outside) => 10
     :spans_parent_lines(_) => 11
+    :text_too_long => 12
   }
 }
 

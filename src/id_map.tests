@@ -127,6 +127,22 @@ test "a line that overlaps several names the first that was sent" {
   expect rejection(rows + [(200, 100, 9)]) == :bad_line(4, :overlap(:outside, 1))
 }
 
+test "the line that takes the text past its limit is blamed for any other fault first" {
+  parent = map_of([(0, 0, 200_000), (200_000, 200_000, 10)])
+  rows = List.filled_by(323, i => (Int(i), 100_000 + i, 1))  // 4,089 bytes
+  cases: List<((Int, Int, Int), Fault)> = [
+    ((400, 0, 1), :text_too_long),
+    ((400, 199_999, 2), :spans_parent_lines(200_000)),
+    ((4_294_967_295, 0, 1), :reserved(:inside)),
+    ((400, 300_000, 1), :not_in_parent(300_000)),
+    ((Int.min_value(), Int.min_value(), Int.min_value()), :no_length),
+  ]
+
+  for (row, fault) in cases {
+    expect rejection(rows + [row, (0, 0, 0)], parent) == :bad_line(323, fault)
+  }
+}
+
 // This is for the store's rule. It's tested here, since only this module can make such a map.
 test "a map whose text takes 4,096 bytes isn't writable" {
   rows = List.filled_by(322, i => (Int(i), 100_000 + i, 1))

@@ -769,10 +769,12 @@ test "a tree is compressed only for a client that accepts gzip" with scenarios {
 // The added namespaces come first in the document, and fill the buffers several times over.
 fn host_with_large_tree(operator: TestClient, name: Str) -> TestClient {
   host = host_with_pod(operator, name)
-  long_map = List.filled_by(340, i => (4_000_000_000 + i, 4_000_000_000 + i, 1))
+  long_map = List.filled_by(340, i => (1_000 + i, 1_000 + i, 1))
   for i in 0..20 {
     expect register(host, "a{i}", "root").status() == 201
-    expect propose(host, "a{i}", long_map).status() == 200
+    for kind in ["uid_map", "gid_map"] {
+      expect propose(host, "a{i}", long_map, kind).status() == 200
+    }
   }
 
   host

@@ -1,6 +1,6 @@
 // How a rejection is put to a client.
 import json { Json }
-import ./id_map { Fault, max_lines, reserved_id }
+import ./id_map { Fault, max_lines, max_text_size, reserved_id }
 import ./state { Refusal }
 
 // `error` and `message` are as in the server's other errors. Lines are counted from 1.
@@ -56,6 +56,8 @@ fn explain_fault(line: Int, fault: Fault) -> Explanation {
       reason = "its outside range crosses into another line of the parent's at id {id}"
       Explanation { ..at_line(line, "spans_parent_lines", reason), id }
     }
+    :text_too_long =>
+      at_line(line, "text_too_long", "it takes the map's text past {max_text_size} bytes")
   }
 }
 
@@ -84,6 +86,7 @@ spec fn code_of(refusal: Refusal) -> Str {
       :reserved(:inside) => "inside_reserved"
       :reserved(:outside) => "outside_reserved"
       :spans_parent_lines(_) => "spans_parent_lines"
+      :text_too_long => "text_too_long"
     }
   }
 }

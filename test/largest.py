@@ -19,8 +19,9 @@ AUDITORS = 8
 HOST = "h" * 255
 NAMESPACES = f"/hosts/{HOST}/namespaces"
 
-# These have the highest ids, and so the most digits. In reverse order, they take longest to judge.
-LONGEST = [{"inside": 2**32 - i, "outside": 2**32 - i, "length": 1} for i in range(2, 342)]
+# These 340 lines take 4,095 bytes as text, and reach the highest id that's allowed.
+RANGES = [(2**32 - 11, 10), (10_000, 1)] + [(start, 1) for start in range(1_337, 999, -1)]
+LONGEST = [{"inside": start, "outside": start, "length": length} for start, length in RANGES]
 
 
 def name_of(number):
