@@ -559,6 +559,65 @@ test "a map takes at most 4,095 bytes as text" with scenarios {
   })
 }
 
+// ## Long maps
+
+fn single_ids(count: Size) -> List<(Int, Int, Int)> {
+  List.filled_by(count, i => (Int(i), Int(i), 1))
+}
+
+fn expect_no_room(reply: Reply) {
+  expect reply.status() == 409 and reply.text_at("error") == "too_many_long_maps"
+  expect not reply.contains("verdict") and not reply.contains("recorded")
+}
+
+test "a host holds 2,000 maps of over ten lines, and a removal makes room" with scenarios {
+  set_time_limit(5m)
+  with_server(() => {
+    operator = log_in()
+    (web, db) = (new_host(operator, "web"), new_host(operator, "db"))
+    (long, kinds) = (single_ids(11), ["uid_map", "gid_map"])
+    for i in 0..1_000 {
+      expect register(web, "n{i}", "root").status() == 201
+      for kind in kinds { expect propose(web, "n{i}", long, kind).status() == 200 }
+    }
+
+    expect register(web, "extra", "root").status() == 201
+    for kind in kinds { expect_no_room(propose(web, "extra", long, kind)) }
+    kill()
+    start([])
+    for kind in kinds {
+      expect_no_room(propose(web, "extra", long, kind))
+      expect web.get(path_of(web, "extra")).json_at(kind) == "null"
+    }
+
+    expect web.get("{path_of(web, "extra")}/rejections").int_at("rejections.size") == 0
+
+    // Only a new long map that would be accepted is refused, and only for this host.
+    expect_rejection(
+      propose(web, "extra", List.filled(11, (0, 0, 1))),
+      "inside_overlap",
+      "line 2: its inside range overlaps line 1's",
+      `,"line":2,"other_line":1`,
+    )
+
+    expect propose(web, "extra", single_ids(10)).status() == 200
+    expect propose(web, "n0", long).status() == 200
+    expect propose(web, "n0", single_ids(12)).text_at("error") == "already_written"
+    expect register(db, "pod", "root").status() == 201
+    expect propose(db, "pod", long).status() == 200
+
+    // Three proposals race for the two places that are freed.
+    expect web.delete(path_of(web, "n0")).status() == 204
+    for i in 0..3 { expect register(web, "racer-{i}", "root").status() == 201 }
+    statuses = tasks.map_index(3, i => propose(web, "racer-{i}", long, kinds[i % 2]).status())
+    expect statuses.sorted() == [200, 200, 409]
+    for i, status in statuses {
+      stored = web.get(path_of(web, "racer-{i}")).json_at(kinds[i % 2])
+      expect stored == if status == 200 { lines_json(long) } else { "null" }
+    }
+  })
+}
+
 // ## Rejected proposals
 
 test "an auditor sees what was rejected and why, even after a crash" with scenarios {

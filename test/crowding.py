@@ -37,6 +37,12 @@ def register(host, client, number):
         client.call(200, "PUT", f"/hosts/{host}/namespaces/{name}/uid_map", LONG_MAP)
 
 
+def propose_long_maps(status, web, number):
+    web.call(201, "POST", "/hosts/web/namespaces", {"name": f"long-{number}", "parent": "root"})
+    for kind in ["uid_map", "gid_map"]:
+        web.call(status, "PUT", f"/hosts/web/namespaces/long-{number}/{kind}", LONG_MAP)
+
+
 # Asks for web's tree, and reads none of it.
 def stall_download(key):
     connection = socket.create_connection(("127.0.0.1", os.environ["PORT"]))
@@ -68,6 +74,11 @@ def main():
         # These lines would take 230 MB.
         in_parallel(web_key, range(64), fill_history)
         expect_db_is_served(db_key, "after-rejections")
+
+        # These maps would fill the memory by themselves. The host has room for 1,500 more.
+        in_parallel(web_key, range(750), partial(propose_long_maps, 200))
+        in_parallel(web_key, range(750, 10_145), partial(propose_long_maps, 409))
+        expect_db_is_served(db_key, "after-long-maps")
     finally:
         server.kill()
 
