@@ -27,13 +27,37 @@ const max_namespaces_per_host = 100_000
 // A map is none until one has been accepted.
 pub data Namespace { parent: Text?, uid_map: IdMap? = none, gid_map: IdMap? = none }
 
-pub data NamespaceIndexes { parent: store.Index<(Text, Text)> }
+// All hosts' rows are in the same memory, so a host may only keep a few long lists of lines.
+const max_short_lines = 10
+const max_long_maps_per_host = 2_000
+
+fn is_long(lines: [Line]) -> Bool { lines.size > max_short_lines }
+
+pub data NamespaceIndexes {
+  parent: store.Index<(Text, Text)>,
+  long_uid_map: store.Index<Text>,  // by host
+  long_gid_map: store.Index<Text>,
+}
 
 pub NamespaceIndexes is store.Indexes<(Text, Text), Frozen<Namespace>> {
   fn add_keys(edit self, key: (Text, Text), namespace: Frozen<Namespace>) {
+    // Each map of over ten lines is counted, and only against its own host.
+    claim every host: Text {
+      @long_uid_map.has(host)
+          == ((old @long_uid_map).has(host)
+            or (host == key.0 and has_over_ten_lines(namespace.uid_map)))
+        and @long_gid_map.has(host)
+          == ((old @long_gid_map).has(host)
+            or (host == key.0 and has_over_ten_lines(namespace.gid_map)))
+    }
+
     if namespace.parent is some(parent) { @parent.add((key.0, parent)) }
+    if namespace.uid_map is some(map) and is_long(map.lines) { @long_uid_map.add(key.0) }
+    if namespace.gid_map is some(map) and is_long(map.lines) { @long_gid_map.add(key.0) }
   }
 }
+
+spec fn has_over_ten_lines(map: IdMap?) -> Bool { map is some(stored) and stored.lines.size > 10 }
 
 pub type Kind = uid_map | gid_map
 
@@ -49,21 +73,18 @@ pub type Refusal = already_written | parent_has_no_map | bad_map(Rejection)
 
 const max_rejections_per_namespace = 100
 
-// All hosts' rows are in the same memory, so each host's histories are limited as a whole too. A
-// long proposal may fill a request's body, which is about 1,800 lines, so few of those are kept.
+// Each host's histories are limited as a whole too. A long proposal may fill a request's body,
+// which is about 1,800 lines, so few of those are kept.
 const max_rejections_per_host = 100_000
 const max_long_rejections_per_host = 1_000
-const max_short_lines = 10
 
 pub data RejectedProposal { kind: Kind, lines: List<Line>, refusal: Refusal, proposed_at: Moment }
-
-fn RejectedProposal.is_long(self) -> Bool { @lines.size > max_short_lines }
 
 pub data RejectionIndexes { long_by_host: store.Index<Text> }
 
 pub RejectionIndexes is store.Indexes<(Text, Text, Int), RejectedProposal> {
   fn add_keys(edit self, key: (Text, Text, Int), proposal: RejectedProposal) {
-    if proposal.is_long() { @long_by_host.add(key.0) }
+    if is_long(proposal.lines) { @long_by_host.add(key.0) }
   }
 }
 
@@ -156,16 +177,21 @@ pub State is saved_state.Stored {
       not is_added_by_host or namespaces.count_under(host) <= max_namespaces_per_host
     })
 
+    // A host that's already over this limit keeps its maps, but can't come to have more.
+    has_few_long_maps = namespaces.all_changes(before.namespaces, ((host, _), _, _) => {
+      after.long_map_count(host) <= max(max_long_maps_per_host, before.long_map_count(host))
+    })
+
     has_few_rejections = rejections.all_changes(before.rejections, ((host, _, _), _, row) => {
       proposal = row else return true
       long_count = rejections.count_by(it => it.long_by_host, host)
       rejections.count_under(host) <= max_rejections_per_host
-        and (not proposal.is_long() or long_count <= max_long_rejections_per_host)
+        and (not is_long(proposal.lines) or long_count <= max_long_rejections_per_host)
     })
 
     kept_within_share = tx.keeps_rule(
       "a host stores no more than its share",
-      has_few_namespaces and has_few_rejections,
+      has_few_namespaces and has_few_long_maps and has_few_rejections,
     )
     proved require kept_within_share
 
@@ -466,6 +492,11 @@ fn State.write_map(edit self, by: Writer, name: Name, kind: Kind, lines: [Line])
   none
 }
 
+fn State.long_map_count(self, host: Str) -> Int {
+  @namespaces.count_by(it => it.long_uid_map, host)
+    + @namespaces.count_by(it => it.long_gid_map, host)
+}
+
 spec fn State.stored_map(self, host: Str, name: Str, kind: Kind) -> IdMap? {
   namespace = try @namespaces.row((host, name))
   if kind is :uid_map { namespace.uid_map } else { namespace.gid_map }
@@ -504,7 +535,7 @@ fn State.record(edit self, by: Writer, name: Name, take proposal: RejectedPropos
   if @rejections.count_under(by.host) >= max_rejections_per_host { return false }
 
   long_count = @rejections.count_by(it => it.long_by_host, by.host)
-  if proposal.is_long() and long_count >= max_long_rejections_per_host { return false }
+  if is_long(proposal.lines) and long_count >= max_long_rejections_per_host { return false }
 
   @rejections.insert((by.host, name, position), proposal)
   true

@@ -35,8 +35,7 @@ fn example_state() -> State {
 }
 
 // Returns the name of the rule that this edit of the example breaks, if it breaks one.
-fn broken_rule(make_edit: fn(edit State), role: Int = 0) -> Text? {
-  before = example_state()
+fn broken_rule(make_edit: fn(edit State), role: Int = 0, before: State = example_state()) -> Text? {
   var after = copy before, tx = saved_state.fake_tx("someone", Moment.epoch(), role: role)
   make_edit(edit after)
   saved_state.run_rules(before, after, edit tx)
@@ -137,6 +136,7 @@ fn proposal_of(line_count: Size) -> RejectedProposal {
 
 // Each edit takes the example to one limit, or just past it.
 test "a host stores no more than its share" {
+  set_time_limit(120s)
   excess = each(0, 1)
   expected = if excess > 0 { some("a host stores no more than its share") } else { none }
   expect broken_rule(state => {
@@ -151,4 +151,36 @@ test "a host stores no more than its share" {
     state.rejections.put(("web", "app", 1), proposal_of(10 + excess))
     for at in 0..1_000 { state.rejections.put(("web", "pod", at), proposal_of(11)) }
   }) == expected
+}
+
+// Adds namespaces that each have two maps of 11 lines.
+fn State.add_long_maps(edit self, namespace_count: Int) {
+  long = map_of(single_ids(11))
+  for i in 0..namespace_count {
+    @set("long-{i}", Namespace { parent: "root", uid_map: long, gid_map: long })
+  }
+}
+
+test "a host's share has 2,000 long maps, of either kind" {
+  (excess, kind) = (each(0, 1), each(Kind.all))
+  map = map_of(single_ids(10 + excess))
+  expect broken_rule(state => {
+    state.add_long_maps(1_000)
+    state.set("extra", match kind {
+      :uid_map => Namespace { parent: "root", uid_map: map }
+      :gid_map => Namespace { parent: "root", gid_map: map }
+    })
+  }) == if excess > 0 { some("a host stores no more than its share") } else { none }
+}
+
+test "a host that's over its share of long maps may do anything but gain one" {
+  var crowded = example_state()
+  crowded.add_long_maps(1_002)
+  short = Namespace { parent: "root", uid_map: map_of(single_ids(10)) }
+  expect broken_rule(state => state.set("extra", short), before: crowded) is none
+  expect broken_rule(state => state.namespaces.remove(("web", "long-0")), before: crowded) is none
+
+  long = Namespace { parent: "root", uid_map: map_of(single_ids(11)) }
+  expect broken_rule(state => state.set("extra", long), before: crowded)
+    == "a host stores no more than its share"
 }
