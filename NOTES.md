@@ -1,10 +1,7 @@
 # Notes
 
 ## Open questions about the spec
-1. **Should a host's accepted maps have a limit in all?** Here they don't, since a limit would refuse
-   maps that the spec allows. So one host can store about 2 GB of them, and on a smaller server,
-   other hosts then get 507. Only a key of that host can remove them.
-2. **Should it be possible to remove an operator?** Here it isn't. Changing `OPERATOR_NAME` adds
+1. **Should it be possible to remove an operator?** Here it isn't. Changing `OPERATOR_NAME` adds
    another, and the first can still log in and make a key for any host. To shut one out, someone who
    knows their password has to change it.
 
@@ -15,12 +12,13 @@
 3. An accepted map has at most 340 lines, and no start plus its length passes 2^32.
 4. A namespace whose parent is unknown is always rejected.
 5. A rejection names a line that really is at fault, and the true reason. A map with no fault is
-   accepted.
+   accepted, if its host has room for it.
 6. Once a host is told that a map is accepted, that map is kept unchanged for as long as its
    namespace is registered.
 7. Only a host's own key can change its tree, and no other host can see it.
-8. A host takes no more than its share: the limits below on its namespaces, rejected proposals and
-   downloads.
+8. A host takes no more than its share: the limits below on its namespaces, long maps, rejected
+   proposals and downloads. No request takes it past 2,000 long maps, and what one host holds never
+   counts against another.
 9. A map is newly accepted only if Linux would take it: each outside range lies within one line of
    its parent's map, no range includes id 4294967295, and its text is under 4,096 bytes.
 
@@ -32,6 +30,8 @@
 - A root's maps are `0 0 4294967296`. It can't be removed or given others, and a host can't be
   removed. To retire a host, revoke its keys.
 - A tree may be of any depth. A host has at most 100,000 namespaces at once, counting its root.
+- A host has room for 2,000 long maps, which are accepted maps of over ten lines, of either kind. A
+  host that already has more keeps them, and gets no other until it has fewer than 2,000.
 - Removing a namespace also removes its maps and its rejected proposals, and frees its name. So an
   auditor sees what's registered now, and not what once was.
 - A namespace's first 100 rejected proposals are kept, while the host has room. It has room for

@@ -76,6 +76,10 @@ from `no_length` on are tried on each line in turn, and `line` counts from 1.
 | `spans_parent_lines` | The outside range isn't within a single line of the parent's, even if those lines adjoin. `id` is its first id past the line in which it starts, so split it there |
 | `text_too_long` | This line takes the map past 4,095 bytes, counting for each line its three numbers in decimal, two spaces and a newline. The limit is the same whatever the host's page size |
 
+A host may hold 2,000 accepted maps of over ten lines, counting both kinds. One more that would be
+accepted gets 409 `too_many_long_maps`. That's no verdict, and nothing is stored or recorded.
+Removing a namespace makes room.
+
 ## What's proved, and what's tested
 
 Proved, given that the library's store works as it says:
@@ -88,16 +92,19 @@ Proved, given that the library's store works as it says:
   maps use only ids that the parent's maps have. While it's registered, its parent and its accepted
   maps never change. The store also checks these rules at each change.
 - A proposal for a registered namespace is accepted exactly when no reason in the table above
-  applies, and the lines that are stored are the ones that were judged.
+  applies, unless it's a new map of over ten lines and the host has 2,000 or more of those. Just
+  then, it gets no verdict and changes nothing. The lines that are stored are the ones that were
+  judged.
 - A rejection's `error` is the first in that table that applies. Its `line` is the first at fault,
   and its `other_line` and `id` are as the table says.
 - A rejected proposal is saved with its kind, its lines, its time and the reason that it was given,
   exactly when its namespace has fewer than 100 and its host has room. Whatever requests are sent, a
   registered namespace's history only grows, and each entry has the time it was judged. The store
   checks those two rules at each change as well.
-- Whatever requests are sent, no change takes a host past NOTES.md's limits on its namespaces and
-  its rejected proposals. The store checks that too. That each long proposal is counted as one is
-  only tested.
+- Whatever requests are sent, no change takes a host past NOTES.md's limits on its namespaces, its
+  long maps and its rejected proposals, or adds to the long maps of a host that's already past. The
+  store checks that too. Each long map is counted, and only against its own host. That each long
+  rejected proposal is counted as one is only tested.
 - A new host's root has every id, in both of its maps.
 - A namespace is registered exactly when its parent is known, its name is free and the host has
   room. It starts with no maps and no history.
@@ -128,7 +135,8 @@ Only tested:
   racing requests agree.
 - That a caller gets four downloads of a tree at once. It's only proved that each download goes
   through a limit.
-- That others are still served while a host floods the server with bad maps or stalled downloads.
+- That others are still served while a host floods the server with bad maps, long maps or stalled
+  downloads.
 - That a tree which changes during a download is sent as it was at the start.
 - The history's JSON, the tree document and its compression, and the largest sizes.
 

@@ -10,7 +10,8 @@ pub type EditedRow =
   | namespace(Text, Frozen<Namespace>?)
   | rejection(Text, Int, RejectedProposal?)
 
-fn State.edit_row(edit self, change: RowEdit) {
+// `host` is any host at all, which the claims speak of.
+fn State.edit_row(edit self, change: RowEdit, host: Str) {
   // The edit is made, or the proofs below would only compare a state with itself.
   claim match change.row {
     :host(row) => identical(@hosts.row(change.host), row)
@@ -18,17 +19,24 @@ fn State.edit_row(edit self, change: RowEdit) {
     :rejection(name, at, row) => identical(@rejections.row((change.host, name, at)), row)
   }
 
-  // Every other host has the same namespaces, and its quotas count the same rows.
-  claim every host: Text, name: Text {
+  // Another host has the same namespaces, and its quotas count the same rows.
+  claim every name: Text {
     if host != change.host {
       identical(@namespaces.row((host, name)), (old @namespaces).row((host, name)))
-        and @namespaces.count_in(:under(host)) == (old @namespaces).count_in(:under(host))
         and @rejections.count_in(:under((host, name)))
           == (old @rejections).count_in(:under((host, name)))
-        and @rejections.count_in(:under(host)) == (old @rejections).count_in(:under(host))
-        and @rejections.count_by(it => it.long_by_host, host)
-          == (old @rejections).count_by(it => it.long_by_host, host)
     }
+  }
+
+  claim if host != change.host {
+    @namespaces.count_in(:under(host)) == (old @namespaces).count_in(:under(host))
+      and @namespaces.count_by(it => it.long_uid_map, host)
+        == (old @namespaces).count_by(it => it.long_uid_map, host)
+      and @namespaces.count_by(it => it.long_gid_map, host)
+        == (old @namespaces).count_by(it => it.long_gid_map, host)
+      and @rejections.count_in(:under(host)) == (old @rejections).count_in(:under(host))
+      and @rejections.count_by(it => it.long_by_host, host)
+        == (old @rejections).count_by(it => it.long_by_host, host)
   }
 
   match change.row {
@@ -56,7 +64,10 @@ inline fn answers_alike<T>(
 ) -> ProofOnly<Bool> fails nothing {
   if change.host == host { return proof_only(true) }
   var unedited = copy state
-  state.edit_row(change)
+  state.edit_row(change, host)
+  prove every lines: List<Line> {
+    state.has_share_left(host, lines) == unedited.has_share_left(host, lines)
+  }
 
   // allow(lost-edit): only the answer is wanted.
   before = answer(() => call(edit unedited))

@@ -402,7 +402,8 @@ fn State.find(self, host: Str, name: Str) -> Frozen<Namespace> {
 
 pub type Outcome = accepted | rejected(Refusal, Bool)  // and whether the history had room for it
 
-// Saves the map if it's accepted, and otherwise adds the proposal to the namespace's history.
+// Saves the map if it's accepted, and otherwise adds the proposal to the namespace's history. A
+// good map that the host has no room for gets no verdict, so it fails.
 pub fn State.propose(
   edit self,
   by: Writer,
@@ -411,7 +412,9 @@ pub fn State.propose(
   lines: [Line],
   now: Moment,
 ) -> Outcome {
-  claim succeeds == (old @namespaces).has((by.host, name))
+  claim succeeds
+    == ((old @namespaces).has((by.host, name))
+      and not (old self).lacks_room_for(by.host, name, kind, lines))
   claim if succeeds and result is :accepted {
     is_true_verdict(none, old self, by.host, name, kind, lines)
       and @stored_map(by.host, name, kind) is some(stored)
@@ -457,7 +460,9 @@ pub fn State.propose(
 
 // Saves the map if it's accepted, and otherwise returns why it isn't.
 fn State.write_map(edit self, by: Writer, name: Name, kind: Kind, lines: [Line]) -> Refusal? {
-  claim succeeds == (old @namespaces).has((by.host, name))
+  claim succeeds
+    == ((old @namespaces).has((by.host, name))
+      and not (old self).lacks_room_for(by.host, name, kind, lines))
   claim if succeeds {
     is_true_verdict(result, old self, by.host, name, kind, lines)
   }
@@ -481,6 +486,10 @@ fn State.write_map(edit self, by: Writer, name: Name, kind: Kind, lines: [Line])
   map = match id_map.judge(lines, parent_map) {
     :accepted(accepted) => accepted
     :rejected(why) => return :bad_map(why)
+  }
+
+  if is_long(lines) and @long_map_count(by.host) >= max_long_maps_per_host {
+    fail error.conflict("the host has too many maps of over ten lines", code: "too_many_long_maps")
   }
 
   with_map = match kind {
@@ -522,6 +531,16 @@ spec fn is_true_verdict(
   bounds = state.parents_map(host, name, kind) else return refusal is some(:parent_has_no_map)
   if id_map.is_allowed(lines, bounds) { return refusal is none }
   refusal is some(:bad_map(why)) and id_map.is_true_rejection(why, lines, bounds)
+}
+
+// This would be a new long map, and the host already has its share of them.
+spec fn State.lacks_room_for(self, host: Str, name: Str, kind: Kind, lines: [Line]) -> Bool {
+  @stored_map(host, name, kind) is none
+    and is_true_verdict(none, self, host, name, kind, lines)
+    and lines.size > 10
+    and @namespaces.count_by(it => it.long_uid_map, host)
+        + @namespaces.count_by(it => it.long_gid_map, host)
+      >= 2_000
 }
 
 // ## Rejected proposals
