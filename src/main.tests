@@ -18,10 +18,11 @@ fn with_server(scenario: fn()) {
   scenarios.run(main, settings: ["OPERATOR_NAME=olga", "OPERATOR_PASSWORD={password}"], scenario)
 }
 
-fn log_in() -> TestClient {
-  login = json.object().put("name", "olga").put("password", password).finish()
-  as_user("operator").with_login(anonymous().post("/login", login))
+fn try_login(name: Str) -> Reply {
+  anonymous().post("/login", json.object().put("name", name).put("password", password).finish())
 }
+
+fn log_in(name: Str = "olga") -> TestClient { as_user("operator").with_login(try_login(name)) }
 
 fn add_host(operator: TestClient, name: Str) -> Reply {
   operator.post("/hosts", json.object().put("name", name).finish())
@@ -103,6 +104,41 @@ test "logging out ends just that session" with scenarios {
     expect operator.post("/logout", "").status() == 204
     expect add_host(operator, "web").status() == 401
     expect add_host(other_session, "web").status() == 201
+  })
+}
+
+test "a removed operator stays out, and the keys that they made still work" with scenarios {
+  with_server(() => {
+    olga = log_in()
+    web = new_host(olga, "web")
+    auditor = new_auditor(olga)
+    start(["OPERATOR_NAME=omar", "REMOVE_OPERATOR=olga"])
+    expect olga.get("/hosts").status() == 401
+    expect try_login("olga").status() == 401
+
+    omar = log_in("omar")
+    expect omar.get("/hosts/web/keys").text_at("keys.0.label") == "web"
+    expect register(web, "pod", "root").status() == 201
+    expect auditor.get("/hosts").status() == 200
+
+    power_loss()
+    start(["OPERATOR_NAME=olga", "REMOVE_OPERATOR="])
+    expect olga.get("/hosts").status() == 401
+    expect try_login("olga").status() == 401
+    expect try_login("omar").status() == 200
+
+    revoke_first_key(omar, web)
+    expect register(web, "app", "root").status() == 401
+  })
+}
+
+test "removing a name that's no operator's logs a warning, and removes nobody" with scenarios {
+  with_server(() => {
+    start(["OPERATOR_NAME=omar"])
+    since = checkpoint()
+    start(["REMOVE_OPERATOR=nobody"])
+    expect since.was_logged("warn: REMOVE_OPERATOR names no operator")
+    for name in ["olga", "omar"] { expect try_login(name).status() == 200 }
   })
 }
 
