@@ -6,8 +6,8 @@ import time
 import server/access_test { Customer }
 import server/request_search
 import server/scenarios {
-  Reply, TestClient, anonymous, as_user, checkpoint, kill, move_clock, power_loss, start, wait,
-  write_bytes_until,
+  Reply, TestClient, anonymous, as_user, checkpoint, kill, move_clock, power_loss, send_sigterm,
+  served_routes, start, wait, write_bytes_until,
 }
 import server/two_worlds
 import ./id_map { Line }
@@ -129,6 +129,52 @@ test "a removed operator stays out, and the keys that they made still work" with
 
     revoke_first_key(omar, web)
     expect register(web, "app", "root").status() == 401
+  })
+}
+
+// This finds each route by itself. The library treats a name with an @ as an e-mail address.
+test "a removed operator can do nothing, whatever their name and the settings" with scenarios {
+  (name, spelling) = each(("olga", "olga"), ("olga", "OLGA"), ("o@example.com", "o@example.com"))
+  successor = each("", "omar", name)
+  settings = ["OPERATOR_NAME={name}", "OPERATOR_PASSWORD={password}"]
+  scenarios.run(main, settings: settings, () => {
+    sessions = [log_in(name), log_in(name)]
+    _ = host_with_pod(sessions[0], "web")
+    start(["OPERATOR_NAME={successor}", "REMOVE_OPERATOR={spelling}"])
+    for later_name in [name, spelling] {
+      for (method, pattern) in served_routes() {
+        if pattern is "/healthz" | "/login" { continue }
+        path = pattern.replace(":host", "web").replace(":name", "app").replace(":id", "1")
+        for session in sessions { expect session.call(method, path, "").status() == 401 }
+      }
+
+      expect try_login(name).status() == 401
+      start(["OPERATOR_NAME={later_name}", "REMOVE_OPERATOR="])
+      expect try_login(later_name).status() == 401
+    }
+  })
+}
+
+test "an operator who is both added and removed by one start can't log in" with scenarios {
+  with_server(() => {
+    start(["OPERATOR_NAME=omar", "REMOVE_OPERATOR=omar"])
+    expect try_login("omar").status() == 401 and try_login("olga").status() == 200
+  })
+}
+
+test "whatever fails, an operator isn't served by a start that removes them" with scenarios {
+  with_server(() => {
+    olga = log_in()
+    send_sigterm()
+    reply = simulate(() => {
+      start(["REMOVE_OPERATOR=olga"])
+      olga.get("/hosts")
+    })
+
+    expect reply.end is not :status(200)
+    power_loss()
+    start(["REMOVE_OPERATOR="])
+    expect olga.get("/hosts").status() == 401 and try_login("olga").status() == 401
   })
 }
 
