@@ -1,10 +1,5 @@
 # Notes
 
-## Open questions about the spec
-1. **Should it be possible to remove an operator?** Here it isn't. Changing `OPERATOR_NAME` adds
-   another, and the first can still log in and make a key for any host. To shut one out, someone who
-   knows their password has to change it.
-
 ## Rules that must always hold
 1. No two lines of an accepted map overlap, on the inside or on the outside.
 2. A namespace is never given an id that its parent doesn't have: each outside range lies wholly
@@ -21,6 +16,7 @@
    counts against another.
 9. A map is newly accepted only if Linux would take it: each outside range lies within one line of
    its parent's map, no range includes id 4294967295, and its text is under 4,096 bytes.
+10. A removed operator can do nothing.
 
 ## Other rules
 - A stored map stays, even if it would be rejected today. It's still shown, it's accepted when it's
@@ -47,5 +43,9 @@
 - A host, an auditor's key or an operator has at most four downloads of one tree at once. Another
   waits up to 10 seconds for its turn, and then gets 429 `too_many_downloads`.
 - Each host has at most 100 keys, and so do the auditors together. A key works until it's revoked,
-  even if the operator who made it changes their password. Revoking it also stops a proposal
-  that's still arriving, with a 401 or a 503, and breaks off a download within about 30 seconds.
+  even if the operator who made it changes their password or is removed. Revoking it also stops a
+  proposal that's still arriving, with a 401 or a 503, and breaks off a download within about 30
+  seconds.
+- `REMOVE_OPERATOR` ignores case, as a login does, and outranks an `OPERATOR_NAME` of the same name.
+  It may remove the last operator, and another can then be added under a new name. If the removal
+  can't be saved, the server doesn't start.

@@ -14,6 +14,11 @@ It listens on `HOST` and `PORT` (127.0.0.1:8080), and saves its data in `DATA` (
 deployed, set `HOSTS` to the names that it's called by. The two operator settings add an account the
 first time that its name is seen.
 
+To remove an operator, start the server with `REMOVE_OPERATOR=olga`. Their sessions and logins then
+get 401, and they stay removed even if `OPERATOR_NAME` names them. The keys that they made work
+until they're revoked, so revoke any that they may have kept. If the name is no operator's, the
+server logs a warning and starts as usual. No route removes an operator.
+
 All the data is kept in memory, which `STET_MEMORY` limits. A host with 100,000 namespaces takes
 about 100 MB if its maps are short, and its rejected proposals may take as much again. If every map
 has 340 lines, it takes 2 to 3 GB, and adds about a minute to each start.
@@ -131,6 +136,7 @@ Only tested:
 - A reply's status and JSON, and each rejection's message, word for word.
 - That no route's reply tells a host about another, or that it exists.
 - Logging in and out, and making and revoking keys.
+- That a removed operator gets 401 from every route that needs a login, and stays removed.
 - That verdicts, registrations and removals outlast crashes, power losses and a bad disk, and that
   racing requests agree.
 - That a caller gets four downloads of a tree at once. It's only proved that each download goes

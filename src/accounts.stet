@@ -1,4 +1,4 @@
-// The operators' accounts. Nobody can sign up: main adds an operator from the server's settings.
+// The operators' accounts. Nobody can sign up: main adds and removes them by its settings.
 import json { Json }
 import server/account
 import server/http { Anyone, NoLimit, Request, Response, SignedIn }

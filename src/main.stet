@@ -2,12 +2,14 @@
 // NOTES.md lists the rules that must always hold, and state.stet has the data.
 
 import cores
+import logging
 import settings
 import system
 import server/auth
 import server/config
 import server/http
 import server/members
+import server/rules
 import server/saved_state
 import server/slots
 import ./accounts
@@ -37,10 +39,29 @@ fn sign_in(request: http.SignInRequest) -> auth.SignIn<Text> {
   members.identify_caller(request, database.members())
 }
 
+// This ends their sessions too. The keys that they made belong to hosts and auditors, so those
+// stay. If the removal can't be saved, this fails, and the server doesn't start.
+fn remove_operator(name: Str) {
+  was_found = database.change(rules.no_caller(), (_, tx) => {
+    // `by_name` would miss a name that's an e-mail address, since none is ever confirmed here.
+    operator = tx.members.any_by_name(name) else return false
+    tx.allow_when_full()
+    members.remove_account(edit tx, operator.id, members.allowed_by_app(), database)
+    true
+  })
+
+  if was_found {
+    logging.info("removed an operator", [("name", "{name}")])
+  } else {
+    logging.warn("REMOVE_OPERATOR names no operator", [("name", "{name}")])
+  }
+}
+
 fn main() {
   system.private_file_modes()  // so that this machine's other users can't read what it saves
   address = settings.host("HOST") else "127.0.0.1"
   port = settings.port("PORT") else 8080
+  removed_operator = settings.text("REMOVE_OPERATOR")
   http_config = http.Config {
     max_body: 65_536,
     staff_role: operator_role,
@@ -50,7 +71,11 @@ fn main() {
   // Check the settings first, since opening the data may upgrade it, and that can't be undone.
   http_config.validate(address)
   with saved_state.Store = database.open() {
+    // This uses each name only once, so it never adds back an operator who was removed. It comes
+    // first, so that a name which is in both settings ends up removed.
     members.add_admin_from_env("OPERATOR_NAME", "OPERATOR_PASSWORD", database, role: operator_role)
+    if removed_operator is some(name) { remove_operator(name) }
+
     cores.each(config.core_count(port), _ => {
       http.serve(
         address,
