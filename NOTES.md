@@ -1,5 +1,10 @@
 # Notes
 
+## Open questions about the spec
+1. **Should a host's idempotency keys be limited?** Here they aren't. Each registration or removal
+   that has one keeps about 500 bytes for a day, so a host that sends millions can fill the memory,
+   and other hosts then get 507 until the keys expire.
+
 ## Rules that must always hold
 1. No two lines of an accepted map overlap, on the inside or on the outside.
 2. A namespace is never given an id that its parent doesn't have: each outside range lies wholly

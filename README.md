@@ -19,9 +19,12 @@ get 401, and they stay removed even if `OPERATOR_NAME` names them. The keys that
 until they're revoked, so revoke any that they may have kept. If the name is no operator's, the
 server logs a warning and starts as usual. No route removes an operator.
 
-All the data is kept in memory, which `STET_MEMORY` limits. A host with 100,000 namespaces takes
-about 100 MB if its maps are short, and its rejected proposals may take as much again. If every map
-has 340 lines, it takes 2 to 3 GB, and adds about a minute to each start.
+All the data is kept in memory, which `STET_MEMORY` limits, and writes get 507 once three quarters
+of that is in use. One host takes at most about 350 MB, with its namespaces, maps and rejected
+proposals all at their limits, or 600 MB while it downloads that tree four times at once. So a
+server with 1 GB has room for one such host beside ordinary ones. That leaves out the long maps of
+a host that's already over its limit, and about 500 bytes that are kept for a day for each
+registration or removal that has an `idempotency-key`.
 
 The operator logs in, adds a host, and makes keys for it and for an auditor. A key is shown once.
 
@@ -144,6 +147,8 @@ Only tested:
 - That others are still served while a host floods the server with bad maps, long maps or stalled
   downloads.
 - That a tree which changes during a download is sent as it was at the start.
+- That data from an older build opens, with the maps that would be rejected today.
+- The most memory that a host takes, by slow/fullest.py, which the gate doesn't run.
 - The history's JSON, the tree document and its compression, and the largest sizes.
 
 Checked at run time, on every change: only an operator adds a host.

@@ -21,7 +21,7 @@ class Client:
             self.headers["authorization"] = f"Bearer {token}"
 
     def call(self, status, method, path, body=None):
-        content = None if body is None else json.dumps(body).encode()
+        content = None if body is None else json.dumps(body, separators=(",", ":")).encode()
         self.connection.request(method, path, content, self.headers)
         reply = self.connection.getresponse()
         content = reply.read()

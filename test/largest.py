@@ -1,11 +1,7 @@
 #!/usr/bin/env python3
-"""Runs the built server at its limits: the longest maps, a full history and a full tree.
-
-FULL_MAPS sets how many namespaces get two maps of 340 lines.
-"""
+"""Runs the built server at its limits: the longest maps, a full history and a full tree."""
 import json
 import multiprocessing
-import os
 import time
 
 from harness import (
@@ -14,7 +10,7 @@ from harness import (
 
 MAX_NAMESPACES = 100_000
 MAX_BODY = 65_536
-FULL_MAPS = int(os.environ.get("FULL_MAPS", 500))
+FULL_MAPS = 1_000  # namespaces with two maps of 340 lines, which is all that a host may hold
 AUDITORS = 8
 HOST = "h" * 255
 NAMESPACES = f"/hosts/{HOST}/namespaces"
@@ -49,12 +45,14 @@ def fill_tree(key):
     assert host.call(409, "POST", NAMESPACES, extra)["error"] == "too_many_namespaces"
     host.call(204, "DELETE", f"{NAMESPACES}/{name_of(MAX_NAMESPACES - 2)}")
     host.call(201, "POST", NAMESPACES, extra)
+    refusal = host.call(409, "PUT", f"{NAMESPACES}/extra/uid_map", {"lines": LONGEST})
+    assert refusal["error"] == "too_many_long_maps"
 
 
 def fill_history(key):
     host = Client(key)
     line = {"inside": 0, "outside": 0, "length": 1}
-    lines = [line] * ((MAX_BODY - 20) // len(json.dumps(line) + ", "))
+    lines = [line] * ((MAX_BODY - 20) // len('{"inside":0,"outside":0,"length":1},'))
     for _ in range(100):
         assert host.call(422, "PUT", f"{NAMESPACES}/extra/uid_map", {"lines": lines})["line"] == 341
     history = host.call(200, "GET", f"{NAMESPACES}/extra/rejections")["rejections"]
