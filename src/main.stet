@@ -43,8 +43,7 @@ fn sign_in(request: http.SignInRequest) -> auth.SignIn<Text> {
 // stay. If the removal can't be saved, this fails, and the server doesn't start.
 fn remove_operator(name: Str) {
   was_found = database.change(rules.no_caller(), (_, tx) => {
-    // `by_name` would miss a name that's an e-mail address, since none is ever confirmed here.
-    operator = tx.members.any_by_name(name) else return false
+    operator = tx.members.by_name(name) else return false
     tx.allow_when_full()
     members.remove_account(edit tx, operator.id, members.allowed_by_app(), database)
     true
