@@ -22,9 +22,9 @@ server logs a warning and starts as usual. No route removes an operator.
 All the data is kept in memory, which `STET_MEMORY` limits, and writes get 507 once three quarters
 of that is in use. One host takes at most about 350 MB, with its namespaces, maps and rejected
 proposals all at their limits, or 600 MB while it downloads that tree four times at once. So a
-server with 1 GB has room for one such host beside ordinary ones. That leaves out the long maps of
-a host that's already over its limit, and about 500 bytes that are kept for a day for each
-registration or removal that has an `idempotency-key`.
+server with 1 GB has room for one such host beside ordinary ones, and one with 256 MB doesn't. Those
+figures leave out the long maps of a host that's already over its limit, and about 500 bytes that
+are kept for a day for each registration or removal that has an `idempotency-key`.
 
 The operator logs in, adds a host, and makes keys for it and for an auditor. A key is shown once.
 
@@ -100,9 +100,9 @@ Proved, given that the library's store works as it says:
   maps use only ids that the parent's maps have. While it's registered, its parent and its accepted
   maps never change. The store also checks these rules at each change.
 - A proposal for a registered namespace is accepted exactly when no reason in the table above
-  applies, unless it's a new map of over ten lines and the host has 2,000 or more of those. Just
-  then, it gets no verdict and changes nothing. The lines that are stored are the ones that were
-  judged.
+  applies and its host has room. It gets no verdict, and changes nothing, exactly when it would be
+  a new accepted map of over ten lines and the host already has 2,000 or more. The lines that are
+  stored are the ones that were judged.
 - A rejection's `error` is the first in that table that applies. Its `line` is the first at fault,
   and its `other_line` and `id` are as the table says.
 - A rejected proposal is saved with its kind, its lines, its time and the reason that it was given,

@@ -65,6 +65,8 @@ inline fn answers_alike<T>(
   if change.host == host { return proof_only(true) }
   var unedited = copy state
   state.edit_row(change, host)
+
+  // So a rejected proposal is recorded in both states, or in neither.
   prove every lines: List<Line> {
     state.has_share_left(host, lines) == unedited.has_share_left(host, lines)
   }
