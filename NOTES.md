@@ -1,9 +1,7 @@
 # Notes
 
 ## Open questions about the spec
-1. **Should a host's idempotency keys be limited?** Here they aren't. Each registration or removal
-   that has one keeps about 500 bytes for a day, so a host that sends millions can fill the memory,
-   and other hosts then get 507 until the keys expire.
+None.
 
 ## Rules that must always hold
 1. No two lines of an accepted map overlap, on the inside or on the outside.
@@ -22,6 +20,12 @@
 9. A map is newly accepted only if Linux would take it: each outside range lies within one line of
    its parent's map, no range includes id 4294967295, and its text is under 4,096 bytes.
 10. A removed operator can do nothing.
+11. Traced through the maps up to the root, no uid or gid of an isolated namespace belongs to any
+    namespace but itself, its ancestors and its descendants, however requests race. For that, its
+    parent is the root or is isolated, and it shares no outside id with a sibling's map of the same
+    kind.
+12. An allocation takes the lowest free range, and gets `no_free_range` only if there's none.
+13. An allocated map keeps every rule that a proposed one does.
 
 ## Other rules
 - A stored map stays, even if it would be rejected today. It's still shown, it's accepted when it's
@@ -38,7 +42,14 @@
 - A namespace's first 100 rejected proposals are kept, while the host has room. It has room for
   100,000 in all, of which 1,000 may have over ten lines. Others are judged as usual, and their
   replies say `"recorded":false`.
-- A proposal ignores `idempotency-key`, so a rejected one that's sent again is recorded again.
+- A proposal ignores `idempotency-key`, so a rejected one that's sent again is recorded again. So
+  does an allocation, which never repeats a range that has since been freed.
+- Whether a namespace is isolated is settled when it's registered. `"isolated":null` gets 400.
+- A range that's allocated to a namespace which isn't isolated is free only at that moment. A
+  sibling that isn't isolated either may still propose the same ids.
+- A caller who may not allocate gets 403 or 404 even if the numbers are out of range, as for a
+  proposal. A `length` over 2^32 isn't out of range: it gets `no_free_range`.
+- Among 50,000 siblings of one line each, a proposal or an allocation takes under 100 ms.
 - A request that isn't a proposal for a registered namespace gets no verdict, and isn't recorded: 404
   for an unknown namespace, 413 for a body over 64 KiB, and 400 for a body that can't be read, as
   when a number isn't a signed 64-bit integer.
