@@ -59,6 +59,11 @@ fn register(host: TestClient, name: Str, parent: Str) -> Reply {
   host.post("/hosts/{host.name}/namespaces", body)
 }
 
+fn register_isolated(host: TestClient, name: Str, parent: Str = "root") -> Reply {
+  body = json.object().put("name", name).put("parent", parent).put("isolated", true).finish()
+  host.post("/hosts/{host.name}/namespaces", body)
+}
+
 // Each row is a line's inside start, outside start and length.
 fn lines_json(rows: [(Int, Int, Int)]) -> Text {
   json.encode(rows.map(((inside, outside, length)) => Line { inside, outside, length }))
@@ -329,7 +334,7 @@ test "a host's tree grows from a root that has every id" with scenarios {
     expect register(web, "pod", "root").status() == 201
     expect register(web, "app", "pod").status() == 201
     expect web.get(path_of(web, "app")).body
-      == `{"name":"app","parent":"pod","uid_map":null,"gid_map":null}`
+      == `{"name":"app","parent":"pod","uid_map":null,"gid_map":null,"isolated":false}`
     expect register(web, "app", "root").text_at("error") == "namespace_exists"
     expect register(web, "root", "pod").text_at("error") == "namespace_exists"
   })
@@ -641,6 +646,53 @@ test "a map takes at most 4,095 bytes as text" with scenarios {
   })
 }
 
+// ## Isolated namespaces
+
+test "an isolated namespace's parent is the root or is isolated" with scenarios {
+  with_server(() => {
+    web = new_host(log_in(), "web")
+    expect register(web, "plain", "root").status() == 201
+    refused = register_isolated(web, "vault", "plain")
+    expect refused.status() == 422 and refused.text_at("error") == "parent_not_isolated"
+    expect web.get(path_of(web, "vault")).status() == 404
+
+    expect register_isolated(web, "vault", "nobody").text_at("error") == "unknown_parent"
+    expect register_isolated(web, "plain", "plain").status() == 409
+
+    expect register_isolated(web, "pod").status() == 201
+    expect register_isolated(web, "vault", "pod").status() == 201
+    expect register(web, "app", "pod").status() == 201
+    expect register_isolated(web, "job", "app").text_at("error") == "parent_not_isolated"
+  })
+}
+
+test "every reply that shows a namespace says whether it's isolated" with scenarios {
+  with_server(() => {
+    web = new_host(log_in(), "web")
+    for (name, field, shown) in [
+      ("a", `,"isolated":true`, "true"),
+      ("b", `,"isolated":false`, "false"),
+      ("c", "", "false"),
+    ] {
+      added = web.post("/hosts/web/namespaces", "\{\"name\":\"{name}\",\"parent\":\"root\"{field}}")
+      expect added.status() == 201 and added.json_at("isolated") == shown
+      expect web.get(path_of(web, name)).body == added.body
+    }
+
+    for value in ["null", "1", `"true"`] {
+      body = `{"name":"d","parent":"root","isolated":` + value + "}"
+      expect web.post("/hosts/web/namespaces", body).status() == 400
+    }
+
+    expect propose(web, "a", [(0, 0, 1)]).status() == 200
+    kill()
+    start([])
+    tree = web.get("/hosts/web/tree")
+    expect List.filled_by(4, i => tree.json_at("namespaces.{i}.isolated")).join(" ")
+      == "true false false false"
+  })
+}
+
 // ## Long maps
 
 fn single_ids(count: Size) -> List<(Int, Int, Int)> {
@@ -876,9 +928,12 @@ test "a tree has all of one host's namespaces, and none of another's" with scena
     (web, other) = (host_with_pod(operator, "web"), host_with_pod(operator, "web2"))
     every_id = lines_json([(0, 0, 1 << 32)])
     rows = [
-      `{"name":"app","parent":"pod","uid_map":null,"gid_map":null}`,
-      `{"name":"pod","parent":"root","uid_map":[{"inside":0,"outside":100000,"length":1000}],"gid_map":null}`,
-      `{"name":"root","parent":null,"uid_map":ALL,"gid_map":ALL}`.replace("ALL", every_id),
+      `{"name":"app","parent":"pod","uid_map":null,"gid_map":null,"isolated":false}`,
+      `{"name":"pod","parent":"root","uid_map":[{"inside":0,"outside":100000,"length":1000}],"gid_map":null,"isolated":false}`,
+      `{"name":"root","parent":null,"uid_map":ALL,"gid_map":ALL,"isolated":false}`.replace(
+        "ALL",
+        every_id,
+      ),
     ]
 
     expected = `{"host":"web","namespaces":[` + rows.join(",") + "]}"

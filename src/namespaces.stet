@@ -14,7 +14,14 @@ pub fn add_routes(edit router: http.Router<Text>) {
   })
 }
 
-pub data NamespaceView { name: Text, parent: Text?, uid_map: List<Line>?, gid_map: List<Line>? }
+pub data NamespaceView {
+  name: Text,
+  parent: Text?,
+  uid_map: List<Line>?,
+  gid_map: List<Line>?,
+  isolated: Bool,
+}
+
 pub NamespaceView is Json { writes_null = true }
 
 pub fn view(name: Str, namespace: Namespace) -> NamespaceView {
@@ -23,16 +30,17 @@ pub fn view(name: Str, namespace: Namespace) -> NamespaceView {
     parent: namespace.parent,
     uid_map: namespace.uid_map?.lines,
     gid_map: namespace.gid_map?.lines,
+    isolated: namespace.isolated,
   }
 }
 
 // The parent is required, since a namespace without one would have nothing to be judged against.
-data NewNamespace is Json { name: Name, parent: Name }
+data NewNamespace is Json { name: Name, parent: Name, isolated: Bool = false }
 
 fn register(caller: SignedIn<Text>, request: Request, host: Name, new: NewNamespace) -> Response {
   writer = access.writer(caller, host)
   database.write(request, caller, (state, _) => {
-    namespace = state.register(writer, new.name, new.parent)
+    namespace = state.register(writer, new.name, new.parent, new.isolated)
     Created(view(new.name, namespace)).respond()
   })
 }

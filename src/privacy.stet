@@ -85,10 +85,11 @@ pub fn register_leaks_nothing(
   by: Writer,
   name: Name,
   parent: Name,
+  isolated: Bool,
 ) -> ProofOnly<Bool> {
   claim result
 
-  answers_alike(edit state, change, by.host, it => it.register(by, name, parent))
+  answers_alike(edit state, change, by.host, it => it.register(by, name, parent, isolated))
 }
 
 pub fn remove_leaks_nothing(

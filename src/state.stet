@@ -25,7 +25,15 @@ const root_name = "root"
 const max_namespaces_per_host = 100_000
 
 // A map is none until one has been accepted.
-pub data Namespace { parent: Text?, uid_map: IdMap? = none, gid_map: IdMap? = none }
+pub data Namespace {
+  parent: Text?,
+  uid_map: IdMap? = none,
+  gid_map: IdMap? = none,
+  isolated: Bool = false,
+}
+
+// Any other parent may share its ids with its own siblings, and so give away its children's.
+fn Namespace.can_have_isolated_children(self) -> Bool { @parent is none or @isolated }
 
 // All hosts' rows are in the same memory, so a host may only keep a few long lists of lines.
 const max_short_lines = 10
@@ -125,6 +133,20 @@ pub State is saved_state.Stored {
 
     kept_has_parent = tx.keeps_rule("a namespace's parent was registered before it", has_parent)
     proved require kept_has_parent
+
+    stays_isolated = namespaces.all_changes(before.namespaces, ((host, _), old_row, row) => {
+      namespace = row else return true
+      if old_row is some(was) { return namespace.isolated == was.isolated }
+      if not namespace.isolated { return true }
+      parent = namespaces.get((host, namespace.parent else return false)) else return false
+      parent.parent is none or parent.isolated
+    })
+
+    kept_isolation = tx.keeps_rule(
+      "a namespace is isolated from the start or never, and only under a root or an isolated one",
+      stays_isolated,
+    )
+    proved require kept_isolation
 
     no_orphans = namespaces.all_changes(before.namespaces, (key, _, row) => {
       row is not none or (key.1 != root_name and namespaces.count_by(it => it.parent, key) == 0)
@@ -302,12 +324,24 @@ pub fn State.page_of_hosts(
 
 // ## Namespaces
 
-pub fn State.register(edit self, by: Writer, name: Name, parent: Name) -> Namespace {
+pub fn State.register(
+  edit self,
+  by: Writer,
+  name: Name,
+  parent: Name,
+  isolated: Bool,
+) -> Namespace {
   claim succeeds
-    == ((old @namespaces).has((by.host, parent))
+    == ((old @namespaces).row((by.host, parent)) is some(above)
       and not (old @namespaces).has((by.host, name))
-      and (old @namespaces).count_under(by.host) < 100_000)
-  claim if succeeds { @namespaces.row((by.host, name))?.parent == parent }
+      and (old @namespaces).count_under(by.host) < 100_000
+      and (not isolated or above.parent is none or above.isolated))
+  claim if succeeds {
+    @namespaces.row((by.host, name)) is some(saved)
+      and saved.parent == parent
+      and saved.isolated == isolated
+  }
+
   claim if succeeds {
     every kind: Kind { @stored_map(by.host, name, kind) is none }
   }
@@ -315,9 +349,8 @@ pub fn State.register(edit self, by: Writer, name: Name, parent: Name) -> Namesp
   claim @differs_only_in(old self, by.host, name) and identical(@rejections, old @rejections)
   claim if fails { identical(self, old self) }
 
-  if not @namespaces.has((by.host, parent)) {
-    fail error.new(422, "the parent namespace isn't registered", code: "unknown_parent")
-  }
+  parent_row = @namespaces.get((by.host, parent))
+    else fail error.new(422, "the parent namespace isn't registered", code: "unknown_parent")
 
   if @namespaces.has((by.host, name)) {
     fail error.conflict("that namespace is already registered", code: "namespace_exists")
@@ -327,7 +360,11 @@ pub fn State.register(edit self, by: Writer, name: Name, parent: Name) -> Namesp
     fail error.conflict("the host has too many namespaces", code: "too_many_namespaces")
   }
 
-  namespace = Namespace { parent }
+  if isolated and not parent_row.can_have_isolated_children() {
+    fail error.new(422, "the parent has to be the root or isolated", code: "parent_not_isolated")
+  }
+
+  namespace = Namespace { parent, isolated }
   @namespaces.insert((by.host, name), Frozen.of(namespace))
   namespace
 }

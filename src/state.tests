@@ -57,6 +57,23 @@ test "a namespace's parent was registered before it" {
   expect broken_rule(state => state.set("a", Namespace { parent: none })) == rule
 }
 
+test "a namespace is isolated from the start or never, and only under a root or an isolated one" {
+  rule = "a namespace is isolated from the start or never, and only under a root or an isolated one"
+  var before = example_state()
+  before.set("vault", Namespace { parent: "root", isolated: true })
+  cases: List<(Text, Namespace, Text?)> = [
+    ("a", Namespace { parent: "root", isolated: true }, none),
+    ("a", Namespace { parent: "vault", isolated: true }, none),
+    ("a", Namespace { parent: "pod", isolated: true }, some(rule)),
+    ("vault", Namespace { parent: "root" }, some(rule)),
+    ("pod", Namespace { ..before.find("web", "pod").value, isolated: true }, some(rule)),
+  ]
+
+  for (name, namespace, expected) in cases {
+    expect broken_rule(state => state.set(name, namespace), before: before) == expected
+  }
+}
+
 fn State.remove_app(edit self) {
   @namespaces.remove(("web", "app"))
   @rejections.remove(("web", "app", 0))

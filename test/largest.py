@@ -43,6 +43,8 @@ def fill_tree(key):
     host = Client(key)
     extra = {"name": "extra", "parent": "root"}
     assert host.call(409, "POST", NAMESPACES, extra)["error"] == "too_many_namespaces"
+    misplaced = {"name": "extra", "parent": name_of(0), "isolated": True}
+    assert host.call(409, "POST", NAMESPACES, misplaced)["error"] == "too_many_namespaces"
     host.call(204, "DELETE", f"{NAMESPACES}/{name_of(MAX_NAMESPACES - 2)}")
     host.call(201, "POST", NAMESPACES, extra)
     refusal = host.call(409, "PUT", f"{NAMESPACES}/extra/uid_map", {"lines": LONGEST})
