@@ -3,6 +3,7 @@ must only panic explicitly
 
 import json { Json }
 import server/store
+import ./id_set { Span }
 
 pub const max_lines = 340
 pub const max_text_size = 4_095        // Linux takes less than a page, which is at least 4 KiB.
@@ -19,6 +20,12 @@ fn Line.text_size(self) -> Size {
   claim result <= 63  // An Int takes up to 20.
 
   "{@inside} {@outside} {@length}\n".size
+}
+
+pub fn Line.outside_span(self) -> Span {
+  require @length >= 1 and 0 <= @outside <= id_count - @length
+
+  Span { start: @outside, end: @outside + @length }
 }
 
 pub type Side = inside | outside
@@ -133,6 +140,10 @@ pub fn IdMap.is_writable_under(self, parent: IdMap) -> Bool {
       and line.outside + line.length <= end
       and max(line.inside, line.outside) + line.length <= reserved_id
   })
+}
+
+pub fn IdMap.has_outside_id(self, id: Int) -> Bool {
+  @lines.any(line => line.outside <= id < line.outside + line.length)
 }
 
 // Returns the first id past the line whose inside range has `id`, or none if no line's does.

@@ -693,6 +693,111 @@ test "every reply that shows a namespace says whether it's isolated" with scenar
   })
 }
 
+fn expect_shared(reply: Reply, line: Int, id: Int, sibling: Str) {
+  message = "line {line}: it may not share outside id {id} with its sibling {sibling}"
+  more = ",\"line\":{line},\"id\":{id},\"sibling\":\"{sibling}\""
+  expect_rejection(reply, "shared_with_sibling", message, more)
+}
+
+// Returns a host with these namespaces under its root, and no maps yet.
+fn host_with(
+  operator: TestClient,
+  name: Str,
+  plain: [Str] = [],
+  isolated: [Str] = [],
+) -> TestClient {
+  host = new_host(operator, name)
+  for child in plain { expect register(host, child, "root").status() == 201 }
+  for child in isolated { expect register_isolated(host, child).status() == 201 }
+  host
+}
+
+test "an isolated namespace shares no id with a sibling, whichever came first" with scenarios {
+  with_server(() => {
+    operator = log_in()
+    web = host_with(operator, "web", plain: ["b", "c"], isolated: ["a"])
+    rows = [(0, 100_000, 65_536)]
+    expect propose(web, "a", rows).status() == 200
+    expect_shared(propose(web, "b", [(0, 5, 1), (1, 165_000, 1_000)]), 2, 165_000, "a")
+    for name in ["b", "c"] {
+      expect propose(web, name, [(0, 165_536, 1_000)]).status() == 200
+    }
+
+    expect propose(web, "b", rows, "gid_map").status() == 200
+    expect_shared(propose(web, "a", rows, "gid_map"), 1, 100_000, "b")
+    expect propose(web, "a", rows).status() == 200
+    expect propose(host_with(operator, "db", isolated: ["a"]), "a", rows).status() == 200
+  })
+}
+
+test "the first line, id and sibling are named, and the history outlasts that sibling"
+    with scenarios {
+  with_server(() => {
+    web = host_with(log_in(), "web", plain: ["z", "m", "k", "y"], isolated: ["x"])
+    for (name, row) in [("z", (0, 1_000, 100)), ("m", (0, 1_000, 10)), ("k", (0, 1_050, 10))] {
+      expect propose(web, name, [row]).status() == 200
+    }
+
+    expect_shared(propose(web, "x", [(0, 990, 100)]), 1, 1_000, "m")
+    expect_shared(propose(web, "x", [(0, 1_055, 1), (1, 1_000, 1)]), 1, 1_055, "k")
+    expect_rejection(
+      propose(web, "x", [(0, 990, 100), (5, 5_000, 1)]),
+      "inside_overlap",
+      "line 2: its inside range overlaps line 1's",
+      `,"line":2,"other_line":1`,
+    )
+
+    expect propose(web, "x", [(0, 900, 100)]).status() == 200
+    rows = [(0, 1_005, 1), (1, 999, 5)]
+    expect_shared(propose(web, "y", rows), 2, 999, "x")
+    expect web.delete(path_of(web, "x")).status() == 204
+    expect propose(web, "y", rows).status() == 200
+
+    kill()
+    start([])
+    history = web.get("{path_of(web, "y")}/rejections")
+    expect history.text_at("rejections.0.error") == "shared_with_sibling"
+    expect history.int_at("rejections.0.line") == 2 and history.int_at("rejections.0.id") == 999
+    expect history.text_at("rejections.0.sibling") == "x"
+  })
+}
+
+test "an isolated namespace's children may share, unless one is isolated too" with scenarios {
+  with_server(() => {
+    web = host_with(log_in(), "web", plain: ["plain"], isolated: ["pod"])
+    expect propose(web, "plain", [(0, 1_000, 1_000)]).status() == 200
+    expect propose(web, "pod", [(0, 100_000, 65_536)]).status() == 200
+    expect register_isolated(web, "vault", "pod").status() == 201
+    expect web.delete(path_of(web, "pod")).text_at("error") == "has_children"
+    for name in ["app", "side"] {
+      expect register(web, name, "pod").status() == 201
+      expect propose(web, name, [(0, 0, 1_000)]).status() == 200
+    }
+
+    expect_shared(propose(web, "vault", [(0, 500, 1_000)]), 1, 500, "app")
+    expect propose(web, "vault", [(0, 1_000, 1_000)]).status() == 200
+
+    tree = web.get("/hosts/web/tree")
+    for at, name in ["app", "plain", "pod", "root", "side", "vault"] {
+      expect tree.text_at("namespaces.{at}.name") == name
+      expect tree.json_at("namespaces.{at}.isolated") == "{name is "pod" | "vault"}"
+    }
+  })
+}
+
+test "of two siblings that propose the same ids at once, one is accepted" with scenarios {
+  with_server(() => {
+    web = host_with(log_in(), "web", plain: ["c"], isolated: ["a", "b"])
+    names = ["a", each("b", "c")]
+    replies =
+      simulate(only: [], () => tasks.map_index(2, i => propose(web, names[i], [(0, 5_000, 10)])))
+    winner = if replies[0].status() == 200 { 0 } else { 1 }
+    expect replies[winner].status() == 200
+    expect_shared(replies[1 - winner], 1, 5_000, names[winner])
+    expect web.get(path_of(web, names[1 - winner])).json_at("uid_map") == "null"
+  })
+}
+
 // ## Long maps
 
 fn single_ids(count: Size) -> List<(Int, Int, Int)> {
@@ -734,6 +839,8 @@ test "a host holds 2,000 maps of over ten lines, and a removal makes room" with 
       `,"line":2,"other_line":1`,
     )
 
+    expect register_isolated(web, "vault").status() == 201
+    expect_shared(propose(web, "vault", long), 1, 0, "n0")
     expect propose(web, "extra", single_ids(10)).status() == 200
     expect propose(web, "n0", long).status() == 200
     expect propose(web, "n0", single_ids(12)).text_at("error") == "already_written"

@@ -1,12 +1,13 @@
 // The stored data, and the rules that it follows. Rows are kept in memory, and each change is
 // synced to a log on disk before its response is sent.
-part privacy
+part privacy, siblings
 
 import error
 import server/saved_state { Tx }
 import server/store
 import ./access { Overseer, Reader, Writer }
 import ./id_map { IdMap, Line, Rejection }
+import ./id_set { IdSet, Span }
 
 // The members are the operators, and all of them have this role.
 pub const operator_role = 1
@@ -42,7 +43,9 @@ const max_long_maps_per_host = 2_000
 fn is_long(lines: [Line]) -> Bool { lines.size > max_short_lines }
 
 pub data NamespaceIndexes {
-  parent: store.Index<(Text, Text)>,
+  // A child is in just one of these two, since an entry with long names takes a kilobyte.
+  plain_by_parent: store.Index<(Text, Text)>,
+  isolated_by_parent: store.Index<(Text, Text)>,
   long_uid_map: store.Index<Text>,  // by host
   long_gid_map: store.Index<Text>,
 }
@@ -59,7 +62,14 @@ pub NamespaceIndexes is store.Indexes<(Text, Text), Frozen<Namespace>> {
             or (host == key.0 and has_over_ten_lines(namespace.gid_map)))
     }
 
-    if namespace.parent is some(parent) { @parent.add((key.0, parent)) }
+    if namespace.parent is some(parent) {
+      if namespace.isolated {
+        @isolated_by_parent.add((key.0, parent))
+      } else {
+        @plain_by_parent.add((key.0, parent))
+      }
+    }
+
     if namespace.uid_map is some(map) and is_long(map.lines) { @long_uid_map.add(key.0) }
     if namespace.gid_map is some(map) and is_long(map.lines) { @long_gid_map.add(key.0) }
   }
@@ -77,7 +87,11 @@ fn Namespace.map(self, kind: Kind) -> read IdMap? {
 }
 
 // Why a proposed map wasn't accepted.
-pub type Refusal = already_written | parent_has_no_map | bad_map(Rejection)
+pub type Refusal =
+  | already_written
+  | parent_has_no_map
+  | bad_map(Rejection)
+  | shared_with_sibling(Clash)
 
 const max_rejections_per_namespace = 100
 
@@ -149,7 +163,7 @@ pub State is saved_state.Stored {
     proved require kept_isolation
 
     no_orphans = namespaces.all_changes(before.namespaces, (key, _, row) => {
-      row is not none or (key.1 != root_name and namespaces.count_by(it => it.parent, key) == 0)
+      row is not none or (key.1 != root_name and after.child_count(key) == 0)
     })
 
     kept_no_orphans = tx.keeps_rule("a root or a parent is never removed", no_orphans)
@@ -389,7 +403,7 @@ pub fn State.remove(edit self, by: Writer, name: Name) {
     fail error.conflict("the root can't be removed", code: "is_root")
   }
 
-  if @namespaces.count_by(it => it.parent, (by.host, name)) > 0 {
+  if @child_count((by.host, name)) > 0 {
     fail error.conflict("remove its children first", code: "has_children")
   }
 
@@ -397,7 +411,12 @@ pub fn State.remove(edit self, by: Writer, name: Name) {
   _ = @rejections.remove_range(:under((by.host, name)))
 }
 
-// This doesn't use the index, so that a mistake there can't change the claims along with the code.
+fn State.child_count(self, key: (Text, Text)) -> Int {
+  @namespaces.count_by(it => it.plain_by_parent, key)
+    + @namespaces.count_by(it => it.isolated_by_parent, key)
+}
+
+// This uses no index, so that a mistake there can't change the claims along with the code.
 spec fn State.has_child(self, host: Str, name: Str) -> Bool {
   any child: Text { @namespaces.row((host, child))?.parent == name }
 }
@@ -523,6 +542,10 @@ fn State.write_map(edit self, by: Writer, name: Name, kind: Kind, lines: [Line])
   map = match id_map.judge(lines, parent_map) {
     :accepted(accepted) => accepted
     :rejected(why) => return :bad_map(why)
+  }
+
+  if @find_clash(by.host, namespace, kind, map) is some(clash) {
+    return :shared_with_sibling(clash)
   }
 
   if is_long(lines) and @long_map_count(by.host) >= max_long_maps_per_host {

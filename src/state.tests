@@ -83,6 +83,11 @@ test "a root or a parent is never removed" {
   rule = "a root or a parent is never removed"
   expect broken_rule(state => state.remove_app()) is none
   expect broken_rule(state => state.namespaces.remove(("web", "pod"))) == rule
+
+  var nested = example_state()
+  nested.set("outer", Namespace { parent: "root", isolated: true })
+  nested.set("inner", Namespace { parent: "outer", isolated: true })
+  expect broken_rule(state => state.namespaces.remove(("web", "outer")), before: nested) == rule
   expect broken_rule(state => {
     state.remove_app()
     for name in ["pod", "root"] { state.namespaces.remove(("web", name)) }

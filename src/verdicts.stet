@@ -1,7 +1,7 @@
 // How a rejection is put to a client.
 import json { Json }
 import ./id_map { Fault, max_lines, max_text_size, reserved_id }
-import ./state { Refusal }
+import ./state { Clash, Refusal }
 
 // `error` and `message` are as in the server's other errors. Lines are counted from 1.
 pub data Explanation is Json {
@@ -11,6 +11,7 @@ pub data Explanation is Json {
   line: Int? = none,
   other_line: Int? = none,  // the earlier line that it overlaps
   id: Int? = none,          // the outside id from which its range is at fault
+  sibling: Text? = none,    // the namespace that it may not share that id with
 }
 
 pub fn explain(refusal: Refusal) -> Explanation {
@@ -30,6 +31,10 @@ pub fn explain(refusal: Refusal) -> Explanation {
     :bad_map(:too_many_lines) =>
       at_line(max_lines + 1, "too_many_lines", "a map has at most {max_lines} lines")
     :bad_map(:bad_line(at, fault)) => explain_fault(at + 1, fault)
+    :shared_with_sibling(Clash { at, id, sibling }) => {
+      reason = "it may not share outside id {id} with its sibling {sibling}"
+      Explanation { ..at_line(at + 1, "shared_with_sibling", reason), id, sibling }
+    }
   }
 }
 
@@ -72,6 +77,7 @@ spec fn code_of(refusal: Refusal) -> Str {
   match refusal {
     :already_written => "already_written"
     :parent_has_no_map => "parent_has_no_map"
+    :shared_with_sibling(_) => "shared_with_sibling"
     :bad_map(:no_lines) => "no_lines"
     :bad_map(:too_many_lines) => "too_many_lines"
     :bad_map(:bad_line(_, fault)) => match fault {
@@ -91,9 +97,13 @@ spec fn code_of(refusal: Refusal) -> Str {
   }
 }
 
-// The reply has the lines and the id that the judge named, and no others.
+// The reply has the lines, the id and the sibling that the judge named, and no others.
 spec fn points_at(reply: Explanation, refusal: Refusal) -> Bool {
-  match refusal {
+  (reply.sibling is none or refusal is :shared_with_sibling(_)) and match refusal {
+    :shared_with_sibling(clash) => is_number_of(reply.line, clash.at)
+      and reply.other_line is none
+      and reply.id == clash.id
+      and reply.sibling == clash.sibling
     :already_written | :parent_has_no_map | :bad_map(:no_lines) =>
       reply.line is none and reply.other_line is none and reply.id is none
     :bad_map(:too_many_lines) => reply.line == 341 and reply.other_line is none and reply.id is none
