@@ -7,7 +7,7 @@ import ./id_set { Span }
 
 pub const max_lines = 340
 pub const max_text_size = 4_095        // Linux takes less than a page, which is at least 4 KiB.
-pub const id_count = 4_294_967_296         // 2^32
+pub const id_count = 4_294_967_296     // 2^32
 pub const reserved_id = 4_294_967_295  // To Linux, this is -1, which means no id.
 
 // Maps `length` ids of a namespace, from `inside` on, to its parent's ids from `outside` on. A

@@ -1,9 +1,11 @@
-// The routes by which a host proposes a namespace's maps, and the history of those rejected.
+// The routes by which a host gets a namespace's maps, and the history of those that were rejected.
+import error
 import format
 import json { Json }
 import server/http { Request, Response, SignedIn }
 import server/verbs { Verbs }
 import ./access
+import ./allocator { Wish }
 import ./id_map { Line }
 import ./state { database, Kind, Name }
 import ./verdicts { Explanation }
@@ -24,6 +26,7 @@ pub fn add_routes(edit router: http.Router<Text>) {
       },
     )
 
+    group.write("POST /hosts/:host/namespaces/:name/allocation", allocate)
     group.read("GET /hosts/:host/namespaces/:name/rejections", list_rejections)
   })
 }
@@ -43,6 +46,19 @@ fn propose(caller: SignedIn<Text>, host: Name, name: Name, kind: Kind, lines: [L
       http.json(422, json.encode(reply))
     }
   }
+}
+
+data Wanted is Json { length: Int, pool_start: Int, pool_length: Int }
+data Allocated is Json { verdict: Text = "accepted", lines: List<Line> }
+
+// This ignores an idempotency key. A stored reply could give a range that's now another
+// namespace's, and asking again without one gets the same line for as long as it's true.
+fn allocate(caller: SignedIn<Text>, host: Name, name: Name, wanted: Wanted) -> Allocated {
+  writer = access.writer(caller, host)
+  wish = Wish.from_numbers(wanted.length, wanted.pool_start, wanted.pool_length)
+    else fail error.bad_request("both lengths have to be at least 1, and the pool within 0 to 2^32")
+
+  Allocated { lines: [database.change(caller, (state, _) => state.allocate(writer, name, wish))] }
 }
 
 data RejectionView is Json {

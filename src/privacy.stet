@@ -117,6 +117,18 @@ pub fn propose_leaks_nothing(
   answers_alike(edit state, change, by.host, it => it.propose(by, name, kind, lines, now))
 }
 
+pub fn allocate_leaks_nothing(
+  edit state: State,
+  change: RowEdit,
+  by: Writer,
+  name: Name,
+  wish: Wish,
+) -> ProofOnly<Bool> {
+  claim result
+
+  answers_alike(edit state, change, by.host, it => it.allocate(by, name, wish))
+}
+
 pub fn namespace_leaks_nothing(
   edit state: State,
   change: RowEdit,

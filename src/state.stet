@@ -6,6 +6,7 @@ import error
 import server/saved_state { Tx }
 import server/store
 import ./access { Overseer, Reader, Writer }
+import ./allocator { Wish }
 import ./id_map { IdMap, Line, Rejection }
 import ./id_set { IdSet, Span }
 
@@ -601,6 +602,39 @@ spec fn State.lacks_room_for(self, host: Str, name: Str, kind: Kind, lines: [Lin
     and @namespaces.count_by(it => it.long_uid_map, host)
         + @namespaces.count_by(it => it.long_gid_map, host)
       >= 2_000
+}
+
+// ## Allocating a range
+
+// Saves the lowest free line that meets the wish as both of the namespace's maps, and returns it.
+pub fn State.allocate(edit self, by: Writer, name: Name, wish: Wish) -> Line {
+  namespace = @find(by.host, name)
+
+  // A host that never got the reply can ask again.
+  if namespace.sole_line() is some(line) and wish.is_met_by(line) { return line }
+  if namespace.uid_map is not none or namespace.gid_map is not none {
+    fail error.conflict("a different map was already accepted", code: "already_written")
+  }
+
+  parent_name = namespace.parent else panic("a root has both of its maps")
+  parent = @namespaces.get((by.host, parent_name)) else panic("a parent outlasts its children")
+  (some(uids), some(gids)) = (parent.uid_map, parent.gid_map)
+    else fail error.conflict("the parent needs both of its maps", code: "parent_has_no_map")
+
+  taken = outside_ids(@children(by.host, parent_name, only_isolated: false), Kind.all)
+  line = allocator.lowest_free_line(wish, uids, gids, taken)
+    else fail error.conflict("the pool has no free range of that length", code: "no_free_range")
+
+  :accepted(map) = id_map.judge([line], uids) else panic("the parent's maps allow a free line")
+  with_maps = Namespace { ..namespace.value, uid_map: map, gid_map: map }
+  @namespaces.put((by.host, name), Frozen.of(with_maps))
+  line
+}
+
+// Returns none unless both maps are the same single line.
+fn Namespace.sole_line(self) -> Line? {
+  (some(uids), some(gids)) = (@uid_map, @gid_map) else return none
+  if uids.lines.size == 1 and gids.lines == uids.lines { uids.lines[0] } else { none }
 }
 
 // ## Rejected proposals
