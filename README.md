@@ -20,11 +20,13 @@ until they're revoked, so revoke any that they may have kept. If the name is no 
 server logs a warning and starts as usual. No route removes an operator.
 
 All the data is kept in memory, which `STET_MEMORY` limits, and writes get 507 once three quarters
-of that is in use. One host takes at most about 350 MB, with its namespaces, maps and rejected
-proposals all at their limits, or 600 MB while it downloads that tree four times at once. So a
+of that is in use. One host takes at most about 390 MB, with its namespaces, maps and rejected
+proposals all at their limits, or 680 MB while it downloads that tree four times at once. Going
+through all of its maps, for an allocation or a proposal, briefly takes up to 140 MB more. So a
 server with 1 GB has room for one such host beside ordinary ones, and one with 256 MB doesn't. Those
 figures leave out the long maps of a host that's already over its limit, and about 500 bytes that
-are kept for a day for each registration or removal that has an `idempotency-key`.
+are kept for a day for each registration or removal that has an `idempotency-key`. Each of a host's
+keys may use 100,000 of those in a day, and its next request with a new one gets 429.
 
 The operator logs in, adds a host, and makes keys for it and for an auditor. A key is shown once.
 

@@ -3,27 +3,75 @@
 
 Run it in an empty folder, with the built server's path in PROGRAM and a free port in PORT.
 """
+import multiprocessing
 import pathlib
 import sys
+import time
 
 sys.path.insert(0, str(pathlib.Path(__file__).resolve().parent.parent / "test"))
 from crowding import LINE, expect_db_is_served
 from harness import Client, in_parallel, log_in, new_host_key, start, wait_until_ready
-from largest import (
-    FULL_MAPS, HOST, LONGEST, MAX_NAMESPACES, NAMESPACES, name_of, register, write_maps
-)
+from largest import FULL_MAPS, HOST, LONGEST, MAX_NAMESPACES, NAMESPACES, name_of, register
 
 MEMORY = "1G"
 FULL_BODY = [LINE] * 1_820
+EVERY_ID = {"pool_start": 0, "pool_length": 2**32}
+VAULT = "v" * 255  # It's isolated and has the ids 0 to 9, so a rejection can hold its name.
+TEN_LINES = [{"inside": i, "outside": i, "length": 1} for i in range(10)]
+LAST = MAX_NAMESPACES - 3
+
+
+# No two of the host's short lines touch, and they're far from sorted.
+def scattered(map_number):
+    places = [(map_number * 10 + i) * 1_000_003 % 2_000_000 for i in range(10)]
+    return [line | {"outside": 20_000 + 2_000 * at} for line, at in zip(TEN_LINES, places)]
 
 
 def fill(client, number):
     register(client, number)
-    path, is_long = f"{NAMESPACES}/{name_of(number)}", number < FULL_MAPS
-    rejected = FULL_BODY if number <= 1_000 else [LINE] * 10
-    assert client.call(422, "PUT", f"{path}/uid_map", {"lines": rejected})["recorded"]
-    for kind in ["uid_map", "gid_map"]:
-        client.call(200, "PUT", f"{path}/{kind}", {"lines": LONGEST if is_long else LONGEST[:10]})
+    path, is_long = f"{NAMESPACES}/{name_of(number)}", number <= FULL_MAPS
+    rejected = FULL_BODY if number <= 1_000 else TEN_LINES
+    reply = client.call(422, "PUT", f"{path}/uid_map", {"lines": rejected})
+    assert reply["recorded"] and (number <= 1_000 or reply["sibling"] == VAULT)
+    for at, kind in enumerate(["uid_map", "gid_map"]):
+        lines = LONGEST if is_long else scattered(2 * number + at)
+        client.call(200, "PUT", f"{path}/{kind}", {"lines": lines})
+
+
+def add_isolated(client, name, parent):
+    client.call(201, "POST", NAMESPACES, {"name": name, "parent": parent, "isolated": True})
+    return f"{NAMESPACES}/{name}"
+
+
+def timed_call(client, *call):
+    began = time.monotonic()
+    reply = client.call(*call)
+    print(f"{call[2].split('/')[-1]}, {call[0]}: {time.monotonic() - began:.2f} s")
+    return reply
+
+
+def ask_for_too_much(client, _):
+    reply = client.call(409, "POST", f"{NAMESPACES}/last/allocation", EVERY_ID | {"length": 2**31})
+    assert reply["error"] == "no_free_range"
+
+
+# Each of these requests has to go through every line of every sibling.
+def keep_apart_from_all(key, db_key):
+    path = add_isolated(Client(key), "last", name_of(0))
+    flood = multiprocessing.Process(target=in_parallel, args=(key, range(96), ask_for_too_much))
+    flood.start()
+    time.sleep(3)
+    began = time.monotonic()
+    expect_db_is_served(db_key, "during-allocations")
+    assert time.monotonic() - began < 5 and flood.is_alive(), "db had to wait for the flood"
+    flood.join()
+    assert flood.exitcode == 0
+
+    client = Client(key)
+    reply = timed_call(client, 422, "PUT", f"{path}/uid_map", {"lines": LONGEST})
+    assert reply["sibling"] == name_of(1)
+    reply = timed_call(client, 200, "POST", f"{path}/allocation", EVERY_ID | {"length": 10**8})
+    assert reply["lines"][0]["outside"] > 3_999_000_000
 
 
 def download(client, _):
@@ -42,10 +90,13 @@ def main():
         operator = log_in()
         key, db_key = new_host_key(operator, HOST), new_host_key(operator, "db")
         host = Client(key)
-        host.call(201, "POST", NAMESPACES, {"name": name_of(0), "parent": "root"})
-        write_maps(host, 0)
-        in_parallel(key, range(1, MAX_NAMESPACES - 1), fill)
+        for name, parent, length in [(name_of(0), "root", 2**32 - 1), (VAULT, name_of(0), 10)]:
+            path = add_isolated(host, name, parent)
+            host.call(200, "POST", f"{path}/allocation", EVERY_ID | {"length": length})
+        in_parallel(key, range(1, LAST), fill)
         print_memory(server, "filled:")
+        keep_apart_from_all(key, db_key)
+        print_memory(server, "allocated:")
         in_parallel(key, range(4), download)
         print_memory(server, "downloaded:")
         expect_db_is_served(db_key, "before-restart")

@@ -10,8 +10,12 @@ import ./id_map { Line }
 import ./state { database, Kind, Name }
 import ./verdicts { Explanation }
 
+// Going through the lines of a full host's siblings takes about the 250 ms that a request usually
+// gets. The store takes hosts' changes in turn, so one host's queue doesn't hold up the others.
+const options = http.Options { ..access.with_keys, cpu: 10s }
+
 pub fn add_routes(edit router: http.Router<Text>) {
-  router.with(access.with_keys, group => {
+  router.with(options, group => {
     group.write(
       "PUT /hosts/:host/namespaces/:name/uid_map",
       (caller: SignedIn<Text>, host: Name, name: Name, proposal: Proposal) => {
@@ -27,6 +31,9 @@ pub fn add_routes(edit router: http.Router<Text>) {
     )
 
     group.write("POST /hosts/:host/namespaces/:name/allocation", allocate)
+  })
+
+  router.with(access.with_keys, group => {
     group.read("GET /hosts/:host/namespaces/:name/rejections", list_rejections)
   })
 }

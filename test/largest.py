@@ -33,9 +33,20 @@ def write_maps(client, number):
         client.call(200, "PUT", f"{NAMESPACES}/{name_of(number)}/{kind}", {"lines": LONGEST})
 
 
+# The namespaces with maps have all of their parent's ids between them.
+def keep_apart_from_all(host):
+    host.call(201, "POST", NAMESPACES, {"name": "vault", "parent": name_of(0), "isolated": True})
+    clash = host.call(422, "PUT", f"{NAMESPACES}/vault/uid_map", {"lines": LONGEST})
+    assert (clash["line"], clash["id"], clash["sibling"]) == (1, 2**32 - 11, name_of(1))
+    wanted = {"length": 1, "pool_start": 0, "pool_length": 2**32}
+    refusal = host.call(409, "POST", f"{NAMESPACES}/vault/allocation", wanted)
+    assert refusal["error"] == "no_free_range"
+    host.call(204, "DELETE", f"{NAMESPACES}/vault")
+
+
 def fill_tree(key):
     host = Client(key)
-    host.call(201, "POST", NAMESPACES, {"name": name_of(0), "parent": "root"})
+    host.call(201, "POST", NAMESPACES, {"name": name_of(0), "parent": "root", "isolated": True})
     write_maps(host, 0)
     in_parallel(key, range(1, MAX_NAMESPACES - 1), register)
     in_parallel(key, range(1, FULL_MAPS), write_maps)
@@ -43,11 +54,13 @@ def fill_tree(key):
     host = Client(key)
     extra = {"name": "extra", "parent": "root"}
     assert host.call(409, "POST", NAMESPACES, extra)["error"] == "too_many_namespaces"
-    misplaced = {"name": "extra", "parent": name_of(0), "isolated": True}
+    misplaced = {"name": "extra", "parent": name_of(1), "isolated": True}
     assert host.call(409, "POST", NAMESPACES, misplaced)["error"] == "too_many_namespaces"
     host.call(204, "DELETE", f"{NAMESPACES}/{name_of(MAX_NAMESPACES - 2)}")
+    keep_apart_from_all(host)
     host.call(201, "POST", NAMESPACES, extra)
-    refusal = host.call(409, "PUT", f"{NAMESPACES}/extra/uid_map", {"lines": LONGEST})
+    unshared = [{"inside": at, "outside": at, "length": 1} for at in range(340)]
+    refusal = host.call(409, "PUT", f"{NAMESPACES}/extra/uid_map", {"lines": unshared})
     assert refusal["error"] == "too_many_long_maps"
 
 
