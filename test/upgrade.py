@@ -1,11 +1,14 @@
 #!/usr/bin/env python3
-"""Starts the built server on data from a build that accepted maps which are refused today.
+"""Starts the built server on data that older builds wrote.
 
-old-data.tar.xz has the data folder that commit da8d388 wrote, and in shown.json, its replies for
-web's tree and histories. web has the maps in OLD_MAPS, and db has 2,002 maps of 11 lines.
+Each archive has a data folder, and in shown.json, that build's replies for web's tree and histories.
+- old-data.tar.xz is from commit da8d388, which accepted maps that are refused today. web has the
+  maps in OLD_MAPS, and db has 2,002 maps of 11 lines.
+- before-isolation.tar.xz is from commit 89df8f4. web's old1 and old2 have the same uid_map.
 """
 import json
 import pathlib
+import shutil
 import tarfile
 
 from harness import Client, log_in, start, wait_until_ready
@@ -25,8 +28,8 @@ class Host:
         key = operator.call(201, "POST", f"/hosts/{name}/keys", {"label": "new"})["key"]
         self.client, self.path = Client(key), f"/hosts/{name}/namespaces"
 
-    def register(self, name, parent):
-        self.client.call(201, "POST", self.path, {"name": name, "parent": parent})
+    def register(self, name, parent, **more):
+        self.client.call(201, "POST", self.path, {"name": name, "parent": parent, **more})
 
     def propose(self, status, name, rows):
         lines = [dict(zip(["inside", "outside", "length"], row)) for row in rows]
@@ -63,8 +66,26 @@ def check_host_over_its_limit(db):
     db.propose(200, "long", LONG_MAP)
 
 
-def main():
-    with tarfile.open(pathlib.Path(__file__).with_name("old-data.tar.xz")) as archive:
+def check_refused_maps(operator):
+    check_old_maps(Host(operator, "web"))
+    check_host_over_its_limit(Host(operator, "db"))
+
+
+def check_shared_maps(operator):
+    web = Host(operator, "web")
+    web.register("new", "root", isolated=True)
+    clash = web.propose(422, "new", [(0, 100_000, 10)])
+    assert clash["error"] == "shared_with_sibling"
+    assert (clash["line"], clash["id"], clash["sibling"]) == (1, 100_000, "old1")
+
+    wanted = {"length": 65_536, "pool_start": 100_000, "pool_length": 1_000_000}
+    reply = web.client.call(200, "POST", f"{web.path}/new/allocation", wanted)
+    assert reply["lines"] == [{"inside": 0, "outside": 165_536, "length": 65_536}]
+
+
+def start_on(archive_name, check):
+    shutil.rmtree("data", ignore_errors=True)
+    with tarfile.open(pathlib.Path(__file__).with_name(archive_name)) as archive:
         archive.extractall()
 
     server = start()
@@ -75,10 +96,15 @@ def main():
             for namespace in reply.get("namespaces", []):
                 namespace["isolated"] = False
             assert operator.call(200, "GET", path) == reply, path
-        check_old_maps(Host(operator, "web"))
-        check_host_over_its_limit(Host(operator, "db"))
+        check(operator)
     finally:
         server.kill()
+        server.wait()
+
+
+def main():
+    start_on("old-data.tar.xz", check_refused_maps)
+    start_on("before-isolation.tar.xz", check_shared_maps)
 
 
 if __name__ == "__main__":
