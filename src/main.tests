@@ -984,6 +984,178 @@ test "allocations and a proposal that race get different ids, in any order" with
   })
 }
 
+// ## A model of isolation that goes through the ids one at a time
+
+type Slot = Int where 0 <= it <= 5  // the namespace "n0" to "n5"
+type SmallId = Int where 0 <= it <= 15
+type SmallLength = Int where 1 <= it <= 8
+
+type Step =
+  | propose(Slot, state.Kind, SmallId, SmallLength, SmallId?)  // and one more id, in a second line
+  | allocate(Slot, SmallLength, SmallId)  // from 16 ids that start there
+  | renew(Slot, Bool)  // removes it, and registers it again as isolated or not
+
+type Steps = List<Step> where it.size <= 30
+
+// n0, n1 and n2 are under the root, n3 and n4 are under n0, and n5 is under n1.
+const parents: [Int?; 6] = [none, none, none, 0, 0, 1]
+
+// A map that hasn't been written has no lines.
+data Modeled { isolated: Bool, maps: [List<Line>; 2] = [[], []] }
+data Model { rows: List<Modeled> }
+
+fn Model.parents_lines(self, slot: Int, kind: Int) -> List<Line> {
+  @rows[parents[slot] else return [Line { inside: 0, outside: 0, length: 99 }]].maps[kind]
+}
+
+fn ids_of(line: Line) -> List<Int> { List.filled_by(line.length, step => line.outside + step) }
+
+fn Model.parent_allows(self, slot: Int, kind: Int, line: Line) -> Bool {
+  @parents_lines(slot, kind).any(outer => {
+    ids_of(line).all(id => outer.inside <= id < outer.inside + outer.length)
+  })
+}
+
+// The siblings whose map of this kind has this outside id, in the order of their names.
+fn Model.holders(self, slot: Int, kind: Int, id: Int) -> List<Int> {
+  List.filled_by(6, other => Int(other)).filter(other => {
+    other != slot
+      and parents[other] == parents[slot]
+      and @rows[other].maps[kind].any(line => ids_of(line).has(id))
+  })
+}
+
+fn Model.check_proposal(edit self, reply: Reply, slot: Int, kind: Int, lines: [Line]) {
+  if not @rows[slot].maps[kind].is_empty() {
+    expect reply.status() == if @rows[slot].maps[kind] == lines { 200 } else { 422 }
+    return
+  }
+
+  ids = lines.flat_map(line => ids_of(line))
+  if Set.of(ids).size < ids.size or not lines.all(line => @parent_allows(slot, kind, line)) {
+    expect reply.status() == 422 and not reply.contains("sibling")
+    return
+  }
+
+  for at, line in lines {
+    for id in ids_of(line) {
+      for other in @holders(slot, kind, id) {
+        if @rows[slot].isolated or @rows[other].isolated {
+          return expect_shared(reply, at + 1, id, "n{other}")
+        }
+      }
+    }
+  }
+
+  expect reply.status() == 200
+  @rows[slot].maps[kind] = lines
+}
+
+// Returns the reply's lines as JSON, or else its error.
+fn Model.allocate(edit self, slot: Int, length: Int, pool_start: Int) -> Text {
+  in_pool = List.filled_by(17 - length, i => Line { inside: 0, outside: pool_start + i, length })
+  [uids, gids] = copy @rows[slot].maps
+  if in_pool.any(line => uids == [line] and gids == [line]) { return json.encode(uids) }
+  if not uids.is_empty() or not gids.is_empty() { return "already_written" }
+  if [0, 1].any(kind => @parents_lines(slot, kind).is_empty()) { return "parent_has_no_map" }
+
+  for line in in_pool {
+    is_free = [0, 1].all(kind => {
+      @parent_allows(slot, kind, line) and ids_of(line).all(id => @holders(slot, kind, id) == [])
+    })
+
+    if is_free {
+      @rows[slot].maps = [[line], [line]]
+      return json.encode([line])
+    }
+  }
+
+  "no_free_range"
+}
+
+// The ids that this namespace has, as the root knows them.
+fn Model.host_ids(self, slot: Int, kind: Int) -> List<Int> {
+  @rows[slot].maps[kind].flat_map(line => ids_of(line)).map(id => {
+    outer = @parents_lines(slot, kind).first_where(it => it.inside <= id < it.inside + it.length)
+      else panic("the parent has each of its child's ids")
+    id - outer.inside + outer.outside
+  })
+}
+
+fn Model.expect_isolation(self) {
+  for slot, row in @rows {
+    for other in 0..6 {
+      is_kin = other == slot or parents[other] == slot or parents[slot] == other
+      if is_kin or not row.isolated { continue }
+      for kind in 0..2 {
+        expect not Set.of(@host_ids(slot, kind)).has_any(Set.of(@host_ids(other, kind)))
+      }
+    }
+  }
+}
+
+// Returns whether it's isolated, which it is if that's asked for and its parent allows it.
+fn Model.register(self, host: TestClient, slot: Int, isolated: Bool) -> Bool {
+  parent = parents[slot].map(above => "n{above}") else "root"
+  if isolated {
+    is_allowed = parents[slot] is not some(above) or @rows[above].isolated
+    expect register_isolated(host, "n{slot}", parent).status() == if is_allowed { 201 } else { 422 }
+    if is_allowed { return true }
+  }
+
+  expect register(host, "n{slot}", parent).status() == 201
+  false
+}
+
+// Siblings are found in another way when they're a small part of their host, so half of the runs
+// add namespaces elsewhere.
+test "the server agrees with the model, and no isolated id is another's on the host" (
+  isolated: [Bool; 6],
+  is_padded: Bool,
+  opens_parents: Bool,
+  steps: Steps,
+) with scenarios {
+  with_server(() => {
+    web = host_with(log_in(), "web", plain: ["padding"])
+    if is_padded {
+      for i in 0..32 { expect register(web, "pad-{i}", "padding").status() == 201 }
+    }
+
+    var model = Model { rows: [] }
+    for slot in 0..6 {
+      model.rows.push(Modeled { isolated: model.register(web, slot, isolated[slot]) })
+    }
+
+    opening: List<Step> = if opens_parents { [:allocate(0, 8, 3), :allocate(1, 6, 9)] } else { [] }
+    for step in opening + steps {
+      match step {
+        :propose(slot, kind, outside, length, extra) => {
+          var rows: List<(Int, Int, Int)> = [(0, outside, length)]
+          if extra is some(id) { rows.push((length, id, 1)) }
+          lines = json.decode<List<Line>>(lines_json(rows))
+          model.check_proposal(propose(web, "n{slot}", rows, kind.name), slot, Int(kind), lines)
+        }
+        :allocate(slot, length, pool_start) => {
+          reply = allocate(web, "n{slot}", length, pool_start, 16)
+          answer = if reply.status() == 200 {
+            reply.json_at("lines")
+          } else {
+            reply.text_at("error")
+          }
+
+          expect answer == model.allocate(slot, length, pool_start)
+        }
+        :renew(slot, wants_isolation) => if not parents.has(slot) {
+          expect web.delete(path_of(web, "n{slot}")).status() == 204
+          model.rows[slot] = Modeled { isolated: model.register(web, slot, wants_isolation) }
+        }
+      }
+
+      model.expect_isolation()
+    }
+  })
+}
+
 // ## Long maps
 
 fn single_ids(count: Size) -> List<(Int, Int, Int)> {
