@@ -1,6 +1,7 @@
 // These tests run the real server on a simulated network, disk and clock.
 import gzip
 import json
+import random
 import tasks
 import time
 import server/access_test { Customer }
@@ -986,19 +987,9 @@ test "allocations and a proposal that race get different ids, in any order" with
 
 // ## A model of isolation that goes through the ids one at a time
 
-type Slot = Int where 0 <= it <= 5  // the namespace "n0" to "n5"
-type SmallId = Int where 0 <= it <= 15
-type SmallLength = Int where 1 <= it <= 8
-
-type Step =
-  | propose(Slot, state.Kind, SmallId, SmallLength, SmallId?)  // and one more id, in a second line
-  | allocate(Slot, SmallLength, SmallId)  // from 16 ids that start there
-  | renew(Slot, Bool)  // removes it, and registers it again as isolated or not
-
-type Steps = List<Step> where it.size <= 30
-
-// n0, n1 and n2 are under the root, n3 and n4 are under n0, and n5 is under n1.
-const parents: [Int?; 6] = [none, none, none, 0, 0, 1]
+// A slot is one of the namespaces n0 to n9. Five are under the root, four under n0 and one under
+// n1.
+const parents: [Int?; 10] = [none, none, none, none, none, 0, 0, 0, 0, 1]
 
 // A map that hasn't been written has no lines.
 data Modeled { isolated: Bool, maps: [List<Line>; 2] = [[], []] }
@@ -1018,14 +1009,16 @@ fn Model.parent_allows(self, slot: Int, kind: Int, line: Line) -> Bool {
 
 // The siblings whose map of this kind has this outside id, in the order of their names.
 fn Model.holders(self, slot: Int, kind: Int, id: Int) -> List<Int> {
-  List.filled_by(6, other => Int(other)).filter(other => {
+  List.filled_by(parents.size, other => Int(other)).filter(other => {
     other != slot
       and parents[other] == parents[slot]
       and @rows[other].maps[kind].any(line => ids_of(line).has(id))
   })
 }
 
-fn Model.check_proposal(edit self, reply: Reply, slot: Int, kind: Int, lines: [Line]) {
+fn Model.propose(edit self, host: TestClient, slot: Int, kind: Int, rows: [(Int, Int, Int)]) {
+  reply = propose(host, "n{slot}", rows, ["uid_map", "gid_map"][kind])
+  lines = rows.map(((inside, outside, length)) => Line { inside, outside, length })
   if not @rows[slot].maps[kind].is_empty() {
     expect reply.status() == if @rows[slot].maps[kind] == lines { 200 } else { 422 }
     return
@@ -1084,7 +1077,7 @@ fn Model.host_ids(self, slot: Int, kind: Int) -> List<Int> {
 
 fn Model.expect_isolation(self) {
   for slot, row in @rows {
-    for other in 0..6 {
+    for other in 0..parents.size {
       is_kin = other == slot or parents[other] == slot or parents[slot] == other
       if is_kin or not row.isolated { continue }
       for kind in 0..2 {
@@ -1107,50 +1100,48 @@ fn Model.register(self, host: TestClient, slot: Int, isolated: Bool) -> Bool {
   false
 }
 
-// Siblings are found in another way when they're a small part of their host, so half of the runs
-// add namespaces elsewhere.
-test "the server agrees with the model, and no isolated id is another's on the host" (
-  isolated: [Bool; 6],
-  is_padded: Bool,
-  opens_parents: Bool,
-  steps: Steps,
-) with scenarios {
+fn Model.take_random_step(edit self, host: TestClient, edit rng: random.Rng) {
+  (slot, first, length) = (rng.below(parents.size), rng.below(10), 1 + rng.below(4))
+  name = "n{slot}"
+  match rng.below(4) {
+    0 => if not parents.has(slot) {
+      expect host.delete(path_of(host, name)).status() == 204
+      @rows[slot] = Modeled { isolated: @register(host, slot, rng.below(2) == 0) }
+    }
+    1 => {
+      reply = allocate(host, name, length, first, 16)
+      answer = if reply.status() == 200 { reply.json_at("lines") } else { reply.text_at("error") }
+      expect answer == @allocate(slot, length, first)
+    }
+    else => {
+      var rows: List<(Int, Int, Int)> = [(0, first, length)]
+      if rng.below(2) == 0 { rows.push((length, rng.below(10), 1)) }
+      @propose(host, slot, rng.below(2), rows)
+    }
+  }
+}
+
+// The steps come from a seed, since generated lists are too short for siblings to meet often.
+test "the server agrees with the model, and no isolated id is another's on the host" (seed: u32)
+    with scenarios {
   with_server(() => {
+    var rng = random.new(seed), model = Model { rows: [] }
     web = host_with(log_in(), "web", plain: ["padding"])
-    if is_padded {
-      for i in 0..32 { expect register(web, "pad-{i}", "padding").status() == 201 }
+
+    // Siblings are found in another way when they're a small part of their host.
+    for i in 0..40 * rng.below(2) { expect register(web, "pad-{i}", "padding").status() == 201 }
+    for slot in 0..parents.size {
+      model.rows.push(Modeled { isolated: model.register(web, slot, rng.below(2) == 0) })
     }
 
-    var model = Model { rows: [] }
-    for slot in 0..6 {
-      model.rows.push(Modeled { isolated: model.register(web, slot, isolated[slot]) })
+    // Mostly, n0 starts with room for its children, in lines that differ between its maps.
+    for kind in 0..2 {
+      if rng.below(8) == 0 { continue }
+      model.propose(web, 0, kind, [(0, 12, 4 + kind), (4 + kind, 30, 8)])
     }
 
-    opening: List<Step> = if opens_parents { [:allocate(0, 8, 3), :allocate(1, 6, 9)] } else { [] }
-    for step in opening + steps {
-      match step {
-        :propose(slot, kind, outside, length, extra) => {
-          var rows: List<(Int, Int, Int)> = [(0, outside, length)]
-          if extra is some(id) { rows.push((length, id, 1)) }
-          lines = json.decode<List<Line>>(lines_json(rows))
-          model.check_proposal(propose(web, "n{slot}", rows, kind.name), slot, Int(kind), lines)
-        }
-        :allocate(slot, length, pool_start) => {
-          reply = allocate(web, "n{slot}", length, pool_start, 16)
-          answer = if reply.status() == 200 {
-            reply.json_at("lines")
-          } else {
-            reply.text_at("error")
-          }
-
-          expect answer == model.allocate(slot, length, pool_start)
-        }
-        :renew(slot, wants_isolation) => if not parents.has(slot) {
-          expect web.delete(path_of(web, "n{slot}")).status() == 204
-          model.rows[slot] = Modeled { isolated: model.register(web, slot, wants_isolation) }
-        }
-      }
-
+    for _ in 0..100 {
+      model.take_random_step(web, edit rng)
       model.expect_isolation()
     }
   })
