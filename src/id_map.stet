@@ -3,7 +3,7 @@ must only panic explicitly
 
 import json { Json }
 import server/store
-import ./id_set { Span }
+import ./id_set { Span, covers }
 
 pub const max_lines = 340
 pub const max_text_size = 4_095        // Linux takes less than a page, which is at least 4 KiB.
@@ -142,7 +142,23 @@ pub fn IdMap.is_writable_under(self, parent: IdMap) -> Bool {
   })
 }
 
+pub fn IdMap.add_outside_spans(self, edit spans: List<Span>) {
+  claim every id: Int {
+    covers(spans, id) == (covers(old spans, id) or uses(@lines, id))
+  }
+
+  for at, line in @lines {
+    invariant every id: Int {
+      covers(spans, id) == (covers(old spans, id) or uses(@lines[..at], id))
+    }
+
+    spans.push(line.outside_span())
+  }
+}
+
 pub fn IdMap.has_outside_id(self, id: Int) -> Bool {
+  claim result == uses(@lines, id)
+
   @lines.any(line => line.outside <= id < line.outside + line.length)
 }
 
@@ -180,7 +196,7 @@ spec fn Line.start(self, side: Side) -> Int {
   if side is :inside { @inside } else { @outside }
 }
 
-spec fn Line.holds(self, side: Side, id: Int) -> Bool {
+pub spec fn Line.holds(self, side: Side, id: Int) -> Bool {
   @start(side) <= id < @start(side) + @length
 }
 
@@ -202,6 +218,11 @@ spec fn are_apart(a: Line, b: Line) -> Bool {
 
 spec fn has_id(map: IdMap, id: Int) -> Bool {
   any line in map.lines { line.holds(:inside, id) }
+}
+
+// One of these lines maps an id to this id of the parent's.
+pub spec fn uses(lines: [Line], id: Int) -> Bool {
+  any line in lines { line.holds(:outside, id) }
 }
 
 spec fn has_ids(map: IdMap, start: Int, end: Int) -> Bool {
@@ -252,6 +273,12 @@ spec fn are_good_before(end: Int, lines: [Line], parent: IdMap) -> Bool {
 
 pub spec fn is_allowed(lines: [Line], parent: IdMap) -> Bool {
   1 <= lines.size <= 340 and are_good_before(lines.size, lines, parent)
+}
+
+// A single line is too short for the limit on text, and has nothing to overlap.
+pub proof fn when_one_line_is_allowed(line: Line, parent: IdMap) {
+  claim is_allowed([line], parent)
+    == (is_in_range(line) and not has_reserved_id(line) and is_in_one_line(line, parent))
 }
 
 spec fn is_true_fault(fault: Fault, line: Line, earlier: [Line], parent: IdMap) -> Bool {

@@ -65,16 +65,59 @@ inline fn answers_alike<T>(
   if change.host == host { return proof_only(true) }
   var unedited = copy state
   state.edit_row(change, host)
+  same_answer(edit unedited, edit state, call)
+}
 
-  // So a rejected proposal is recorded in both states, or in neither.
-  prove every lines: List<Line> {
-    state.has_share_left(host, lines) == unedited.has_share_left(host, lines)
+inline fn same_answer<T>(
+  edit a: State,
+  edit b: State,
+  call: fn(edit State) -> T fails error.Error,
+) -> ProofOnly<Bool> fails nothing {
+  before = answer(() => call(edit a))
+  after = answer(() => call(edit b))
+  proof_only(identical(before, after))
+}
+
+// ## Siblings
+// A proof can't compare two walks over them, but what's claimed of each allows only one answer.
+
+spec fn State.has_namespaces_of(self, other: State, host: Str) -> Bool {
+  every name: Text {
+    identical(@namespaces.row((host, name)), other.namespaces.row((host, name)))
+  }
+}
+
+proof fn clashes_agree(
+  a: State,
+  b: State,
+  host: Str,
+  namespace: Namespace,
+  kind: Kind,
+  lines: [Line],
+) {
+  require a.has_namespaces_of(b, host)
+  claim a.may_have_all(host, namespace, kind, lines) == b.may_have_all(host, namespace, kind, lines)
+  claim every clash: Clash {
+    if a.is_first_clash(clash, host, namespace, kind, lines) {
+      not a.may_have_all(host, namespace, kind, lines) and every other: Clash {
+        if b.is_first_clash(other, host, namespace, kind, lines) { other == clash }
+      }
+    }
   }
 
-  // allow(lost-edit): only the answer is wanted.
-  before = answer(() => call(edit unedited))
-  after = answer(() => call(edit state))
-  proof_only(identical(before, after))
+  prove every other: Text, id: Int {
+    a.bars(host, other, namespace, kind, id) == b.bars(host, other, namespace, kind, id)
+  }
+}
+
+proof fn offers_agree(a: State, b: State, host: Str, name: Str, wish: Wish, line: Line) {
+  require a.has_namespaces_of(b, host)
+  claim a.could_give(host, name, wish, line) == b.could_give(host, name, wish, line)
+
+  if a.namespaces.row((host, name)) is some(namespace) {
+    clashes_agree(a, b, host, namespace, :uid_map, [line])
+    clashes_agree(a, b, host, namespace, :gid_map, [line])
+  }
 }
 
 // ## One proof for each method of State that takes a Reader or a Writer
@@ -114,7 +157,18 @@ pub fn propose_leaks_nothing(
 ) -> ProofOnly<Bool> {
   claim result
 
-  answers_alike(edit state, change, by.host, it => it.propose(by, name, kind, lines, now))
+  if change.host == by.host { return proof_only(true) }
+  var unedited = copy state
+  state.edit_row(change, by.host)
+
+  // So a rejected proposal is recorded in both states, or in neither.
+  prove state.has_share_left(by.host, lines) == unedited.has_share_left(by.host, lines)
+  if state.namespaces.get((by.host, name)) is some(namespace) {
+    proof clashes_agree(unedited, state, by.host, namespace, kind, lines)
+    proof clashes_agree(state, unedited, by.host, namespace, kind, lines)
+  }
+
+  same_answer(edit unedited, edit state, it => it.propose(by, name, kind, lines, now))
 }
 
 pub fn allocate_leaks_nothing(
@@ -126,7 +180,16 @@ pub fn allocate_leaks_nothing(
 ) -> ProofOnly<Bool> {
   claim result
 
-  answers_alike(edit state, change, by.host, it => it.allocate(by, name, wish))
+  if change.host == by.host { return proof_only(true) }
+  var unedited = copy state
+  state.edit_row(change, by.host)
+  prove every line: Line {
+    state.could_give(by.host, name, wish, line) == unedited.could_give(by.host, name, wish, line)
+  } by {
+    offers_agree(state, unedited, by.host, name, wish, line)
+  }
+
+  same_answer(edit unedited, edit state, it => it.allocate(by, name, wish))
 }
 
 pub fn namespace_leaks_nothing(

@@ -590,8 +590,14 @@ spec fn is_true_verdict(
   }
 
   bounds = state.parents_map(host, name, kind) else return refusal is some(:parent_has_no_map)
-  if id_map.is_allowed(lines, bounds) { return refusal is none }
-  refusal is some(:bad_map(why)) and id_map.is_true_rejection(why, lines, bounds)
+  if not id_map.is_allowed(lines, bounds) {
+    return refusal is some(:bad_map(why)) and id_map.is_true_rejection(why, lines, bounds)
+  }
+
+  namespace = state.namespaces.row((host, name)) else return false
+  if state.may_have_all(host, namespace, kind, lines) { return refusal is none }
+  refusal is some(:shared_with_sibling(clash))
+    and state.is_first_clash(clash, host, namespace, kind, lines)
 }
 
 // This would be a new long map, and the host already has its share of them.
@@ -608,6 +614,18 @@ spec fn State.lacks_room_for(self, host: Str, name: Str, kind: Kind, lines: [Lin
 
 // Saves the lowest free line that meets the wish as both of the namespace's maps, and returns it.
 pub fn State.allocate(edit self, by: Writer, name: Name, wish: Wish) -> Line {
+  claim succeeds == any line: Line { (old self).could_give(by.host, name, wish, line) }
+  claim if succeeds { (old self).could_give(by.host, name, wish, result) }
+  claim every other: Line {
+    if succeeds and (old self).could_give(by.host, name, wish, other) {
+      result.outside <= other.outside
+    }
+  }
+
+  claim if succeeds { @has_only(by.host, name, result) }
+  claim @differs_only_in(old self, by.host, name) and identical(@rejections, old @rejections)
+  claim if fails or (old self).has_only(by.host, name, result) { identical(self, old self) }
+
   namespace = @find(by.host, name)
 
   // A host that never got the reply can ask again.
@@ -635,6 +653,30 @@ pub fn State.allocate(edit self, by: Writer, name: Name, wish: Wish) -> Line {
 fn Namespace.sole_line(self) -> Line? {
   (some(uids), some(gids)) = (@uid_map, @gid_map) else return none
   if uids.lines.size == 1 and gids.lines == uids.lines { uids.lines[0] } else { none }
+}
+
+// Both of its maps are just this line.
+spec fn State.has_only(self, host: Str, name: Str, line: Line) -> Bool {
+  every kind: Kind {
+    @stored_map(host, name, kind) is some(map) and map.lines == [line]
+  }
+}
+
+// It has no map, this line would be accepted as either, and no sibling has any of its ids.
+spec fn State.is_free_for(self, host: Str, name: Str, line: Line) -> Bool {
+  namespace = @namespaces.row((host, name)) else return false
+  every kind: Kind {
+    @stored_map(host, name, kind) is none and is_true_verdict(none, self, host, name, kind, [line])
+  }
+    and every other: Text, kind: Kind, id: Int {
+      if @namespaces.row((host, other)) is some(sibling) and sibling.parent == namespace.parent {
+        not (line.holds(:outside, id) and sibling.uses(kind, id))
+      }
+    }
+}
+
+spec fn State.could_give(self, host: Str, name: Str, wish: Wish, line: Line) -> Bool {
+  wish.asks_for(line) and (@has_only(host, name, line) or @is_free_for(host, name, line))
 }
 
 // ## Rejected proposals
