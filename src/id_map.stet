@@ -275,12 +275,6 @@ pub spec fn is_allowed(lines: [Line], parent: IdMap) -> Bool {
   1 <= lines.size <= 340 and are_good_before(lines.size, lines, parent)
 }
 
-// A single line is too short for the limit on text, and has nothing to overlap.
-pub proof fn when_one_line_is_allowed(line: Line, parent: IdMap) {
-  claim is_allowed([line], parent)
-    == (is_in_range(line) and not has_reserved_id(line) and is_in_one_line(line, parent))
-}
-
 spec fn is_true_fault(fault: Fault, line: Line, earlier: [Line], parent: IdMap) -> Bool {
   match fault {
     :no_length => line.length <= 0
@@ -352,3 +346,8 @@ pub proof fn no_id_escapes(lines: [Line], parent: IdMap, line: Line, id: Int) {
 }
 
 spec fn in_parent(line: Line, id: Int) -> Int { id - line.inside + line.outside }
+
+// With this map, the namespace's `id` is the parent's `parent_id`.
+pub spec fn sends(map: IdMap, id: Int, parent_id: Int) -> Bool {
+  any line in map.lines { line.holds(:inside, id) and in_parent(line, id) == parent_id }
+}

@@ -1,6 +1,6 @@
 // The stored data, and the rules that it follows. Rows are kept in memory, and each change is
 // synced to a log on disk before its response is sent.
-part privacy, siblings
+part isolation, privacy, siblings
 
 import error
 import server/saved_state { Tx }
@@ -236,6 +236,10 @@ pub State is saved_state.Stored {
     if not tx.skips_proof {
       proved require if before.is_valid() { after.is_valid() }
       proved require if before.has_no_stray_history() { after.has_no_stray_history() }
+      proved require if before.isolates_from_the_top() { after.isolates_from_the_top() }
+
+      // This has no rule above, which would go through all of the siblings a second time.
+      proved require if before.keeps_siblings_apart() { after.keeps_siblings_apart() }
     }
   }
 }
