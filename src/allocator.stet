@@ -44,13 +44,6 @@ pub fn lowest_free_line(wish: Wish, parent_uids: IdMap, parent_gids: IdMap, take
   // A range has to lie within one line of each map. No two pairs of lines have an id in common, so
   // the searches together pass over `taken` once.
   for uids_at, uids in parent_uids.lines {
-    invariant every other: Line {
-      if is_free(other, wish, parent_uids, parent_gids, taken)
-          and lies_in_any(other, parent_uids.lines[..uids_at]) {
-        lowest is some(best) and best <= other.outside
-      }
-    }
-
     for gids_at, gids in parent_gids.lines {
       invariant every other: Line {
         if is_free(other, wish, parent_uids, parent_gids, taken)

@@ -147,13 +147,7 @@ pub fn IdMap.add_outside_spans(self, edit spans: List<Span>) {
     covers(spans, id) == (covers(old spans, id) or uses(@lines, id))
   }
 
-  for at, line in @lines {
-    invariant every id: Int {
-      covers(spans, id) == (covers(old spans, id) or uses(@lines[..at], id))
-    }
-
-    spans.push(line.outside_span())
-  }
+  for line in @lines { spans.push(line.outside_span()) }
 }
 
 pub fn IdMap.has_outside_id(self, id: Int) -> Bool {

@@ -104,20 +104,11 @@ proof fn clashes_agree(
       }
     }
   }
-
-  prove every other: Text, id: Int {
-    a.bars(host, other, namespace, kind, id) == b.bars(host, other, namespace, kind, id)
-  }
 }
 
 proof fn offers_agree(a: State, b: State, host: Str, name: Str, wish: Wish, line: Line) {
   require a.has_namespaces_of(b, host)
   claim a.could_give(host, name, wish, line) == b.could_give(host, name, wish, line)
-
-  if a.namespaces.row((host, name)) is some(namespace) {
-    clashes_agree(a, b, host, namespace, :uid_map, [line])
-    clashes_agree(a, b, host, namespace, :gid_map, [line])
-  }
 }
 
 // ## One proof for each method of State that takes a Reader or a Writer
