@@ -44,6 +44,8 @@ None.
   replies say `"recorded":false`.
 - A proposal ignores `idempotency-key`, so a rejected one that's sent again is recorded again. So
   does an allocation, which never repeats a range that has since been freed.
+- For a day after an upgrade, a registration that repeats an earlier `idempotency-key` gets the
+  reply that the older build gave, which has no `isolated`.
 - Whether a namespace is isolated is settled when it's registered. `"isolated":null` gets 400.
 - A range that's allocated to a namespace which isn't isolated is free only at that moment. A
   sibling that isn't isolated either may still propose the same ids.

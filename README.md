@@ -2,8 +2,9 @@
 
 An HTTP service that approves the uid_map and gid_map of each new user namespace on a container
 host. A host registers its namespaces and proposes their maps. The service accepts and stores a map,
-or names the line and the reason for rejecting it. Auditors download whole trees, with gzip if they
-ask for it. NOTES.md has the rules.
+or names the line and the reason for rejecting it. It can also keep a namespace's ids apart from its
+siblings', and hand out a free range. Auditors download whole trees, with gzip if they ask for it.
+NOTES.md has the rules.
 
 ## Running it
 
@@ -50,16 +51,21 @@ parents first, and proposes their maps.
     call $host /hosts/web/namespaces/app/uid_map -X PUT --json '{"lines":[{"inside":0,"outside":65000,"length":1000}]}'
     # {"verdict":"rejected","error":"not_in_parent","message":"line 1: the parent doesn't map outside id 65536","line":1,"id":65536,"recorded":true}
 
+    call $host /hosts/web/namespaces --json '{"name":"vault","parent":"root","isolated":true}'
+    call $host /hosts/web/namespaces/vault/allocation --json '{"length":65536,"pool_start":100000,"pool_length":1000000}'
+    # {"verdict":"accepted","lines":[{"inside":0,"outside":165536,"length":65536}]}
+
     call $auditor /hosts/web/tree --compressed
 
 ## Routes
 
 | Route | Who | What it does |
 |-|-|-|
-| `POST /hosts/:host/namespaces` | that host | Registers `{name, parent}`. An unknown parent gets 422 `unknown_parent` |
+| `POST /hosts/:host/namespaces` | that host | Registers `{name, parent}`, which may add `"isolated":true`. An unknown parent gets 422 `unknown_parent` |
 | `PUT /hosts/:host/namespaces/:name/uid_map`, `…/gid_map` | that host | Judges `{lines}`: 200 if it's accepted, and 422 if it's rejected |
+| `POST /hosts/:host/namespaces/:name/allocation` | that host | Gives it the lowest free range for `{length, pool_start, pool_length}`, as both maps |
 | `DELETE /hosts/:host/namespaces/:name` | that host | Removes a namespace that has no children |
-| `GET /hosts/:host/namespaces/:name` | that host, auditors, operators | `{name, parent, uid_map, gid_map}`. A map is null until one is accepted |
+| `GET /hosts/:host/namespaces/:name` | that host, auditors, operators | `{name, parent, uid_map, gid_map, isolated}`. A map is null until one is accepted |
 | `GET /hosts/:host/namespaces/:name/rejections` | the same | Its rejected proposals, oldest first |
 | `GET /hosts/:host/tree` | the same | `{host, namespaces}`: every namespace at one moment, in a flat list by name |
 | `GET /hosts?from=&limit=` | auditors, operators | A page of hosts. Pass its `next` as `from` |
@@ -70,7 +76,7 @@ parents first, and proposes their maps.
 | `GET /healthz` | anyone | Says that the server is up |
 
 A rejection's `error` is the first of these that applies, reading each row from the left. The rows
-from `no_length` on are tried on each line in turn, and `line` counts from 1.
+from `no_length` to `text_too_long` are tried on each line in turn, and `line` counts from 1.
 
 | `error` | Why |
 |-|-|
@@ -85,10 +91,43 @@ from `no_length` on are tried on each line in turn, and `line` counts from 1.
 | `inside_reserved`, `outside_reserved` | That range includes id 4294967295, which Linux reserves |
 | `spans_parent_lines` | The outside range isn't within a single line of the parent's, even if those lines adjoin. `id` is its first id past the line in which it starts, so split it there |
 | `text_too_long` | This line takes the map past 4,095 bytes, counting for each line its three numbers in decimal, two spaces and a newline. The limit is the same whatever the host's page size |
+| `shared_with_sibling` | Every line has passed the rows above, but `line` is the first with an outside id that it may not share. `id` is its lowest such id, and `sibling` is the first by name that it may not share it with |
 
 A host may hold 2,000 accepted maps of over ten lines, counting both kinds. One more that would be
 accepted gets 409 `too_many_long_maps`. That's no verdict, and nothing is stored or recorded.
 Removing a namespace makes room.
+
+## Isolated namespaces
+
+Siblings are a host's namespaces that have the same parent. Two siblings' maps of the same kind may
+not share an outside id if either sibling is isolated, whichever map came first. Siblings of which
+neither is isolated may share. Removing a namespace frees its ids at once.
+
+An isolated namespace's parent has to be the root or be isolated itself. Otherwise its registration
+gets 422 `parent_not_isolated`, if nothing else refuses it. Its children needn't be isolated. Roots
+aren't isolated, and nor are namespaces that an older build stored. Once this build has saved a
+namespace, going back to an older one may take a backup.
+
+## Allocating a range
+
+The pool is the parent's ids that may be given out, as in /etc/subuid. The service finds the lowest
+`start` for which the line `0 start length` has its outside range in the pool, would be accepted as
+a proposal for both maps, and shares no outside id with either map of any sibling, isolated or not.
+It stores that line as both maps. Otherwise nothing is stored or recorded, and the first of these
+applies.
+
+| Reply | Why |
+|-|-|
+| 400 | Either length is under 1, `pool_start` is negative, or the pool passes 2^32 |
+| 404 `unknown_namespace` | It isn't registered |
+| 200, with the stored line | Both maps already are the same single line, with inside 0, that length, and its outside range in the pool. So a lost reply can be asked for again |
+| 409 `already_written` | It has either map |
+| 409 `parent_has_no_map` | Its parent lacks either map |
+| 409 `no_free_range` | There's no such `start` |
+
+An allocation, or a proposal for an isolated namespace, goes through all of the siblings, and any
+other proposal through the isolated ones. For 50,000 of one line each that takes 25 to 70 ms, and
+for a host at every limit about 0.3 s. The server makes no other change meanwhile.
 
 ## What's proved, and what's tested
 
@@ -106,7 +145,17 @@ Proved, given that the library's store works as it says:
   a new accepted map of over ten lines and the host already has 2,000 or more. The lines that are
   stored are the ones that were judged.
 - A rejection's `error` is the first in that table that applies. Its `line` is the first at fault,
-  and its `other_line` and `id` are as the table says.
+  and its `other_line`, `id` and `sibling` are as the table says.
+- Whatever requests are sent, an isolated namespace's parent is the root or is isolated, and none of
+  its outside ids is in a sibling's map of the same kind. So, traced through the maps up to the
+  root, none of its uids or gids belongs to any namespace but itself, its ancestors and its
+  descendants. The store also checks the rule on parents at each change, and that `isolated` never
+  changes. It doesn't check the one on siblings.
+- An allocation succeeds exactly when the namespace has no map and there's a free range, or its maps
+  already are a line that was asked for. It gives the lowest such line, and both maps are then just
+  that line. A new line is one that would be accepted as a proposal for each, and what's said above
+  of a newly accepted map holds for it too. A refusal or a repeat changes nothing. The numbers that
+  are out of range are exactly those in the table. Which error a refusal gives is only tested.
 - A rejected proposal is saved with its kind, its lines, its time and the reason that it was given,
   exactly when its namespace has fewer than 100 and its host has room. Whatever requests are sent, a
   registered namespace's history only grows, and each entry has the time it was judged. The store
@@ -116,13 +165,14 @@ Proved, given that the library's store works as it says:
   store checks that too. Each long map is counted, and only against its own host. That each long
   rejected proposal is counted as one is only tested.
 - A new host's root has every id, in both of its maps.
-- A namespace is registered exactly when its parent is known, its name is free and the host has
-  room. It starts with no maps and no history.
+- A namespace is registered exactly when its parent is known, its name is free, the host has
+  room and, if it's to be isolated, its parent is the root or is isolated. It's isolated exactly if
+  that was asked for, and starts with no maps and no history.
 - A namespace is removed exactly when it's registered, isn't the root and has no children. Its maps
   and its whole history go with it.
-- A registration, a proposal or a removal leaves every other namespace, history and host as it was.
-  An accepted map leaves its namespace's other map alone, and a rejected one changes no map. Adding
-  a host changes no other host's tree.
+- A registration, a proposal, an allocation or a removal leaves every other namespace, history and
+  host as it was. An accepted proposal leaves its namespace's other map alone, and a rejected one
+  changes no map. Adding a host changes no other host's tree.
 - The rows that are read for a namespace, a tree or a history are those stored for it, with none
   left out and none from another host. Their order is only tested.
 - Nothing in one host's tree or history makes a difference to the verdicts and refusals that another
@@ -142,15 +192,17 @@ Only tested:
 - That no route's reply tells a host about another, or that it exists.
 - Logging in and out, and making and revoking keys.
 - That a removed operator gets 401 from every route that needs a login, and stays removed.
-- That verdicts, registrations and removals outlast crashes, power losses and a bad disk, and that
-  racing requests agree.
+- That verdicts, allocations, registrations and removals outlast crashes, power losses and a bad
+  disk, and that racing requests agree.
 - That a caller gets four downloads of a tree at once. It's only proved that each download goes
   through a limit.
 - That others are still served while a host floods the server with bad maps, long maps or stalled
   downloads.
 - That a tree which changes during a download is sent as it was at the start.
 - That data from an older build opens, with the maps that would be rejected today.
-- The most memory that a host takes, by slow/fullest.py, which the gate doesn't run.
+- By the scripts in slow/, which the gate doesn't run: the most memory that a host takes, that
+  others are served while it floods the server with allocations, the time that a request takes among
+  50,000 siblings, and the limit on idempotency keys.
 - The history's JSON, the tree document and its compression, and the largest sizes.
 
 Checked at run time, on every change: only an operator adds a host.
