@@ -38,6 +38,8 @@ fn State.children(self, host: Str, parent: Str, only_isolated: Bool) -> Named {
     @child_count((host, parent))
   }
 
+  // Most proposals have no isolated sibling.
+  if count == 0 { return [] }
   if count > @namespaces.count_under(host) / index_cost {
     @children_by_scan(host, parent, only_isolated)
   } else {
