@@ -106,7 +106,7 @@ neither is isolated may share. Removing a namespace frees its ids at once.
 An isolated namespace's parent has to be the root or be isolated itself. Otherwise its registration
 gets 422 `parent_not_isolated`, if nothing else refuses it. Its children needn't be isolated. Roots
 aren't isolated, and nor are namespaces that an older build stored. Once this build has saved a
-namespace, going back to an older one may take a backup.
+namespace, going back to an older build may take a backup.
 
 ## Allocating a range
 
@@ -140,11 +140,11 @@ Proved, given that the library's store works as it says:
 - Whatever requests are sent, every stored namespace but a root has a registered parent, and its
   maps use only ids that the parent's maps have. While it's registered, its parent and its accepted
   maps never change. The store also checks these rules at each change.
-- A proposal for a registered namespace is accepted exactly when no reason in the table above
+- A proposal for a registered namespace is accepted exactly when none of the reasons for a rejection
   applies and its host has room. It gets no verdict, and changes nothing, exactly when it would be
   a new accepted map of over ten lines and the host already has 2,000 or more. The lines that are
   stored are the ones that were judged.
-- A rejection's `error` is the first in that table that applies. Its `line` is the first at fault,
+- A rejection's `error` is the first in their table that applies. Its `line` is the first at fault,
   and its `other_line`, `id` and `sibling` are as the table says.
 - Whatever requests are sent, an isolated namespace's parent is the root or is isolated, and none of
   its outside ids is in a sibling's map of the same kind. So, traced through the maps up to the
@@ -152,10 +152,10 @@ Proved, given that the library's store works as it says:
   descendants. The store also checks the rule on parents at each change, and that `isolated` never
   changes. It doesn't check the one on siblings.
 - An allocation succeeds exactly when the namespace has no map and there's a free range, or its maps
-  already are a line that was asked for. It gives the lowest such line, and both maps are then just
-  that line. A new line is one that would be accepted as a proposal for each, and what's said above
-  of a newly accepted map holds for it too. A refusal or a repeat changes nothing. The numbers that
-  are out of range are exactly those in the table. Which error a refusal gives is only tested.
+  already are one line that fits the request. It gives the lowest such line, and both maps are then
+  just that line. A new line is one that would be accepted as a proposal for each, and what's said
+  above of a newly accepted map holds for it too. A refusal or a repeat changes nothing. A request's
+  numbers are refused exactly as its table says. Which error a refusal gives is only tested.
 - A rejected proposal is saved with its kind, its lines, its time and the reason that it was given,
   exactly when its namespace has fewer than 100 and its host has room. Whatever requests are sent, a
   registered namespace's history only grows, and each entry has the time it was judged. The store
