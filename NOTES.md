@@ -1,7 +1,13 @@
 # Notes
 
 ## Open questions about the spec
-None.
+- Is it right to refuse a change of `isolated` that would break rule 11? The ticket that added the
+  route names no such refusal, but it doesn't lift that rule either, so the rule is kept. A host
+  can't isolate a namespace that shares an id with a sibling (409 `shared_with_sibling`), or whose
+  parent is neither the root nor isolated (422 `parent_not_isolated`). Nor can it lift isolation from
+  one that has an isolated child (409 `has_isolated_children`). So running containers that share a
+  range can't be isolated until all but one are removed, and isolation that's lifted for a backup
+  container can't come back until that container is removed.
 
 ## Rules that must always hold
 1. No two lines of an accepted map overlap, on the inside or on the outside.
@@ -26,6 +32,9 @@ None.
     kind.
 12. An allocation takes the lowest free range, and gets `no_free_range` only if there's none.
 13. An allocated map keeps every rule that a proposed one does.
+14. Turning isolation on or off changes that one value, and no map, history or other namespace.
+15. Once a host gets 200 for that, its later requests are judged by the new value, also after a
+    crash.
 
 ## Other rules
 - A stored map stays, even if it would be rejected today. It's still shown, it's accepted when it's
@@ -43,10 +52,12 @@ None.
   100,000 in all, of which 1,000 may have over ten lines. Others are judged as usual, and their
   replies say `"recorded":false`.
 - A proposal ignores `idempotency-key`, so a rejected one that's sent again is recorded again. So
-  does an allocation, which never repeats a range that has since been freed.
+  does an allocation, which never repeats a range that has since been freed, and a change of
+  `isolated`, whose 200 always means that the namespace now has that value.
 - For a day after an upgrade, a registration that repeats an earlier `idempotency-key` gets the
   reply that the older build gave, which has no `isolated`.
-- Whether a namespace is isolated is settled when it's registered. `"isolated":null` gets 400.
+- A registration with `"isolated":null` gets 400. One that repeats an `idempotency-key` gets its
+  first reply, even if `isolated` has changed since.
 - A range that's allocated to a namespace which isn't isolated is free only at that moment. A
   sibling that isn't isolated either may still propose the same ids.
 - A caller who may not allocate gets 403 or 404 even if the numbers are out of range, as for a
