@@ -149,18 +149,21 @@ pub State is saved_state.Stored {
     kept_has_parent = tx.keeps_rule("a namespace's parent was registered before it", has_parent)
     proved require kept_has_parent
 
-    stays_isolated = namespaces.all_changes(before.namespaces, ((host, _), old_row, row) => {
+    // This can be broken from either side: by isolating a child, or by lifting its parent's.
+    well_placed = namespaces.all_changes(before.namespaces, (key, old_row, row) => {
       namespace = row else return true
-      if old_row is some(was) { return namespace.isolated == was.isolated }
-      if not namespace.isolated { return true }
-      parent = namespaces.get((host, namespace.parent else return false)) else return false
+      was_isolated = old_row is some(was) and was.isolated
+      if namespace.isolated == was_isolated { return true }
+      if was_isolated {
+        return namespaces.count_by(it => it.isolated_by_parent, key) == 0
+      }
+
+      parent = namespaces.get((key.0, namespace.parent else return false)) else return false
       parent.parent is none or parent.isolated
     })
 
-    kept_isolation = tx.keeps_rule(
-      "a namespace is isolated from the start or never, and only under a root or an isolated one",
-      stays_isolated,
-    )
+    kept_isolation =
+      tx.keeps_rule("an isolated namespace's parent is a root or is isolated", well_placed)
     proved require kept_isolation
 
     no_orphans = namespaces.all_changes(before.namespaces, (key, _, row) => {

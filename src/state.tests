@@ -57,16 +57,22 @@ test "a namespace's parent was registered before it" {
   expect broken_rule(state => state.set("a", Namespace { parent: none })) == rule
 }
 
-test "a namespace is isolated from the start or never, and only under a root or an isolated one" {
-  rule = "a namespace is isolated from the start or never, and only under a root or an isolated one"
+test "an isolated namespace's parent is a root or is isolated" {
+  rule = "an isolated namespace's parent is a root or is isolated"
   var before = example_state()
   before.set("vault", Namespace { parent: "root", isolated: true })
+  before.set("outer", Namespace { parent: "root", isolated: true })
+  before.set("inner", Namespace { parent: "outer", isolated: true })
   cases: List<(Text, Namespace, Text?)> = [
     ("a", Namespace { parent: "root", isolated: true }, none),
     ("a", Namespace { parent: "vault", isolated: true }, none),
     ("a", Namespace { parent: "pod", isolated: true }, some(rule)),
-    ("vault", Namespace { parent: "root" }, some(rule)),
-    ("pod", Namespace { ..before.find("web", "pod").value, isolated: true }, some(rule)),
+    ("vault", Namespace { parent: "root" }, none),
+    ("inner", Namespace { parent: "outer" }, none),
+    ("outer", Namespace { parent: "root" }, some(rule)),
+    ("pod", Namespace { ..before.find("web", "pod").value, isolated: true }, none),
+    ("app", Namespace { parent: "pod", isolated: true }, some(rule)),
+    ("root", Namespace { ..before.find("web", "root").value, isolated: true }, some(rule)),
   ]
 
   for (name, namespace, expected) in cases {
