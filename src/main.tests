@@ -985,6 +985,190 @@ test "allocations and a proposal that race get different ids, in any order" with
   })
 }
 
+// ## Turning isolation on or off
+
+fn set_isolated(host: TestClient, name: Str, isolated: Bool) -> Reply {
+  host.put("{path_of(host, name)}/isolated", json.object().put("isolated", isolated).finish())
+}
+
+// The host's tree, and this namespace's history.
+fn snapshot(host: TestClient, name: Str) -> (Text, Text) {
+  (host.get("/hosts/{host.name}/tree").body, host.get("{path_of(host, name)}/rejections").body)
+}
+
+// Expects a 200 with the namespace as it now is, and that nothing but that value has changed.
+fn expect_set(host: TestClient, name: Str, isolated: Bool) {
+  (was, (tree, history)) = (host.get(path_of(host, name)).body, snapshot(host, name))
+  now = was.replace("\"isolated\":{not isolated}", "\"isolated\":{isolated}")
+  reply = set_isolated(host, name, isolated)
+  expect reply.status() == 200 and reply.body == now and reply.json_at("isolated") == "{isolated}"
+  expect host.get(path_of(host, name)).body == now
+  expect snapshot(host, name) == (tree.replace(was, now), history)
+}
+
+// Expects this refusal, and that nothing is changed or recorded. Returns its message.
+fn expect_not_set(host: TestClient, name: Str, isolated: Bool, status: Int, code: Str) -> Text {
+  before = snapshot(host, name)
+  reply = set_isolated(host, name, isolated)
+  message = reply.text_at("message")
+  expect reply.status() == status
+  expect reply.body == json.object().put("error", code).put("message", message).finish()
+  expect snapshot(host, name) == before
+  message
+}
+
+test "a running container is isolated with its maps and its history" with scenarios {
+  with_server(() => {
+    web = host_with(log_in(), "web", plain: ["a", "b"])
+    rows = [(0, 100_000, 65_536)]
+    expect propose(web, "a", []).status() == 422
+    for kind in ["uid_map", "gid_map"] { expect propose(web, "a", rows, kind).status() == 200 }
+
+    shown = `{"name":"a","parent":"root","uid_map":MAP,"gid_map":MAP,"isolated":true}`.replace(
+      "MAP",
+      lines_json(rows),
+    )
+    expect_set(web, "a", true)
+    expect web.get("/hosts/web/tree").json_at("namespaces.0") == shown
+    expect web.get("{path_of(web, "a")}/rejections").int_at("rejections.size") == 1
+    expect_shared(propose(web, "b", [(0, 100_000, 10)]), 1, 100_000, "a")
+    expect propose(web, "b", [(0, 165_536, 10)]).status() == 200
+
+    kill()
+    start([])
+    expect web.get(path_of(web, "a")).body == shown
+    expect_set(web, "a", true)
+  })
+}
+
+test "isolation is lifted so that a backup can use a volume's ids" with scenarios {
+  with_server(() => {
+    web = host_with(log_in(), "web", plain: ["backup"], isolated: ["db"])
+    expect propose(web, "db", [(0, 100_000, 65_536)]).status() == 200
+    expect_shared(propose(web, "backup", [(0, 100_999, 1)]), 1, 100_999, "db")
+    expect_set(web, "db", false)
+    expect propose(web, "backup", [(0, 100_999, 1)]).status() == 200
+
+    history = web.get("{path_of(web, "backup")}/rejections")
+    expect history.int_at("rejections.size") == 1
+    expect history.text_at("rejections.0.sibling") == "db"
+    expect_set(web, "db", false)
+
+    // It can be isolated again only once its ids are its own.
+    _ = expect_not_set(web, "db", true, 409, "shared_with_sibling")
+    expect web.delete(path_of(web, "backup")).status() == 204
+    expect_set(web, "db", true)
+  })
+}
+
+test "a namespace can be isolated before it has maps" with scenarios {
+  with_server(() => {
+    web = host_with(log_in(), "web", plain: ["a", "n"])
+    expect propose(web, "a", [(0, 1_000, 100)]).status() == 200
+    expect_set(web, "n", true)
+    expect_shared(propose(web, "n", [(0, 1_050, 10)]), 1, 1_050, "a")
+    expect_range(web, "n", 10, (1_000, 200), 1_100)
+  })
+}
+
+test "isolating a parent leaves its child alone, and ends with its removal" with scenarios {
+  with_server(() => {
+    web = host_with(log_in(), "web", plain: ["pod"])
+    expect propose(web, "pod", [(0, 100_000, 65_536)]).status() == 200
+    expect register(web, "app", "pod").status() == 201
+    expect propose(web, "app", [(0, 0, 1_000)]).status() == 200
+    expect_set(web, "pod", true)
+    expect web.get(path_of(web, "app")).json_at("isolated") == "false"
+    expect web.delete(path_of(web, "pod")).text_at("error") == "has_children"
+
+    for name in ["app", "pod"] { expect web.delete(path_of(web, name)).status() == 204 }
+    expect register(web, "pod", "root").json_at("isolated") == "false"
+  })
+}
+
+test "isolation is set only by the host, to true or false, and not for the root" with scenarios {
+  with_server(() => {
+    operator = log_in()
+    web = host_with(operator, "web", plain: ["a"])
+    (path, before) = (path_of(web, "a"), snapshot(web, "a"))
+    for isolated in [true, false] {
+      _ = expect_not_set(web, "root", isolated, 409, "is_root")
+      _ = expect_not_set(web, "nobody", isolated, 404, "unknown_namespace")
+    }
+
+    for body in ["", `{}`, `{"isolated":null}`, `{"isolated":"true"}`, `{"isolated":1}`] {
+      expect web.put("{path}/isolated", body).status() == 400
+    }
+
+    for (client, status) in [
+      (new_auditor(operator), 403),
+      (operator, 403),
+      (new_host(operator, "db"), 404),
+      (anonymous(), 401),
+    ] {
+      reply = client.put("{path}/isolated", `{"isolated":true}`)
+      expect reply.status() == status
+      expect reply.body == client.put("{path}/uid_map", `{"lines":[]}`).body
+    }
+
+    expect snapshot(web, "a") == before
+  })
+}
+
+test "a namespace isn't isolated while a sibling's map of the same kind has one of its ids"
+    with scenarios {
+  with_server(() => {
+    (kind, other_kind) = each(("uid_map", "gid_map"), ("gid_map", "uid_map"))
+    web = host_with(log_in(), "web", plain: ["a", "b", "c", "next"])
+    for (name, rows, map) in [
+      ("a", [(0, 500, 10), (10, 100, 10)][..], kind),
+      ("b", [(0, 505, 1), (1, 109, 5)][..], kind),
+      ("c", [(0, 0, 1_000)][..], other_kind),
+      ("next", [(0, 90, 10), (10, 510, 1)][..], kind),
+    ] {
+      expect propose(web, name, rows, map).status() == 200
+    }
+
+    for name in ["a", "b"] {
+      expect expect_not_set(web, name, true, 409, "shared_with_sibling")
+        == "its {kind} shares outside id 109 with a sibling's"
+      expect_set(web, name, false)
+    }
+
+    expect web.delete(path_of(web, "b")).status() == 204
+    for name in ["a", "c", "next"] { expect_set(web, name, true) }
+  })
+}
+
+test "isolation is turned on from the top down, and off from the bottom up" with scenarios {
+  with_server(() => {
+    web = host_with_pod(log_in(), "web")
+    _ = expect_not_set(web, "app", true, 422, "parent_not_isolated")
+    expect_set(web, "app", false)
+    expect_set(web, "pod", true)
+    expect_set(web, "app", true)
+    expect register_isolated(web, "job", "app").status() == 201
+
+    for name in ["pod", "app"] {
+      _ = expect_not_set(web, name, false, 409, "has_isolated_children")
+      expect_set(web, name, true)
+    }
+
+    for name in ["job", "app", "pod"] { expect_set(web, name, false) }
+    expect register_isolated(web, "vault", "pod").text_at("error") == "parent_not_isolated"
+  })
+}
+
+test "an idempotency key doesn't bring back a value that has since changed" with scenarios {
+  with_server(() => {
+    web = host_with(log_in(), "web", plain: ["a"])
+    keyed = web.with_header("idempotency-key", "the-same-key-each-time")
+    expect_set(keyed, "a", true)
+    expect_set(web, "a", false)
+    expect_set(keyed, "a", true)
+  })
+}
+
 // ## A model of isolation that goes through the ids one at a time
 
 // A slot is one of the namespaces n0 to n9. Five are under the root, four under n0 and one under

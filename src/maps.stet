@@ -12,10 +12,10 @@ import ./verdicts { Explanation }
 
 // Going through the lines of a full host's siblings takes about the 250 ms that a request usually
 // gets. The store takes hosts' changes in turn, so one host's queue doesn't hold up the others.
-const options = http.Options { ..access.with_keys, cpu: 10s }
+pub const among_siblings = http.Options { ..access.with_keys, cpu: 10s }
 
 pub fn add_routes(edit router: http.Router<Text>) {
-  router.with(options, group => {
+  router.with(among_siblings, group => {
     group.write(
       "PUT /hosts/:host/namespaces/:name/uid_map",
       (caller: SignedIn<Text>, host: Name, name: Name, proposal: Proposal) => {

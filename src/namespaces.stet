@@ -4,6 +4,7 @@ import server/http { Created, Reply, Request, Response, SignedIn }
 import server/verbs { Verbs }
 import ./access
 import ./id_map { Line }
+import ./maps
 import ./state { database, Name, Namespace }
 
 pub fn add_routes(edit router: http.Router<Text>) {
@@ -11,6 +12,10 @@ pub fn add_routes(edit router: http.Router<Text>) {
     group.write("POST /hosts/:host/namespaces", register)
     group.read("GET /hosts/:host/namespaces/:name", show)
     group.write("DELETE /hosts/:host/namespaces/:name", remove)
+  })
+
+  router.with(maps.among_siblings, group => {
+    group.write("PUT /hosts/:host/namespaces/:name/isolated", set_isolated)
   })
 }
 
@@ -56,4 +61,13 @@ fn remove(caller: SignedIn<Text>, request: Request, host: Name, name: Name) -> R
     state.remove(writer, name)
     http.empty(204)
   })
+}
+
+data Isolation is Json { isolated: Bool }
+
+// This ignores an idempotency key, since a stored reply could say that a namespace is isolated when
+// it no longer is.
+fn set_isolated(caller: SignedIn<Text>, host: Name, name: Name, new: Isolation) -> NamespaceView {
+  writer = access.writer(caller, host)
+  view(name, database.change(caller, (state, _) => state.set_isolated(writer, name, new.isolated)))
 }

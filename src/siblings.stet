@@ -23,6 +23,21 @@ fn State.find_clash(self, host: Str, namespace: Namespace, kind: Kind, map: IdMa
   none
 }
 
+// Returns the lowest outside id that a stored map of this namespace shares with a sibling's of the
+// same kind, isolated or not. Its uid_map is looked at first.
+fn State.find_shared_id(self, host: Str, name: Str, namespace: Namespace) -> (Kind, Int)? {
+  var siblings = @children(host, try namespace.parent, only_isolated: false)
+  siblings.retain(row => row.0 != name)
+  for kind in Kind.all {
+    map = namespace.map(kind) else continue
+    theirs = outside_ids(siblings, [kind])
+    shared = map.lines.filter_map(line => theirs.first_in(line.outside_span()))
+    if shared.min() is some(id) { return (kind, id) }
+  }
+
+  none
+}
+
 // Namespaces with their names, in no particular order.
 type Named = List<(Text, Frozen<Namespace>)>
 

@@ -382,9 +382,7 @@ pub fn State.register(
     fail error.conflict("the host has too many namespaces", code: "too_many_namespaces")
   }
 
-  if isolated and not parent_row.can_have_isolated_children() {
-    fail error.new(422, "the parent has to be the root or isolated", code: "parent_not_isolated")
-  }
+  if isolated and not parent_row.can_have_isolated_children() { fail parent_not_isolated() }
 
   namespace = Namespace { parent, isolated }
   @namespaces.insert((by.host, name), Frozen.of(namespace))
@@ -417,6 +415,36 @@ pub fn State.remove(edit self, by: Writer, name: Name) {
 
   @namespaces.remove((by.host, name))
   _ = @rejections.remove_range(:under((by.host, name)))
+}
+
+// Turns isolation on or off, and returns the namespace as it now is. A change is refused if an
+// isolated namespace's ids wouldn't be its own afterwards.
+pub fn State.set_isolated(edit self, by: Writer, name: Name, isolated: Bool) -> Namespace {
+  namespace = @find(by.host, name)
+  parent_name =
+    namespace.parent else fail error.conflict("the root's isolation can't be set", code: "is_root")
+
+  // A host that never got the reply can ask again.
+  if namespace.isolated == isolated { return namespace.value }
+
+  if isolated {
+    parent = @namespaces.get((by.host, parent_name)) else panic("a parent outlasts its children")
+    if not parent.can_have_isolated_children() { fail parent_not_isolated() }
+    if @find_shared_id(by.host, name, namespace) is some((kind, id)) {
+      reason: error.Sentence = "its {kind} shares outside id {id} with a sibling's"
+      fail error.conflict(reason, code: "shared_with_sibling")
+    }
+  } else if @namespaces.count_by(it => it.isolated_by_parent, (by.host, name)) > 0 {
+    fail error.conflict("lift its children's isolation first", code: "has_isolated_children")
+  }
+
+  changed = Namespace { ..namespace.value, isolated }
+  @namespaces.put((by.host, name), Frozen.of(changed))
+  changed
+}
+
+fn parent_not_isolated() -> error.Error {
+  error.new(422, "the parent has to be the root or isolated", code: "parent_not_isolated")
 }
 
 fn State.child_count(self, key: (Text, Text)) -> Int {
