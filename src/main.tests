@@ -1169,6 +1169,37 @@ test "an idempotency key doesn't bring back a value that has since changed" with
   })
 }
 
+test "isolating a namespace races with a sibling's proposal, and only one succeeds" with scenarios {
+  with_server(() => {
+    web = host_with(log_in(), "web", plain: ["a", "b"])
+    expect propose(web, "a", [(0, 100, 10)]).status() == 200
+    (set, proposed) = simulate(only: [], () => {
+      tasks.all(() => set_isolated(web, "a", true), () => propose(web, "b", [(0, 105, 1)]))
+    })
+
+    expect (set.status(), proposed.status()) is (200, 422) | (409, 200)
+    expect web.get(path_of(web, "a")).json_at("isolated") == "{set.status() == 200}"
+  })
+}
+
+test "lifting a parent's isolation races with isolating a child, and only one succeeds"
+    with scenarios {
+  with_server(() => {
+    web = host_with(log_in(), "web", isolated: ["pod"])
+    expect register(web, "app", "pod").status() == 201
+    statuses = simulate(
+      only: [],
+      () => tasks.all(
+        () => set_isolated(web, "pod", false).status(),
+        () => set_isolated(web, "app", true).status(),
+        () => register_isolated(web, "vault", "pod").status(),
+      ),
+    )
+
+    expect statuses is (200, 422, 422) | (409, 200, 201)
+  })
+}
+
 // ## A model of isolation that goes through the ids one at a time
 
 // A slot is one of the namespaces n0 to n9. Five are under the root, four under n0 and one under
@@ -1284,10 +1315,36 @@ fn Model.register(self, host: TestClient, slot: Int, isolated: Bool) -> Bool {
   false
 }
 
+// The value is set unless that would leave the tree as no other requests could have made it.
+fn Model.set_isolated(edit self, host: TestClient, slot: Int, isolated: Bool) {
+  var after = copy self
+  after.rows[slot].isolated = isolated
+  reply = set_isolated(host, "n{slot}", isolated)
+  for other, row in after.rows {
+    if row.isolated and parents[other] is some(above) and not after.rows[above].isolated {
+      expect reply.text_at("error")
+        == if isolated { "parent_not_isolated" } else { "has_isolated_children" }
+      return
+    }
+  }
+
+  for kind, map in ["uid_map", "gid_map"] {
+    for id in @rows[slot].maps[kind].flat_map(line => ids_of(line)).sorted() {
+      if isolated and not @holders(slot, kind, id).is_empty() {
+        expect reply.text_at("message") == "its {map} shares outside id {id} with a sibling's"
+        return
+      }
+    }
+  }
+
+  expect reply.status() == 200 and reply.json_at("isolated") == "{isolated}"
+  self = after
+}
+
 fn Model.take_random_step(edit self, host: TestClient, edit rng: random.Rng) {
   (slot, first, length) = (rng.below(parents.size), rng.below(10), 1 + rng.below(4))
   name = "n{slot}"
-  match rng.below(4) {
+  match rng.below(5) {
     0 => if not parents.has(slot) {
       expect host.delete(path_of(host, name)).status() == 204
       @rows[slot] = Modeled { isolated: @register(host, slot, rng.below(2) == 0) }
@@ -1297,6 +1354,7 @@ fn Model.take_random_step(edit self, host: TestClient, edit rng: random.Rng) {
       answer = if reply.status() == 200 { reply.json_at("lines") } else { reply.text_at("error") }
       expect answer == @allocate(slot, length, first)
     }
+    2 => @set_isolated(host, slot, rng.below(2) == 0)
     else => {
       var rows: List<(Int, Int, Int)> = [(0, first, length)]
       if rng.below(2) == 0 { rows.push((length, rng.below(10), 1)) }
@@ -1324,7 +1382,7 @@ test "the server agrees with the model, and no isolated id is another's on the h
       model.propose(web, 0, kind, [(0, 12, 4 + kind), (4 + kind, 30, 8)])
     }
 
-    for _ in 0..100 {
+    for _ in 0..125 {
       model.take_random_step(web, edit rng)
       model.expect_isolation()
     }
@@ -1794,6 +1852,27 @@ test "whatever fails, an allocation stores both maps or neither, and a retry wor
   })
 }
 
+test "whatever fails, isolation that was set is kept, and judges later proposals" with scenarios {
+  with_server(() => {
+    isolated = each(true, false)
+    web = host_with(log_in(), "web", plain: ["a", "b"])
+    expect propose(web, "a", [(0, 100, 10)]).status() == 200
+    expect_set(web, "a", not isolated)
+
+    // The repeat changes nothing, but its 200 promises as much as the first one's.
+    replies = simulate(() => List.filled_by(2, _ => set_isolated(web, "a", isolated)))
+    power_loss()
+    start([])
+
+    stored = web.get(path_of(web, "a"))
+    expect stored.json_at("uid_map") == lines_json([(0, 100, 10)])
+    expect stored.json_at("isolated") == "{isolated}"
+      or replies.all(reply => reply.end is not :status(200))
+    expect_set(web, "a", isolated)
+    expect propose(web, "b", [(0, 100, 1)]).status() == if isolated { 422 } else { 200 }
+  })
+}
+
 // A customer is a host. The tests below find each route by themselves.
 fn set_up_customer(name: Str) -> Customer {
   operator = log_in()
@@ -1803,6 +1882,7 @@ fn set_up_customer(name: Str) -> Customer {
   expect propose(host, "{name}-job", [(0, 5, 10)], "gid_map").status() == 422
   expect register_isolated(host, "vault").status() == 201
   expect allocate(host, "vault", 10, 0, 100).status() == 200
+  expect set_isolated(host, "pod", true).status() == 200
   spare = make_key(operator, "/hosts/{name}/keys", "{name}-spare")
   revoke_spare = operator.new_request("DELETE", "/hosts/{name}/keys/{spare.text_at("id")}", "")
   auditor = new_auditor(operator)
@@ -1833,15 +1913,16 @@ test "no other host can tell that a namespace was registered" with scenarios {
   })
 }
 
-test "no other host can tell what a host proposed or removed" with scenarios {
+test "no other host can tell what a host proposed, isolated or removed" with scenarios {
   set_time_limit(5m)
-  secret = each("accepted", "rejected", "allocated", "removed")
+  secret = each("accepted", "rejected", "allocated", "isolated", "removed")
   two_worlds.run(with_server, worlds => {
     (web, db) = (set_up_customer("web").people[0], set_up_customer("db").people[0])
     _ = worlds.secretly(owner: web, outsiders: [db, anonymous()], () => match secret {
       "accepted" => propose(web, "app", [(0, 0, 1)])
       "rejected" => propose(web, "app", [(0, 0, 0)])
       "allocated" => allocate(web, "app", 1, 0, 10)
+      "isolated" => set_isolated(web, "app", true)
       else => web.delete(path_of(web, "web-job"))
     })
 
@@ -1850,6 +1931,8 @@ test "no other host can tell what a host proposed or removed" with scenarios {
     expect register(db, "app", "pod").text_at("error") == "namespace_exists"
     expect propose(db, "app", [(0, 0, 0)]).text_at("error") == "no_length"
     expect allocate(db, "app", 1, 0, 10).int_at("lines.0.outside") == 0
+    expect set_isolated(db, "pod", false).status() == 200
+    expect set_isolated(db, "app", true).text_at("error") == "parent_not_isolated"
     expect db.delete(path_of(db, "pod")).text_at("error") == "has_children"
     expect db.delete(path_of(db, "root")).text_at("error") == "is_root"
     expect db.delete(path_of(db, "web-job")).text_at("error") == "unknown_namespace"
