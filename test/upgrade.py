@@ -5,6 +5,8 @@ Each archive has a data folder, and in shown.json, that build's replies for web'
 - old-data.tar.xz is from commit da8d388, which accepted maps that are refused today. web has the
   maps in OLD_MAPS, and db has 2,002 maps of 11 lines.
 - before-isolation.tar.xz is from commit 89df8f4. web's old1 and old2 have the same uid_map.
+- fixed-isolation.tar.xz is from commit a2adf4a, which couldn't change `isolated`. web's old has
+  0 100000 65536, and the isolated safe has 0 200000 65536.
 """
 import json
 import pathlib
@@ -34,6 +36,10 @@ class Host:
     def propose(self, status, name, rows):
         lines = [dict(zip(["inside", "outside", "length"], row)) for row in rows]
         return self.client.call(status, "PUT", f"{self.path}/{name}/uid_map", {"lines": lines})
+
+    def set_isolated(self, status, name, isolated):
+        body = {"isolated": isolated}
+        return self.client.call(status, "PUT", f"{self.path}/{name}/isolated", body)
 
     def remove(self, name):
         self.client.call(204, "DELETE", f"{self.path}/{name}")
@@ -82,6 +88,20 @@ def check_shared_maps(operator):
     reply = web.client.call(200, "POST", f"{web.path}/new/allocation", wanted)
     assert reply["lines"] == [{"inside": 0, "outside": 165_536, "length": 65_536}]
 
+    assert web.set_isolated(409, "old1", True)["error"] == "shared_with_sibling"
+
+
+def check_changed_isolation(operator):
+    web = Host(operator, "web")
+    assert web.set_isolated(200, "old", True)["isolated"]
+    assert not web.set_isolated(200, "safe", False)["isolated"]
+
+    web.register("c", "root")
+    clash = web.propose(422, "c", [(0, 100_000, 1)])
+    assert clash["error"] == "shared_with_sibling"
+    assert (clash["line"], clash["id"], clash["sibling"]) == (1, 100_000, "old")
+    web.propose(200, "c", [(0, 200_000, 1)])
+
 
 def start_on(archive_name, check):
     shutil.rmtree("data", ignore_errors=True)
@@ -94,7 +114,7 @@ def start_on(archive_name, check):
         operator = log_in()
         for path, reply in json.loads(pathlib.Path("shown.json").read_text()).items():
             for namespace in reply.get("namespaces", []):
-                namespace["isolated"] = False
+                namespace.setdefault("isolated", False)
             assert operator.call(200, "GET", path) == reply, path
         check(operator)
     finally:
@@ -105,6 +125,7 @@ def start_on(archive_name, check):
 def main():
     start_on("old-data.tar.xz", check_refused_maps)
     start_on("before-isolation.tar.xz", check_shared_maps)
+    start_on("fixed-isolation.tar.xz", check_changed_isolation)
 
 
 if __name__ == "__main__":
