@@ -72,6 +72,8 @@ def keep_apart_from_all(key, db_key):
     assert reply["sibling"] == name_of(1)
     reply = timed_call(client, 200, "POST", f"{path}/allocation", EVERY_ID | {"length": 10**8})
     assert reply["lines"][0]["outside"] > 3_999_000_000
+    for isolated in [False, True]:
+        timed_call(client, 200, "PUT", f"{path}/isolated", {"isolated": isolated})
 
 
 def download(client, _):

@@ -1,5 +1,5 @@
 #!/usr/bin/env python3
-"""Expects a proposal or an allocation among 50,000 siblings of one line each to take under 100 ms.
+"""Expects each request that goes through 50,000 siblings of one line each to take under 100 ms.
 
 Run it as slow/fullest.py says, on a quiet machine.
 """
@@ -19,6 +19,9 @@ POOL = {"pool_start": 0, "pool_length": 2**31}
 
 def line(outside, length, inside=0):
     return {"inside": inside, "outside": outside, "length": length}
+
+
+GAPS = [line(11 * i + 10, 1, inside=i) for i in range(340)]
 
 
 class Host:
@@ -47,10 +50,19 @@ class Host:
     def add_other(self, client, number):
         self.register(client, f"other-{number}", "root", False)
 
-    def time(self, client, title, status, method, route, body):
+    def add_isolated(self, client):
+        return self.register(client, "new", self.padded("pod"), True)
+
+    def add_running(self, client):
+        path = self.register(client, "new", self.padded("pod"), False)
+        for kind in ["uid_map", "gid_map"]:
+            client.call(200, "PUT", f"{path}/{kind}", {"lines": GAPS})
+        return path
+
+    def time(self, client, title, status, method, route, body, add=add_isolated):
         seconds = []
         for _ in range(9):
-            path = self.register(client, "new", self.padded("pod"), True)
+            path = add(self, client)
             began = time.monotonic()
             reply = client.call(status, method, f"{path}/{route}", body)
             seconds.append(time.monotonic() - began)
@@ -63,14 +75,14 @@ class Host:
 
     def time_each_request(self, client):
         timed, end = partial(self.time, client), SIBLINGS * 11 - 1
-        gaps = [line(11 * i + 10, 1, inside=i) for i in range(340)]
-        timed("accepted", 200, "PUT", "uid_map", {"lines": gaps})
+        timed("accepted", 200, "PUT", "uid_map", {"lines": GAPS})
         reply = timed("rejected", 422, "PUT", "uid_map", {"lines": [line(end - 1, 5)]})
         assert reply["error"] == "shared_with_sibling" and reply["id"] == end - 1
         reply = timed("allocated", 200, "POST", "allocation", POOL | {"length": 2})
         assert reply["lines"] == [line(end, 2)]
         reply = timed("no room", 409, "POST", "allocation", POOL | {"length": 2**31})
         assert reply["error"] == "no_free_range"
+        timed("isolated", 200, "PUT", "isolated", {"isolated": True}, add=Host.add_running)
 
 
 def main():

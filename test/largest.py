@@ -64,6 +64,19 @@ def fill_tree(key):
     assert refusal["error"] == "too_many_long_maps"
 
 
+def change_isolation(key):
+    host = Client(key)
+    for number, isolated, status, error in [
+        (0, False, 200, None),  # It has the longest maps, and all of the others are under it.
+        (0, True, 200, None),
+        (1, True, 409, "shared_with_sibling"),
+        (FULL_MAPS, True, 200, None),
+        (0, False, 409, "has_isolated_children"),
+    ]:
+        path = f"{NAMESPACES}/{name_of(number)}/isolated"
+        assert host.call(status, "PUT", path, {"isolated": isolated}).get("error") == error
+
+
 def fill_history(key):
     host = Client(key)
     line = {"inside": 0, "outside": 0, "length": 1}
@@ -82,6 +95,7 @@ def check_tree(key):
     for number, namespace in enumerate(tree[:-1]):
         expected = LONGEST if number < FULL_MAPS else None
         assert namespace["uid_map"] == expected and namespace["gid_map"] == expected, number
+        assert namespace["isolated"] == (number in (0, FULL_MAPS)), number
 
 
 def audit(key):
@@ -110,6 +124,7 @@ def main():
         host_key = new_host_key(operator, HOST)
         auditor_keys = [new_auditor_key(operator) for _ in range(AUDITORS)]
         timed(fill_tree, host_key)
+        timed(change_isolation, host_key)
         timed(fill_history, host_key)
 
         # Everything is really on the disk.
