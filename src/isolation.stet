@@ -3,7 +3,7 @@
 part of state
 
 // `State.rules` has every change keep this and the next true. They're true of any data that an
-// older build saved, since that has no isolated namespace.
+// older build saved, since each one kept them or had no isolated namespace.
 spec fn State.isolates_from_the_top(self) -> Bool {
   every host: Text, name: Text {
     if @namespaces.row((host, name)) is some(namespace) and namespace.isolated {

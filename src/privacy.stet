@@ -137,6 +137,18 @@ pub fn remove_leaks_nothing(
   answers_alike(edit state, change, by.host, it => it.remove(by, name))
 }
 
+pub fn set_isolated_leaks_nothing(
+  edit state: State,
+  change: RowEdit,
+  by: Writer,
+  name: Name,
+  isolated: Bool,
+) -> ProofOnly<Bool> {
+  claim result
+
+  answers_alike(edit state, change, by.host, it => it.set_isolated(by, name, isolated))
+}
+
 pub fn propose_leaks_nothing(
   edit state: State,
   change: RowEdit,

@@ -26,16 +26,42 @@ fn State.find_clash(self, host: Str, namespace: Namespace, kind: Kind, map: IdMa
 // Returns the lowest outside id that a stored map of this namespace shares with a sibling's of the
 // same kind, isolated or not. Its uid_map is looked at first.
 fn State.find_shared_id(self, host: Str, name: Str, namespace: Namespace) -> (Kind, Int)? {
+  claim if result is some((kind, id)) { @shares(host, name, namespace, kind, id) }
+  claim every kind: Kind, id: Int {
+    if @shares(host, name, namespace, kind, id) {
+      result is some((first_kind, first_id))
+        and if first_kind == kind { first_id <= id } else { first_kind is :uid_map }
+    }
+  }
+
   var siblings = @children(host, try namespace.parent, only_isolated: false)
   siblings.retain(row => row.0 != name)
+  prove every kind: Kind, id: Int {
+    @shares(host, name, namespace, kind, id)
+      == (namespace.uses(kind, id) and any (_, sibling) in siblings { sibling.uses(kind, id) })
+  }
+
   for kind in Kind.all {
-    map = namespace.map(kind) else continue
-    theirs = outside_ids(siblings, [kind])
-    shared = map.lines.filter_map(line => theirs.first_in(line.outside_span()))
-    if shared.min() is some(id) { return (kind, id) }
+    if lowest_shared_id(namespace, siblings, kind) is some(id) { return (kind, id) }
   }
 
   none
+}
+
+fn lowest_shared_id(namespace: Namespace, others: Named, kind: Kind) -> Int? {
+  claim if result is some(id) {
+    namespace.uses(kind, id) and any (_, other) in others { other.uses(kind, id) }
+  }
+
+  claim every id: Int {
+    if namespace.uses(kind, id) and any (_, other) in others { other.uses(kind, id) } {
+      result is some(lowest) and lowest <= id
+    }
+  }
+
+  map = try namespace.map(kind)
+  theirs = outside_ids(others, [kind])
+  map.lines.filter_map(line => theirs.first_in(line.outside_span())).min()
 }
 
 // Namespaces with their names, in no particular order.
@@ -185,6 +211,23 @@ spec fn Namespace.uses(self, kind: Kind, id: Int) -> Bool {
 
 spec fn Namespace.uses_any(self, kinds: [Kind], id: Int) -> Bool {
   any kind in kinds { @uses(kind, id) }
+}
+
+// `namespace` has this outside id, and so does one of its siblings, isolated or not.
+spec fn State.shares(
+  self,
+  host: Str,
+  name: Str,
+  namespace: Namespace,
+  kind: Kind,
+  id: Int,
+) -> Bool {
+  namespace.parent is not none and namespace.uses(kind, id) and any other: Text {
+    other != name
+      and @namespaces.row((host, other)) is some(sibling)
+      and sibling.parent == namespace.parent
+      and sibling.uses(kind, id)
+  }
 }
 
 // `other` has this outside id, and `namespace` may not share it. That's only asked of a namespace

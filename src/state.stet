@@ -420,6 +420,17 @@ pub fn State.remove(edit self, by: Writer, name: Name) {
 // Turns isolation on or off, and returns the namespace as it now is. A change is refused if an
 // isolated namespace's ids wouldn't be its own afterwards.
 pub fn State.set_isolated(edit self, by: Writer, name: Name, isolated: Bool) -> Namespace {
+  claim succeeds == (old self).could_set_isolated(by.host, name, isolated)
+  claim if succeeds {
+    (old @namespaces).row((by.host, name)) is some(was)
+      and @namespaces.row((by.host, name)) is some(saved)
+      and identical(saved.value, Namespace { ..was.value, isolated })
+      and identical(result, saved.value)
+  }
+
+  claim @differs_only_in(old self, by.host, name) and identical(@rejections, old @rejections)
+  claim if fails or (old self).is_isolated(by.host, name) == isolated { identical(self, old self) }
+
   namespace = @find(by.host, name)
   parent_name =
     namespace.parent else fail error.conflict("the root's isolation can't be set", code: "is_root")
@@ -427,8 +438,8 @@ pub fn State.set_isolated(edit self, by: Writer, name: Name, isolated: Bool) -> 
   // A host that never got the reply can ask again.
   if namespace.isolated == isolated { return namespace.value }
 
+  parent = @namespaces.get((by.host, parent_name)) else panic("a parent outlasts its children")
   if isolated {
-    parent = @namespaces.get((by.host, parent_name)) else panic("a parent outlasts its children")
     if not parent.can_have_isolated_children() { fail parent_not_isolated() }
     if @find_shared_id(by.host, name, namespace) is some((kind, id)) {
       reason: error.Sentence = "its {kind} shares outside id {id} with a sibling's"
@@ -441,6 +452,23 @@ pub fn State.set_isolated(edit self, by: Writer, name: Name, isolated: Bool) -> 
   changed = Namespace { ..namespace.value, isolated }
   @namespaces.put((by.host, name), Frozen.of(changed))
   changed
+}
+
+spec fn State.could_set_isolated(self, host: Str, name: Str, isolated: Bool) -> Bool {
+  namespace = @namespaces.row((host, name)) else return false
+  parent = namespace.parent else return false
+  if namespace.isolated == isolated { return true }
+  if isolated {
+    @namespaces.row((host, parent)) is some(above)
+      and (above.parent is none or above.isolated)
+      and every kind: Kind, id: Int { not @shares(host, name, namespace, kind, id) }
+  } else {
+    every other: Text {
+      if @namespaces.row((host, other)) is some(child) and child.parent == name {
+        not child.isolated
+      }
+    }
+  }
 }
 
 fn parent_not_isolated() -> error.Error {
@@ -529,6 +557,7 @@ pub fn State.propose(
 
   // All else is left as it was, including the namespace's other map.
   claim @differs_only_in(old self, by.host, name)
+  claim @is_isolated(by.host, name) == (old self).is_isolated(by.host, name)
   claim every other: Kind {
     other == kind
       or @stored_map(by.host, name, other) == (old self).stored_map(by.host, name, other)
@@ -659,6 +688,7 @@ pub fn State.allocate(edit self, by: Writer, name: Name, wish: Wish) -> Line {
 
   claim if succeeds { @has_only(by.host, name, result) }
   claim @differs_only_in(old self, by.host, name) and identical(@rejections, old @rejections)
+  claim @is_isolated(by.host, name) == (old self).is_isolated(by.host, name)
   claim if fails or (old self).has_only(by.host, name, result) { identical(self, old self) }
 
   namespace = @find(by.host, name)
