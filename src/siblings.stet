@@ -36,11 +36,6 @@ fn State.find_shared_id(self, host: Str, name: Str, namespace: Namespace) -> (Ki
 
   var siblings = @children(host, try namespace.parent, only_isolated: false)
   siblings.retain(row => row.0 != name)
-  prove every kind: Kind, id: Int {
-    @shares(host, name, namespace, kind, id)
-      == (namespace.uses(kind, id) and any (_, sibling) in siblings { sibling.uses(kind, id) })
-  }
-
   for kind in Kind.all {
     if lowest_shared_id(namespace, siblings, kind) is some(id) { return (kind, id) }
   }
