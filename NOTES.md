@@ -62,7 +62,8 @@
   sibling that isn't isolated either may still propose the same ids.
 - A caller who may not allocate gets 403 or 404 even if the numbers are out of range, as for a
   proposal. A `length` over 2^32 isn't out of range: it gets `no_free_range`.
-- Among 50,000 siblings of one line each, a proposal or an allocation takes under 100 ms.
+- Among 50,000 siblings of one line each, a proposal, an allocation or a change of `isolated` takes
+  under 100 ms.
 - A request that isn't a proposal for a registered namespace gets no verdict, and isn't recorded: 404
   for an unknown namespace, 413 for a body over 64 KiB, and 400 for a body that can't be read, as
   when a number isn't a signed 64-bit integer.

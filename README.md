@@ -23,11 +23,11 @@ server logs a warning and starts as usual. No route removes an operator.
 All the data is kept in memory, which `STET_MEMORY` limits, and writes get 507 once three quarters
 of that is in use. One host takes at most about 390 MB, with its namespaces, maps and rejected
 proposals all at their limits, or 680 MB while it downloads that tree four times at once. Going
-through all of its maps, for an allocation or a proposal, briefly takes up to 140 MB more. So a
-server with 1 GB has room for one such host beside ordinary ones, and one with 256 MB doesn't. Those
-figures leave out the long maps of a host that's already over its limit, and about 500 bytes that
-are kept for a day for each registration or removal that has an `idempotency-key`. Each of a host's
-keys may use 100,000 of those in a day, and its next request with a new one gets 429.
+through all of its maps, as for an allocation, briefly takes up to 140 MB more. So a server with 1
+GB has room for one such host beside ordinary ones, and one with 256 MB doesn't. Those figures leave
+out the long maps of a host that's already over its limit, and about 500 bytes that are kept for a
+day for each registration or removal that has an `idempotency-key`. Each of a host's keys may use
+100,000 of those in a day, and its next request with a new one gets 429.
 
 The operator logs in, adds a host, and makes keys for it and for an auditor. A key is shown once.
 
@@ -64,6 +64,7 @@ parents first, and proposes their maps.
 | `POST /hosts/:host/namespaces` | that host | Registers `{name, parent}`, which may add `"isolated":true`. An unknown parent gets 422 `unknown_parent` |
 | `PUT /hosts/:host/namespaces/:name/uid_map`, `…/gid_map` | that host | Judges `{lines}`: 200 if it's accepted, and 422 if it's rejected |
 | `POST /hosts/:host/namespaces/:name/allocation` | that host | Gives it the lowest free range for `{length, pool_start, pool_length}`, as both maps |
+| `PUT /hosts/:host/namespaces/:name/isolated` | that host | Takes `{isolated}`, turns its isolation on or off, and replies as `GET` does |
 | `DELETE /hosts/:host/namespaces/:name` | that host | Removes a namespace that has no children |
 | `GET /hosts/:host/namespaces/:name` | that host, auditors, operators | `{name, parent, uid_map, gid_map, isolated}`. A map is null until one is accepted |
 | `GET /hosts/:host/namespaces/:name/rejections` | the same | Its rejected proposals, oldest first |
@@ -105,8 +106,25 @@ neither is isolated may share. Removing a namespace frees its ids at once.
 
 An isolated namespace's parent has to be the root or be isolated itself. Otherwise its registration
 gets 422 `parent_not_isolated`, if nothing else refuses it. Its children needn't be isolated. Roots
-aren't isolated, and nor are namespaces that an older build stored. Once this build has saved a
-namespace, going back to an older build may take a backup.
+aren't isolated, and nor are namespaces that were stored before isolation came. Going back to a
+build from before then may take a backup.
+
+A host can turn a namespace's isolation on or off, with or without its maps, by sending
+`{"isolated":true}` or `{"isolated":false}`. From then on it's treated as if it had been registered
+with that value. Nothing else changes, and nothing is recorded. The rules above still have to hold
+afterwards, so isolation is turned on from the top down, and off from the bottom up. The first of
+these applies, and only the last row changes anything.
+
+| Reply | Why |
+|-|-|
+| 400 | `isolated` is missing, or is neither true nor false |
+| 404 `unknown_namespace` | It isn't registered |
+| 409 `is_root` | It's the root, whichever value is sent |
+| 200 | It already has that value. So a lost reply can be asked for again |
+| 422 `parent_not_isolated` | It would be isolated, and its parent is neither the root nor isolated |
+| 409 `shared_with_sibling` | It would be isolated, and shares an outside id with a sibling's map of the same kind. The message gives the lowest such uid, or else the lowest such gid |
+| 409 `has_isolated_children` | It would no longer be isolated, and one of its children is |
+| 200 | It now has that value |
 
 ## Allocating a range
 
@@ -125,9 +143,9 @@ applies.
 | 409 `parent_has_no_map` | Its parent lacks either map |
 | 409 `no_free_range` | There's no such `start` |
 
-An allocation, or a proposal for an isolated namespace, goes through all of the siblings, and any
-other proposal through the isolated ones. For 50,000 of one line each that takes 25 to 70 ms, and
-for a host at every limit about 0.3 s. The server makes no other change meanwhile.
+An allocation, a proposal for an isolated namespace or turning isolation on goes through all of the
+siblings, and any other proposal through the isolated ones. For 50,000 of one line each that takes
+25 to 95 ms, and for a host at every limit about 0.3 s. The server makes no other change meanwhile.
 
 ## What's proved, and what's tested
 
@@ -149,8 +167,12 @@ Proved, given that the library's store works as it says:
 - Whatever requests are sent, an isolated namespace's parent is the root or is isolated, and none of
   its outside ids is in a sibling's map of the same kind. So, traced through the maps up to the
   root, none of its uids or gids belongs to any namespace but itself, its ancestors and its
-  descendants. The store also checks the rule on parents at each change, and that `isolated` never
-  changes. It doesn't check the one on siblings.
+  descendants. The store also checks the rule on parents at each change. It doesn't check the one on
+  siblings.
+- Setting `isolated` succeeds exactly when its table says 200. The namespace then has that value,
+  with the same parent, maps and history, and is returned as it's stored. A refusal or a repeat
+  changes nothing, and a proposal or an allocation never changes that value. Which error a refusal
+  gives is only tested.
 - An allocation succeeds exactly when the namespace has no map and there's a free range, or its maps
   already are one line that fits the request. It gives the lowest such line, and both maps are then
   just that line. A new line is one that would be accepted as a proposal for each, and what's said
@@ -170,9 +192,9 @@ Proved, given that the library's store works as it says:
   that was asked for, and starts with no maps and no history.
 - A namespace is removed exactly when it's registered, isn't the root and has no children. Its maps
   and its whole history go with it.
-- A registration, a proposal, an allocation or a removal leaves every other namespace, history and
-  host as it was. An accepted proposal leaves its namespace's other map alone, and a rejected one
-  changes no map. Adding a host changes no other host's tree.
+- A registration, a proposal, an allocation, a change of isolation or a removal leaves every other
+  namespace, history and host as it was. An accepted proposal leaves its namespace's other map
+  alone, and a rejected one changes no map. Adding a host changes no other host's tree.
 - The rows that are read for a namespace, a tree or a history are those stored for it, with none
   left out and none from another host. Their order is only tested.
 - Nothing in one host's tree or history makes a difference to the verdicts and refusals that another
@@ -192,8 +214,8 @@ Only tested:
 - That no route's reply tells a host about another, or that it exists.
 - Logging in and out, and making and revoking keys.
 - That a removed operator gets 401 from every route that needs a login, and stays removed.
-- That verdicts, allocations, registrations and removals outlast crashes, power losses and a bad
-  disk, and that racing requests agree.
+- That verdicts, allocations, registrations, changes of isolation and removals outlast crashes,
+  power losses and a bad disk, and that racing requests agree.
 - That a caller gets four downloads of a tree at once. It's only proved that each download goes
   through a limit.
 - That others are still served while a host floods the server with bad maps, long maps or stalled
