@@ -145,7 +145,7 @@ applies.
 
 An allocation, a proposal for an isolated namespace or turning isolation on goes through all of the
 siblings, and any other proposal through the isolated ones. For 50,000 of one line each that takes
-25 to 95 ms, and for a host at every limit about 0.3 s. The server makes no other change meanwhile.
+10 to 95 ms, and for a host at every limit about 0.3 s. The server makes no other change meanwhile.
 
 ## What's proved, and what's tested
 
