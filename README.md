@@ -149,70 +149,82 @@ siblings, and any other proposal through the isolated ones. For 50,000 of one li
 
 ## What's proved, and what's tested
 
-Proved, given that the library's store works as it says:
+The proofs assume that the library's store works as it says, and that it names the caller correctly.
+
+### Proved for every route
+These hold whatever requests are sent, starting from an empty store.
 - An accepted map has 1 to 340 lines, no start plus its length passes 2^32, and no two lines overlap
   on either side. So two ids in a namespace are never the same id in its parent, or the reverse.
-- Whatever requests are sent, a map is newly accepted only if each outside range lies within one
-  line of its parent's map, no range includes id 4294967295, and its text is under 4,096 bytes. The
-  store checks that at each change too. That Linux asks no more isn't proved or tested.
-- Whatever requests are sent, every stored namespace but a root has a registered parent, and its
-  maps use only ids that the parent's maps have. While it's registered, its parent and its accepted
-  maps never change. The store also checks these rules at each change.
-- A proposal for a registered namespace is accepted exactly when none of the reasons for a rejection
-  applies and its host has room. It gets no verdict, and changes nothing, exactly when it would be
-  a new accepted map of over ten lines and the host already has 2,000 or more. The lines that are
-  stored are the ones that were judged.
-- A rejection's `error` is the first in their table that applies. Its `line` is the first at fault,
-  and its `other_line`, `id` and `sibling` are as the table says.
-- Whatever requests are sent, an isolated namespace's parent is the root or is isolated, and none of
-  its outside ids is in a sibling's map of the same kind. So, traced through the maps up to the
-  root, none of its uids or gids belongs to any namespace but itself, its ancestors and its
-  descendants. The store also checks the rule on parents at each change. It doesn't check the one on
-  siblings.
+- A new map is stored only if each outside range lies within one line of its parent's map, no range
+  includes id 4294967295, and its text is under 4,096 bytes. That Linux asks no more isn't proved or
+  tested.
+- Every namespace but a root has a registered parent, and its maps use only ids that the parent's
+  maps have. While it's registered, its parent and its accepted maps never change.
+- While a namespace is isolated, its parent is the root or is isolated, and none of its outside ids
+  is in a sibling's map of the same kind. So no namespace on that host has any of its uids or gids,
+  except its ancestors and its descendants.
+- A registered namespace's history only grows, and each entry has the time it was judged.
+- No request takes a host past NOTES.md's limits on its namespaces, long maps and rejected
+  proposals, or adds to the long maps of a host that's already past. Each long map is counted, and
+  only against its own host. That each long rejected proposal is counted is only tested. These limit
+  what a host stores, and the memory figures above aren't proved.
+
+The store also checks these at each change, except for the rule on siblings.
+
+### Proved for the functions that the routes call
+These say nothing of a call that panics, and the routes' own code is only tested.
+
+Proposals:
+- A namespace's first map of a kind is accepted exactly when no reason for a rejection applies and
+  its host has room. The lines that are stored are the ones that were judged.
+- Once it has that map, the same lines are always accepted, and any others are rejected. They aren't
+  judged again. So a root's map, or one from an older build, is accepted even if Linux would refuse
+  it.
+- A proposal gets `too_many_long_maps`, and changes nothing, exactly when it's a good new map of
+  over ten lines and the host already has 2,000 or more.
+- A rejection's `error` is the first in the table of errors that applies. Its `line` is the first at
+  fault, and its `other_line`, `id` and `sibling` are as that table says.
+- A rejected proposal is saved exactly when its namespace has fewer than 100 and its host has room.
+  It's saved with its kind, its lines, its time and the reason that it was given.
+
+Allocations:
+- An allocation's numbers are refused exactly as its table says.
+- A namespace with no maps gets the lowest free range, and is refused only if there's none. Both of
+  its maps are then just that line, which would have been accepted as a proposal for each.
+- A namespace that has a map is refused, unless both of its maps are one line that fits the request.
+  It then gets that line again, with no new check that the range is free.
+- A refusal or a repeat changes nothing.
+
+Namespaces:
+- A new host's root has every id, in both of its maps.
+- A namespace is registered exactly when its parent is known, its name is free, the host has room
+  and, if it's to be isolated, its parent is the root or is isolated. It starts with no maps and no
+  history, and is isolated or not as was asked.
 - Setting `isolated` succeeds exactly when its table says 200. The namespace then has that value,
   with the same parent, maps and history, and is returned as it's stored. A refusal or a repeat
-  changes nothing, and a proposal or an allocation never changes that value. Which error a refusal
-  gives is only tested.
-- An allocation succeeds exactly when the namespace has no map and there's a free range, or its maps
-  already are one line that fits the request. It gives the lowest such line, and both maps are then
-  just that line. A new line is one that would be accepted as a proposal for each, and what's said
-  above of a newly accepted map holds for it too. A refusal or a repeat changes nothing. A request's
-  numbers are refused exactly as its table says. Which error a refusal gives is only tested.
-- A rejected proposal is saved with its kind, its lines, its time and the reason that it was given,
-  exactly when its namespace has fewer than 100 and its host has room. Whatever requests are sent, a
-  registered namespace's history only grows, and each entry has the time it was judged. The store
-  checks those two rules at each change as well.
-- Whatever requests are sent, no change takes a host past NOTES.md's limits on its namespaces, its
-  long maps and its rejected proposals, or adds to the long maps of a host that's already past. The
-  store checks that too. Each long map is counted, and only against its own host. That each long
-  rejected proposal is counted as one is only tested.
-- A new host's root has every id, in both of its maps.
-- A namespace is registered exactly when its parent is known, its name is free, the host has
-  room and, if it's to be isolated, its parent is the root or is isolated. It's isolated exactly if
-  that was asked for, and starts with no maps and no history.
+  changes nothing. A proposal or an allocation never changes that value.
 - A namespace is removed exactly when it's registered, isn't the root and has no children. Its maps
   and its whole history go with it.
-- A registration, a proposal, an allocation, a change of isolation or a removal leaves every other
-  namespace, history and host as it was. An accepted proposal leaves its namespace's other map
-  alone, and a rejected one changes no map. Adding a host changes no other host's tree.
-- The rows that are read for a namespace, a tree or a history are those stored for it, with none
-  left out and none from another host. Their order is only tested.
-- Nothing in one host's tree or history makes a difference to the verdicts and refusals that another
-  gets about its own. That leaves out timing, and the 507 or 503 that all get if the memory or disk
-  is full.
-- Given who the library says that a caller is, the right to change a tree goes to exactly that
-  host's keys, and the right to read it to those, auditors and operators. Only auditors and
-  operators may list the hosts.
+- A request about one namespace leaves every other namespace, history and host as it was. An
+  accepted proposal leaves its namespace's other map alone, and a rejected one changes no map.
+  Adding a host changes no other host's tree.
 
-Those that say "whatever requests are sent" cover every route, starting from an empty store. The
-others stop at the functions that the routes call, and say nothing of a call that panics.
+Who sees what:
+- Only a host's own keys get the right to change its tree. Those keys, auditors and operators get
+  the right to read it, and nobody else does. Only auditors and operators may list the hosts.
+- Reading a namespace, a tree or a history gives what's stored for it, with nothing left out and
+  nothing from another host. The order is only tested.
+- One host's tree and histories make no difference to the verdicts and refusals that another gets
+  about its own. That leaves out timing, and the 507 or 503 that any host may get if the memory or
+  disk is full.
 
-Only tested:
+### Only tested
 - That each route reads its request, passes it to the right function and sends that answer, and that
   no request causes a panic.
+- Which error is given for a refused registration, allocation, change of isolation or removal.
 - A reply's status and JSON, and each rejection's message, word for word.
 - That no route's reply tells a host about another, or that it exists.
-- Logging in and out, and making and revoking keys.
+- Logging in and out, and making and revoking keys, including that a key is for the right host.
 - That a removed operator gets 401 from every route that needs a login, and stays removed.
 - That verdicts, allocations, registrations, changes of isolation and removals outlast crashes,
   power losses and a bad disk, and that racing requests agree.
@@ -227,4 +239,4 @@ Only tested:
   50,000 siblings, and the limit on idempotency keys.
 - The history's JSON, the tree document and its compression, and the largest sizes.
 
-Checked at run time, on every change: only an operator adds a host.
+That only an operator adds a host isn't proved, but the store checks it at each change.
