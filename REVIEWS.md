@@ -52,3 +52,69 @@ These work as README.md or NOTES.md says. I tried each, and each could hurt a us
   Other callers were answered within 0.2 s.
 
 I didn't try a full disk, or write any map to a real kernel.
+
+## 2027-01-07, a second review, at commit de0fa83
+I looked where the first review didn't, and found no wrong verdict, lost data, panic or leak between
+hosts. There are two minor bugs.
+
+### Bug: a removed operator comes back if a letter outside ASCII changes case
+- **Input.** Start the server three times, with the same `OPERATOR_PASSWORD`: first with
+  `OPERATOR_NAME=Émile`, then with `REMOVE_OPERATOR=Émile` as well, and then with only
+  `OPERATOR_NAME=émile`. Log in as `Émile`.
+- **Right answer.** 401, as it is for `Emile` and `emile`. README.md says that operators "stay removed
+  even if `OPERATOR_NAME` names them", and both a login and `REMOVE_OPERATOR` ignore such a letter's
+  case.
+- **What it did.** The login got 200, and its session made a key for a host. The start logged no
+  warning. The same goes for `José` and `JOSÉ`, and for `Ольга` and `ольга`. The login also works if
+  the third start spells `José` with a combining accent.
+- **Harm.** A removed operator is let in again, with the password in the settings. It takes someone
+  who runs the server to respell the name there, so no caller can bring it about.
+
+### Bug: unread histories take a host past README.md's memory, and shut auditors out of its tree
+The first review passed the same figure by replacing namespaces. This way only reads, and takes
+seconds.
+- **Input.** With `STET_MEMORY=1G`, fill a host as slow/fullest.py does. Remove 100 of the namespaces
+  that have a long rejection, and give one other namespace 100 rejections of 1,820 lines. Its history
+  is then 6.6 MB. With the host's key, start four downloads of its tree, and ask for that history on
+  100 connections, one after another. Read only each status line. Then have an auditor ask for the
+  tree.
+- **Right answer.** The server stays within about 680 MB, as README.md says, and the auditor gets 200,
+  since NOTES.md gives each auditor four downloads of their own.
+- **What it did.** Forty of the histories got 200, and the rest 503. The server went from about 565 MB
+  resident to 810 MB. The auditor got 503, and so did the host's own allocation. A second run did the
+  same.
+- **Harm.** A host at its limits can put off its own audit. Another host was still served. In two runs
+  that read the replies at 20 KB/s, with three more hosts stored, only 32 histories were held. The
+  server then stayed above 730 MB, but the auditor was served.
+
+### For the owner to decide
+I tried each of these. None breaks a written rule, but each could hurt a user.
+1. **A container can be approved as the host's real root.** Under `root`, `0 0 1` is accepted as both
+   maps. SPEC.md is about unprivileged containers, but the root's ids can't be narrowed.
+2. **Behind a proxy, a stranger can keep an operator from logging in.** While wrong passwords for
+   `olga` came from one forwarded address, ten right ones from another all got 429. With
+   `STET_BEHIND_PROXY=https`, all ten got 200. README.md's advice on deploying names only `HOSTS`.
+3. **One auditor's key can use up the memory for downloads,** since its limit is for each tree. Twelve
+   hosts of 20,000 namespaces took 110 MB of a 256 MB server. After 26 unread downloads of eleven
+   trees it was at 203 MB, and that auditor's next ones got 503. The twelfth host was still served.
+4. **A history is never compressed.** With `accept-encoding: gzip`, the one above is still 6.6 MB,
+   where gzip would make it 31 KB. SPEC.md asks that only of trees, but it's the same slow link.
+5. **`/healthz` gets 200 while nothing can be saved,** and even logins get 507.
+
+### What I tried, on the built server
+- A disk that takes no writes, by a limit on file size and by injected ENOSPC and EIO. Writes got 507
+  or 503, trees could be read, and writing resumed by itself. After a kill, the data matched the
+  replies. A start that couldn't save `REMOVE_OPERATOR` served nobody.
+- Full memory, and a restart after it. Logins, revocations and removals still worked.
+- Six stops, by SIGKILL or SIGTERM, while the journal was being rewritten with a full host in it. Its
+  tree was the same byte for byte, and all 3,743 allocations that another host got meanwhile were kept.
+- Going back to the build before isolation, with an isolated namespace stored. It refused to start,
+  and the data was unharmed.
+- Removing operators with odd names, and from all three older builds' data. Odd labels for keys, 160
+  requests racing for the auditors' last 98 keys, and six racing changes of a password.
+- Revoking a key or logging out during a slow download, plain, gzipped or over HTTP/1.0. Each was
+  broken off in 20 s. After 300 abandoned downloads, the host still had exactly four.
+- 12,400 and 50,000 siblings with the longest names, one in fifty of them isolated, on nearly full
+  hosts. The median proposal or allocation took 21 to 44 ms.
+
+I didn't fill a real disk, or write any map to a real kernel.
