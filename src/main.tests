@@ -19,8 +19,8 @@ fn with_server(scenario: fn()) {
   scenarios.run(main, settings: ["OPERATOR_NAME=olga", "OPERATOR_PASSWORD={password}"], scenario)
 }
 
-fn try_login(name: Str) -> Reply {
-  anonymous().post("/login", json.object().put("name", name).put("password", password).finish())
+fn try_login(name: Str, guess: Str = password) -> Reply {
+  anonymous().post("/login", json.object().put("name", name).put("password", guess).finish())
 }
 
 fn log_in(name: Str = "olga") -> TestClient { as_user("operator").with_login(try_login(name)) }
@@ -157,6 +157,30 @@ test "a removed operator can do nothing, whatever their name and the settings" w
       expect try_login(name).status() == 401
       start(["OPERATOR_NAME={later_name}", "REMOVE_OPERATOR="])
       expect try_login(later_name).status() == 401
+    }
+  })
+}
+
+test "a removed operator isn't added back under another spelling" with scenarios {
+  (name, spelling) =
+    each(("Émile", "émile"), ("José", "JOSÉ"), ("Ольга", "ольга"), ("José", "Jose\u{301}"))
+  scenarios.run(main, settings: ["OPERATOR_NAME={name}", "OPERATOR_PASSWORD={password}"], () => {
+    start(["REMOVE_OPERATOR={name}"])
+    start(["OPERATOR_NAME={spelling}", "REMOVE_OPERATOR="])
+    expect try_login(name).status() == 401 and try_login(spelling).status() == 401
+
+    start(["OPERATOR_NAME=Emile"])
+    expect try_login("Emile").status() == 200 and try_login(name).status() == 401
+  })
+}
+
+test "another spelling of an operator's name doesn't replace their password" with scenarios {
+  with_server(() => {
+    start(["OPERATOR_NAME=Émile"])
+    start(["OPERATOR_NAME=émile", "OPERATOR_PASSWORD=a brand new secret"])
+    for name in ["Émile", "émile"] {
+      expect try_login(name).status() == 200
+      expect try_login(name, "a brand new secret").status() == 401
     }
   })
 }
