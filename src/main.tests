@@ -174,6 +174,52 @@ test "a removed operator isn't added back under another spelling" with scenarios
   })
 }
 
+// Each row has letters that some way of comparing names takes for the same, and others don't.
+const similar_letters: List<Text> = [
+  "e E é É e\u{301} E\u{301}",
+  "å Å \u{212b} a\u{30a}",
+  "k K \u{212a} ｋ",
+  "i I İ ı i\u{307}",
+  "ß ẞ ss ſs",
+  "σ ς Σ",
+  "й Й и\u{306}",
+  "ǆ ǅ Ǆ dž",
+  "\u{958} \u{915}\u{93c}",
+  "한 \u{1112}\u{1161}\u{11ab}",
+  "𐐀 𐐨",
+]
+
+fn similar_names(edit rng: random.Rng) -> [Text; 2] {
+  var names: [Text; 2] = ["", ""]
+  for _ in 0..=rng.below(2) {
+    letters = similar_letters[rng.below(similar_letters.size)].words().list()
+    for edit name in names { name.add(letters[rng.below(letters.size)]) }
+  }
+
+  if rng.below(4) == 0 {
+    for edit name in names { name.add("@example.com") }
+  }
+
+  names
+}
+
+// A login says which names are the same, so this has no rule of its own to get wrong.
+test "a removal bars just the spellings that a login took for that name" (seed: u32)
+    with scenarios {
+  with_server(() => {
+    var rng = random.new(seed)
+    [name, other] = similar_names(edit rng)
+    start(["OPERATOR_NAME={name}"])
+    expect try_login(name).status() == 200
+    is_same = try_login(other).status() == 200
+
+    start(["REMOVE_OPERATOR={if is_same and rng.below(2) == 0 { other } else { name }}"])
+    start(["OPERATOR_NAME={other}", "REMOVE_OPERATOR="])
+    expect try_login(name).status() == 401
+    expect try_login(other).status() == if is_same { 401 } else { 200 }
+  })
+}
+
 test "another spelling of an operator's name doesn't replace their password" with scenarios {
   with_server(() => {
     start(["OPERATOR_NAME=Émile"])
