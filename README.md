@@ -16,9 +16,16 @@ deployed, set `HOSTS` to the names that it's called by. The two operator setting
 first time that its name is seen.
 
 To remove an operator, start the server with `REMOVE_OPERATOR=olga`. Their sessions and logins then
-get 401, and they stay removed even if `OPERATOR_NAME` names them. The keys that they made work
-until they're revoked, so revoke any that they may have kept. If the name is no operator's, the
-server logs a warning and starts as usual. No route removes an operator.
+get 401. They stay removed even if `OPERATOR_NAME` names them, in any spelling that a login takes
+for the same name, such as `émile` for `Émile`. The keys that they made work until they're revoked,
+so revoke any that they may have kept. If the name is no operator's, the server logs a warning and
+starts as usual. No route removes an operator.
+
+Older builds kept only a hash of a removed operator's name, which can't show its other spellings. So
+`OPERATOR_NAME` can still add back someone whom they removed, if it changes the case of a letter
+outside ASCII, or how an accent is typed. To bar that name for good, start the server once with such
+a spelling in both `OPERATOR_NAME` and `REMOVE_OPERATOR`, and a password in `OPERATOR_PASSWORD`. It
+logs "removed an operator". That also removes someone who has already come back.
 
 All the data is kept in memory, which `STET_MEMORY` limits, and writes get 507 once three quarters
 of that is in use. One host takes at most about 390 MB, with its namespaces, maps and rejected
@@ -225,7 +232,8 @@ Who sees what:
 - A reply's status and JSON, and each rejection's message, word for word.
 - That no route's reply tells a host about another, or that it exists.
 - Logging in and out, and making and revoking keys, including that a key is for the right host.
-- That a removed operator gets 401 from every route that needs a login, and stays removed.
+- That a removed operator gets 401 from every route that needs a login, and stays removed under
+  each spelling of their name.
 - That verdicts, allocations, registrations, changes of isolation and removals outlast crashes,
   power losses and a bad disk, and that racing requests agree.
 - That a caller gets four downloads of a tree at once. It's only proved that each download goes

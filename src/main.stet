@@ -44,8 +44,13 @@ fn sign_in(request: http.SignInRequest) -> auth.SignIn<Text> {
 fn remove_operator(name: Str) {
   was_found = database.change(rules.no_caller(), (_, tx) => {
     operator = tx.members.by_name(name) else return false
+    if operator.role < operator_role { return false }
     tx.allow_when_full()
     members.remove_account(edit tx, operator.id, members.allowed_by_app(), database)
+
+    // An account with no password and no role keeps the name taken, under just the spellings that a
+    // login takes for it. The library's own list of used names only ignores ASCII case.
+    _ = members.add_account(edit tx, operator.name, members.no_password(), database)
     true
   })
 
@@ -70,8 +75,8 @@ fn main() {
   // Check the settings first, since opening the data may upgrade it, and that can't be undone.
   http_config.validate(address)
   with saved_state.Store = database.open() {
-    // This uses each name only once, so it never adds back an operator who was removed. It comes
-    // first, so that a name which is in both settings ends up removed.
+    // This adds nobody if the name is taken, as a removed operator's is. It comes first, so that a
+    // name which is in both settings ends up removed.
     members.add_admin_from_env("OPERATOR_NAME", "OPERATOR_PASSWORD", database, role: operator_role)
     if removed_operator is some(name) { remove_operator(name) }
 

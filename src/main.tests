@@ -174,6 +174,27 @@ test "a removed operator isn't added back under another spelling" with scenarios
   })
 }
 
+// This name has the 64 bytes that are allowed, and its normal form has more.
+test "a removal outlasts years, and being asked for again" with scenarios {
+  with_server(() => {
+    name = "É" + "\u{958}".repeat(20) + "ab"
+    start(["OPERATOR_NAME={name}"])
+    expect try_login(name).status() == 200
+    start(["REMOVE_OPERATOR={name}"])
+    move_clock(24h * 4_000)
+    wait(2h)
+
+    since = checkpoint()
+    start([])
+    expect since.was_logged("warn: REMOVE_OPERATOR names no operator")
+    start(["OPERATOR_NAME={name.replace("É", "é")}", "REMOVE_OPERATOR="])
+    for guess in [password, ""] {
+      reply = try_login(name, guess)
+      expect reply.status() == 401 and reply.body == try_login("nobody", guess).body
+    }
+  })
+}
+
 // Each row has letters that some way of comparing names takes for the same, and others don't.
 const similar_letters: List<Text> = [
   "e E é É e\u{301} E\u{301}",

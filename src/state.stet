@@ -10,7 +10,7 @@ import ./allocator { Wish }
 import ./id_map { IdMap, Line, Rejection }
 import ./id_set { IdSet, Span }
 
-// The members are the operators, and all of them have this role.
+// Each operator is a member with this role. Any other member only holds a removed operator's name.
 pub const operator_role = 1
 
 const name_letters = ascii_set_where(c => c.is_letter() or c.is_digit() or c is '.' | '_' | '-')

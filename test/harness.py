@@ -33,7 +33,7 @@ class Client:
 
 
 def start(**settings):
-    settings |= {"OPERATOR_NAME": LOGIN["name"], "OPERATOR_PASSWORD": LOGIN["password"]}
+    settings = {"OPERATOR_NAME": LOGIN["name"], "OPERATOR_PASSWORD": LOGIN["password"]} | settings
     with open("server.log", "a") as log:
         return subprocess.Popen(
             [os.environ["PROGRAM"]], env=os.environ | settings, stdout=subprocess.PIPE, stderr=log

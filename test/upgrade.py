@@ -7,13 +7,14 @@ Each archive has a data folder, and in shown.json, that build's replies for web'
 - before-isolation.tar.xz is from commit 89df8f4. web's old1 and old2 have the same uid_map.
 - fixed-isolation.tar.xz is from commit a2adf4a, which couldn't change `isolated`. web's old has
   0 100000 65536, and the isolated safe has 0 200000 65536.
+- removed-operator.tar.xz is from commit 578bf43, which added Émile and removed them. It has no host.
 """
 import json
 import pathlib
 import shutil
 import tarfile
 
-from harness import Client, log_in, start, wait_until_ready
+from harness import LOGIN, Client, log_in, start, wait_until_ready
 
 OLD_MAPS = {
     "root": [(0, 0, 2**32)],
@@ -103,11 +104,27 @@ def check_changed_isolation(operator):
     web.propose(200, "c", [(0, 200_000, 1)])
 
 
-def start_on(archive_name, check):
+def unpack(archive_name):
     shutil.rmtree("data", ignore_errors=True)
     with tarfile.open(pathlib.Path(__file__).with_name(archive_name)) as archive:
         archive.extractall()
 
+
+# This is README.md's advice for an operator whom an older build removed.
+def bar_removed_operator():
+    unpack("removed-operator.tar.xz")
+    for added, removed in [("Émile", ""), ("émile", "émile"), ("E\u0301mile", "")]:
+        server = start(OPERATOR_NAME=added, REMOVE_OPERATOR=removed)
+        try:
+            wait_until_ready(server)
+            Client().call(401, "POST", "/login", LOGIN | {"name": "Émile"})
+        finally:
+            server.kill()
+            server.wait()
+
+
+def start_on(archive_name, check):
+    unpack(archive_name)
     server = start()
     try:
         wait_until_ready(server)
@@ -126,6 +143,7 @@ def main():
     start_on("old-data.tar.xz", check_refused_maps)
     start_on("before-isolation.tar.xz", check_shared_maps)
     start_on("fixed-isolation.tar.xz", check_changed_isolation)
+    bar_removed_operator()
 
 
 if __name__ == "__main__":
