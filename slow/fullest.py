@@ -31,8 +31,11 @@ def fill(client, number):
     register(client, number)
     path, is_long = f"{NAMESPACES}/{name_of(number)}", number <= FULL_MAPS
     rejected = FULL_BODY if number <= 1_000 else TEN_LINES
-    reply = client.call(422, "PUT", f"{path}/uid_map", {"lines": rejected})
-    assert reply["recorded"] and (number <= 1_000 or reply["sibling"] == VAULT)
+
+    # The first namespace has the largest history, in place of the next 99 namespaces' rejections.
+    for _ in range(100 if number == 1 else int(number > 100)):
+        reply = client.call(422, "PUT", f"{path}/uid_map", {"lines": rejected})
+        assert reply["recorded"] and (number <= 1_000 or reply["sibling"] == VAULT)
     for at, kind in enumerate(["uid_map", "gid_map"]):
         lines = LONGEST if is_long else scattered(2 * number + at)
         client.call(200, "PUT", f"{path}/{kind}", {"lines": lines})
@@ -41,6 +44,16 @@ def fill(client, number):
 def add_isolated(client, name, parent):
     client.call(201, "POST", NAMESPACES, {"name": name, "parent": parent, "isolated": True})
     return f"{NAMESPACES}/{name}"
+
+
+# The namespace "last" is left without maps.
+def fill_host(key):
+    host = Client(key)
+    for name, parent, length in [(name_of(0), "root", 2**32 - 1), (VAULT, name_of(0), 10)]:
+        path = add_isolated(host, name, parent)
+        host.call(200, "POST", f"{path}/allocation", EVERY_ID | {"length": length})
+    add_isolated(host, "last", name_of(0))
+    in_parallel(key, range(1, LAST), fill)
 
 
 def timed_call(client, *call):
@@ -57,7 +70,7 @@ def ask_for_too_much(client, _):
 
 # Each of these requests has to go through every line of every sibling.
 def keep_apart_from_all(key, db_key):
-    path = add_isolated(Client(key), "last", name_of(0))
+    path = f"{NAMESPACES}/last"
     flood = multiprocessing.Process(target=in_parallel, args=(key, range(96), ask_for_too_much))
     flood.start()
     time.sleep(3)
@@ -85,17 +98,19 @@ def print_memory(server, when):
     print(when, *(" ".join(line.split()) for line in status if line[:5] in ("VmRSS", "VmHWM")))
 
 
+# The most that the server has had resident since it started.
+def peak_mb(server):
+    status = pathlib.Path(f"/proc/{server.pid}/status").read_text()
+    return int(status.split("VmHWM:")[1].split()[0]) * 1_024 // 1_000_000
+
+
 def main():
     server = start(STET_MEMORY=MEMORY)
     try:
         wait_until_ready(server)
         operator = log_in()
         key, db_key = new_host_key(operator, HOST), new_host_key(operator, "db")
-        host = Client(key)
-        for name, parent, length in [(name_of(0), "root", 2**32 - 1), (VAULT, name_of(0), 10)]:
-            path = add_isolated(host, name, parent)
-            host.call(200, "POST", f"{path}/allocation", EVERY_ID | {"length": length})
-        in_parallel(key, range(1, LAST), fill)
+        fill_host(key)
         print_memory(server, "filled:")
         keep_apart_from_all(key, db_key)
         print_memory(server, "allocated:")

@@ -1765,11 +1765,11 @@ fn host_with_large_tree(operator: TestClient, name: Str) -> TestClient {
   host
 }
 
-// Asks for web's tree on the connection with this name, and reads nothing yet. So the server has to
+// Asks for `path` on the connection with this name, and reads nothing yet. So the server has to
 // stop partway, once 64 KB is unread.
-fn begin_download(client: TestClient, connection: Str) {
+fn begin_download(client: TestClient, connection: Str, path: Str = "/hosts/web/tree") {
   headers = client.headers.map(((name, value)) => "{name}: {value}\r\n").join("")
-  request = "GET /hosts/web/tree HTTP/1.1\r\nhost: localhost\r\nconnection: close\r\n"
+  request = "GET {path} HTTP/1.1\r\nhost: localhost\r\nconnection: close\r\n"
   expect write_bytes_until(connection, "{request}{headers}\r\n", 0s, _ => true).body == ""
   wait(1s)
 }
@@ -1873,6 +1873,57 @@ test "a key that's revoked while it waits for a download gets none of it" with s
     )
 
     expect waiting.status() == 401
+  })
+}
+
+// ## Slow readers of histories
+
+const big_history = "/hosts/web/namespaces/big/rejections"
+
+// Adds "big", whose history fills the buffers several times over.
+fn add_big_history(host: TestClient) {
+  expect register(host, "big", "root").status() == 201
+  for _ in 0..6 {
+    expect propose(host, "big", List.filled(1_820, (0, 0, 1))).json_at("recorded") == "true"
+  }
+}
+
+fn expect_too_many_downloads(reply: Reply) {
+  expect reply.status() == 429 and reply.text_at("error") == "too_many_downloads"
+}
+
+test "a host's keys share four histories at once, and nothing else waits for them" with scenarios {
+  with_server(() => {
+    operator = log_in()
+    web = host_with_pod(operator, "web")
+    spare = holder_of(make_key(operator, "/hosts/web/keys", "spare"))
+    add_big_history(web)
+    history = web.get(big_history).body
+    for i in 0..4 { begin_download(web, "slow-{i}", big_history) }
+
+    for path in [big_history, "/hosts/web/namespaces/pod/rejections"] {
+      began = checkpoint().at
+      expect_too_many_downloads(spare.get(path))
+      expect 10_000 <= checkpoint().at - began < 10_500
+    }
+
+    expect web.get("/hosts/web/tree").status() == 200
+    expect propose(web, "big", [(0, 0, 1)]).status() == 200
+    expect new_auditor(operator).get(big_history).body == history
+    expect new_host(operator, "db").get(big_history).status() == 404
+
+    // They're never read, so they're dropped in the end.
+    wait(2m)
+    expect web.get(big_history).body == history
+  })
+}
+
+test "thirty-two histories that are read promptly all get their turn" with scenarios {
+  with_server(() => {
+    web = host_with_pod(log_in(), "web")
+    expect propose(web, "app", []).status() == 422
+    replies = tasks.map_index(32, _ => web.get("{path_of(web, "app")}/rejections"))
+    expect replies.all(reply => reply.status() == 200 and reply.int_at("rejections.size") == 1)
   })
 }
 

@@ -7,6 +7,7 @@ import http.client
 import json
 import multiprocessing
 import os
+import socket
 import subprocess
 
 CLIENTS = 32
@@ -30,6 +31,22 @@ class Client:
             assert reply.getheader("content-encoding") == "gzip"
             content = gzip.decompress(content)
         return json.loads(content) if content else None
+
+
+# Sends a GET on a connection with a small receive buffer, and reads nothing.
+def begin_get(key, path):
+    connection = socket.socket()
+    connection.settimeout(120)
+    connection.setsockopt(socket.SOL_SOCKET, socket.SO_RCVBUF, 4_096)
+    connection.connect(("127.0.0.1", int(os.environ["PORT"])))
+    headers = f"host: localhost\r\nauthorization: Bearer {key}\r\n"
+    connection.sendall(f"GET {path} HTTP/1.1\r\n{headers}\r\n".encode())
+    return connection
+
+
+def read_status(connection):
+    with connection.makefile("rb", buffering=0) as reply:
+        return int(reply.readline().split()[1])
 
 
 def start(**settings):
