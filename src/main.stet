@@ -20,9 +20,10 @@ import ./namespaces
 import ./state { State, database, operator_role }
 import ./trees
 
-// A client may read as slowly as it likes. So whatever the route, a whole tree is only listed, and
-// a response only streamed, by a request that holds one of a limited number of slots.
+// A client may read as slowly as it likes. So whatever the route, a tree or a history is only
+// listed, and a response only streamed, by a request that holds one of a limited number of slots.
 claim before State.tree(_, _) inside slots.run_when_free { true }
+claim before State.rejections_of(_, _, _) inside slots.run_when_free { true }
 claim before http.Stream.send_with(_, _, _) inside slots.run_when_free { true }
 
 fn add_routes(edit router: http.Router<Text>) {

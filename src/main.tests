@@ -1918,6 +1918,40 @@ test "a host's keys share four histories at once, and nothing else waits for the
   })
 }
 
+// This finds each route by itself. The claims in main.stet can't see a reply that's made in a slot
+// and sent after it.
+test "no route sends a caller a fifth large reply while four are unread" with scenarios {
+  with_server(() => {
+    operator = log_in()
+    web = host_with_large_tree(operator, "web")
+    add_big_history(web)
+    for kind in ["uid_map", "gid_map"] {
+      expect propose(web, "big", single_ids(340), kind).status() == 200
+    }
+
+    // Both clients of a pair count as one caller.
+    spare = holder_of(make_key(operator, "/hosts/web/keys", "spare"))
+    (auditor, bystander) = (new_auditor(operator), new_auditor(operator))
+    (first, second) = [(web, spare), (auditor, auditor), (operator, log_in())][each(0..3)]
+
+    var large_routes = 0
+    for (method, pattern) in served_routes() {
+      path = pattern.replace(":host", "web").replace(":name", "big")
+      if method != "GET" or first.get(path).body.size <= 65_536 { continue }
+      for i in 0..4 {
+        expect second.get(path).status() == 200
+        begin_download(first, "{path}-{i}", path)
+      }
+
+      expect_too_many_downloads(second.get(path))
+      expect bystander.get(path).status() == 200
+      large_routes += 1
+    }
+
+    expect large_routes == 2
+  })
+}
+
 test "thirty-two histories that are read promptly all get their turn" with scenarios {
   with_server(() => {
     web = host_with_pod(log_in(), "web")
