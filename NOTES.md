@@ -71,12 +71,13 @@
 - Registering a name that's in use gets 409, even under the same parent.
 - A `from` that `GET /hosts` never gave out, such as a host's name, gets the first page.
 - An auditor's key reads every host's tree. A host that names another host gets 404.
-- A host, an auditor's key or an operator has at most four downloads of one tree at once. Another
-  waits up to 10 seconds for its turn, and then gets 429 `too_many_downloads`.
+- A host, an auditor's key or an operator has at most four downloads of one tree at once, and apart
+  from those, is sent at most four of one host's histories. A host's keys share its four of each.
+  Another waits up to 10 seconds for its turn, and then gets 429 `too_many_downloads`.
 - Each host has at most 100 keys, and so do the auditors together. A key works until it's revoked,
   even if the operator who made it changes their password or is removed. Revoking it also stops a
-  proposal that's still arriving, with a 401 or a 503, and breaks off a download within about 30
-  seconds.
+  proposal that's still arriving, with a 401 or a 503, and breaks off a tree or a history within
+  about 30 seconds.
 - `REMOVE_OPERATOR` ignores case, as a login does, and outranks an `OPERATOR_NAME` of the same name.
   It may remove the last operator, and another can then be added under a new name. If the removal
   can't be saved, the server doesn't start.

@@ -236,11 +236,11 @@ Who sees what:
   each spelling of their name.
 - That verdicts, allocations, registrations, changes of isolation and removals outlast crashes,
   power losses and a bad disk, and that racing requests agree.
-- That a caller gets four downloads of a tree at once. It's only proved that each download goes
-  through a limit.
+- That a caller gets four downloads of a tree at once, and four of a host's histories. It's only
+  proved that each of those is read from the store under a limit.
 - That others are still served while a host floods the server with bad maps, long maps or stalled
   downloads.
-- That a tree which changes during a download is sent as it was at the start.
+- That a tree or a history which changes during a download is sent as it was at the start.
 - That data from an older build opens, with the maps that would be rejected today.
 - By the scripts in slow/, which the gate doesn't run: the most memory that a host takes, that
   others are served while it floods the server with allocations, the time that a request takes among

@@ -1952,6 +1952,39 @@ test "no route sends a caller a fifth large reply while four are unread" with sc
   })
 }
 
+test "a slow history is sent as it was at the start, and a fifth waits its turn" with scenarios {
+  with_server(() => {
+    operator = log_in()
+    (web, _) = (new_host(operator, "web"), new_host(operator, "db"))
+    auditor = new_auditor(operator)
+    add_big_history(web)
+    before = web.get(big_history).body
+    for i in 0..5 { begin_download(auditor, "slow-{i}", big_history) }
+
+    expect auditor.get("/hosts/db/namespaces/root/rejections").body == `{"rejections":[]}`
+    expect finish_download("slow-0") == before
+    expect finish_download("slow-4") == before
+    expect web.delete(path_of(web, "big")).status() == 204
+    expect finish_download("slow-1") == before
+  })
+}
+
+test "a revoked key's history breaks off, and one that's waiting isn't sent" with scenarios {
+  with_server(() => {
+    operator = log_in()
+    web = new_host(operator, "web")
+    add_big_history(web)
+    for i in 0..5 { begin_download(web, "slow-{i}", big_history) }
+
+    revoke_first_key(operator, web)
+    _ = finish_download("slow-0")
+    waiting = write_bytes_until("slow-4", "", 30s, reply => reply.is_closed())
+    expect waiting.body.starts_with("HTTP/1.1 401 ")
+    wait(40s)
+    expect write_bytes_until("slow-1", "", 30s, reply => reply.is_closed()).end is :truncated
+  })
+}
+
 test "thirty-two histories that are read promptly all get their turn" with scenarios {
   with_server(() => {
     web = host_with_pod(log_in(), "web")

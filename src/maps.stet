@@ -6,8 +6,9 @@ import server/http { Request, Response, SignedIn }
 import server/verbs { Verbs }
 import ./access
 import ./allocator { Wish }
+import ./downloads
 import ./id_map { Line }
-import ./state { database, Kind, Name }
+import ./state { database, Kind, Name, RejectedProposal }
 import ./verdicts { Explanation }
 
 // Going through the lines of a full host's siblings takes about the 250 ms that a request usually
@@ -34,7 +35,7 @@ pub fn add_routes(edit router: http.Router<Text>) {
   })
 
   router.with(access.with_keys, group => {
-    group.read("GET /hosts/:host/namespaces/:name/rejections", list_rejections)
+    group.stream("GET /hosts/:host/namespaces/:name/rejections", list_rejections)
   })
 }
 
@@ -75,18 +76,34 @@ data RejectionView is Json {
   explanation: format.Flat<Explanation>,
 }
 
-data History is Json { rejections: List<RejectionView> }
+fn view(proposal: RejectedProposal) -> RejectionView {
+  RejectionView {
+    map: proposal.kind,
+    proposed_at: proposal.proposed_at,
+    lines: proposal.lines,
+    explanation: format.Flat(verdicts.explain(proposal.refusal)),
+  }
+}
 
-fn list_rejections(caller: SignedIn<Text>, request: Request, host: Name, name: Name) -> History {
-  reader = access.reader(caller, host)
-  database.read(request, state => {
-    rejections = state.rejections_of(reader, name).map(proposal => RejectionView {
-      map: proposal.kind,
-      proposed_at: proposal.proposed_at,
-      lines: proposal.lines,
-      explanation: format.Flat(verdicts.explain(proposal.refusal)),
+fn list_rejections(
+  caller: SignedIn<Text>,
+  edit out: http.Stream,
+  request: Request,
+  host: Name,
+  name: Name,
+) {
+  downloads.in_turn(caller, host, :history, () => {
+    // The key may have been revoked while the request waited.
+    reader = access.reader(caller, host)
+    proposals = database.read(request, state => state.rejections_of(reader, name))
+    out.send_with(http.json(200, ""), to => {
+      to.add(`{"rejections":[`)
+      for at, proposal in proposals {
+        if at > 0 { to.add(",") }
+        to.add(json.encode(view(proposal)))
+      }
+
+      to.add("]}")
     })
-
-    History { rejections }
   })
 }

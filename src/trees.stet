@@ -1,11 +1,10 @@
 // The route that sends a host's whole tree as one JSON document.
-import error
 import json
 import server/compression
 import server/http { Request, SignedIn }
-import server/slots
 import server/verbs { Verbs }
 import ./access
+import ./downloads
 import ./namespaces
 import ./state { database, Name }
 
@@ -17,19 +16,8 @@ pub fn add_routes(edit router: http.Router<Text>) {
   router.with(options, group => group.stream("GET /hosts/:host/tree", download))
 }
 
-// A download holds a list of the tree's rows for as long as its client takes. So a caller only gets
-// a few of each tree at once, or it could leave no memory for anyone else's.
-const max_downloads = 4
-
 fn download(caller: SignedIn<Text>, edit out: http.Stream, request: Request, host: Name) {
-  slot_key = "{access.account_of(caller)} downloads {host}"
-  sent = slots.run_when_free(slot_key, () => max_downloads, 10s, () => {
-    send_tree(caller, edit out, request, host)
-  })
-
-  if sent is none {
-    fail error.new(429, "finish another download of this tree first", code: "too_many_downloads")
-  }
+  downloads.in_turn(caller, host, :tree, () => send_tree(caller, edit out, request, host))
 }
 
 // The document can run to gigabytes, so it's written and compressed as the client reads it. It's a
