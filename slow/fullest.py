@@ -27,10 +27,10 @@ def scattered(map_number):
     return [line | {"outside": 20_000 + 2_000 * at} for line, at in zip(TEN_LINES, places)]
 
 
-def fill(client, number):
+def fill(client, number, long_rejection=FULL_BODY):
     register(client, number)
     path, is_long = f"{NAMESPACES}/{name_of(number)}", number <= FULL_MAPS
-    rejected = FULL_BODY if number <= 1_000 else TEN_LINES
+    rejected = long_rejection if number <= 1_000 else TEN_LINES
 
     # The first namespace has the largest history, in place of the next 99 namespaces' rejections.
     for _ in range(100 if number == 1 else int(number > 100)):

@@ -1,31 +1,39 @@
 #!/usr/bin/env python3
 """Has a full host replace its namespaces during each of four slow downloads of its tree.
 
-Run it as you would fullest.py. It takes about seven minutes.
+The server has the settings that README.md advises, and has to stay within its table of memory. Run
+it as you would fullest.py. It takes about ten minutes.
 """
 import hashlib
 import http.client
 import itertools
+import resource
 import threading
 from concurrent.futures import ThreadPoolExecutor
 
-from fullest import LAST, fill, fill_host, peak_mb
+from fullest import FULL_BODY, LAST, ask_for_too_much, fill, fill_host, peak_mb
 from crowding import expect_db_is_served
 from harness import (
-    begin_get, in_parallel, log_in, new_auditor_key, new_host_key, start, wait_until_ready
+    Client, begin_get, from_readme, in_parallel, log_in, new_auditor_key, new_host_key, read_status,
+    start, wait_until_ready,
 )
 from largest import HOST, NAMESPACES, name_of
-from unread_histories import TREE
+from unread_histories import HISTORY, TREE
 
-MEMORY = "1G"
-MAX_MB = 680
+MEMORY = from_readme(r"STET_MEMORY=(\w+)")
+MAX_FILES = int(from_readme(r"ulimit -n (\d+)"))
+STALLED_CONNECTIONS = MAX_FILES * 3 // 4 - 200  # nearly all that the server takes
+HOST_MB, DOWNLOAD_MB, HISTORY_MB, SEARCH_MB, CONNECTION_MB = (
+    float(from_readme(rf"\| {row}.* \| ([\d.]+) MB \|"))
+    for row in ["A full host", "Each open download", "Each history", "Going", "Each connection"]
+)
 
 done = threading.Event()
 
 
-def replace(client, number):
+def replace(client, number, long_rejection=FULL_BODY):
     client.call(204, "DELETE", f"{NAMESPACES}/{name_of(number)}")
-    fill(client, number)
+    fill(client, number, long_rejection)
 
 
 def begin_download(key, path):
@@ -51,7 +59,25 @@ def keep_db_busy(key):
             return
 
 
+# A reply of under 64 KB is sent whole, so every connection can hold one. They're opened in turn,
+# since the server would shed part of a burst, and so hold less.
+def stall_connections(key):
+    replace(Client(key), 1_000, FULL_BODY[:1_760])
+    path = f"{NAMESPACES}/{name_of(1_000)}/rejections"
+    connections = []
+    for _ in range(STALLED_CONNECTIONS):
+        connections.append(begin_get(key, path, times=10))
+        assert read_status(connections[-1]) == 200
+    return connections
+
+
+def expect_peak(server, when, max_mb):
+    print(f"{when}: {peak_mb(server)} MB of {max_mb:.0f}", flush=True)
+    assert peak_mb(server) <= max_mb
+
+
 def main():
+    resource.setrlimit(resource.RLIMIT_NOFILE, (MAX_FILES, MAX_FILES))
     server, threads = start(STET_MEMORY=MEMORY), ThreadPoolExecutor(16)
     try:
         wait_until_ready(server)
@@ -59,19 +85,31 @@ def main():
         key, db_key = new_host_key(operator, HOST), new_host_key(operator, "db")
         auditor_key = new_auditor_key(operator)
         fill_host(key)
+        max_mb = HOST_MB
+        expect_peak(server, "filled", max_mb)
 
         db, trees = threads.submit(keep_db_busy, db_key), []
         for count in range(1, 5):
             trees.append(threads.submit(read_slowly, begin_download(key, TREE)))
             in_parallel(key, range(1, LAST), replace)
-            print(f"with {count} outdated: {peak_mb(server)} MB", flush=True)
+            max_mb += DOWNLOAD_MB
+            expect_peak(server, f"replaced during download {count}", max_mb)
 
+        # The host now holds all else that it can, too.
+        unread = stall_connections(key)
+        max_mb += len(unread) * CONNECTION_MB
+        expect_peak(server, f"with {len(unread)} stalled connections", max_mb)
+        unread += [begin_download(key, HISTORY) for _ in range(4)]
+        searches = [threads.submit(ask_for_too_much, Client(key), at) for at in range(8)]
         audit = begin_download(auditor_key, TREE)
+        for search in searches:
+            search.result()
+        expect_db_is_served(db_key, "at-the-peak")
+
         done.set()
         assert [read_slowly(audit)] * 4 == [tree.result() for tree in trees]
         db.result()
-        print(f"in all: {peak_mb(server)} MB")
-        assert peak_mb(server) <= MAX_MB
+        expect_peak(server, "in all", max_mb + 4 * HISTORY_MB + SEARCH_MB + DOWNLOAD_MB)
     finally:
         done.set()
         server.kill()

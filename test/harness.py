@@ -7,6 +7,8 @@ import http.client
 import json
 import multiprocessing
 import os
+import pathlib
+import re
 import socket
 import subprocess
 
@@ -33,20 +35,29 @@ class Client:
         return json.loads(content) if content else None
 
 
-# Sends a GET on a connection with a small receive buffer, and reads nothing.
-def begin_get(key, path):
+# Sends a GET and reads nothing, on a connection for which the kernel buffers little.
+def begin_get(key, path, times=1):
     connection = socket.socket()
     connection.settimeout(120)
     connection.setsockopt(socket.SOL_SOCKET, socket.SO_RCVBUF, 4_096)
+    connection.setsockopt(socket.IPPROTO_TCP, socket.TCP_MAXSEG, 536)
     connection.connect(("127.0.0.1", int(os.environ["PORT"])))
     headers = f"host: localhost\r\nauthorization: Bearer {key}\r\n"
-    connection.sendall(f"GET {path} HTTP/1.1\r\n{headers}\r\n".encode())
+    connection.sendall(f"GET {path} HTTP/1.1\r\n{headers}\r\n".encode() * times)
     return connection
 
 
 def read_status(connection):
     with connection.makefile("rb", buffering=0) as reply:
         return int(reply.readline().split()[1])
+
+
+# Returns what the pattern's group matches, so that a script tests the advice that users are given.
+def from_readme(pattern):
+    readme = pathlib.Path(__file__).resolve().parent.parent / "README.md"
+    found = re.search(pattern, readme.read_text(encoding="utf-8"))
+    assert found, f"README.md has nothing like {pattern}"
+    return found[1]
 
 
 def start(**settings):
