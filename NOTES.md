@@ -36,6 +36,8 @@
 14. Turning isolation on or off changes that one value, and no map, history or other namespace.
 15. Once a host gets 200 for that, its later requests are judged by the new value, also after a
     crash.
+16. With the memory and the limit on open files that README.md advises, a host's slow or unread
+    replies keep no auditor from its tree, and no other host from being served.
 
 ## Other rules
 - A stored map stays, even if it would be rejected today. It's still shown, it's accepted when it's
@@ -74,6 +76,8 @@
 - A host, an auditor's key or an operator has at most four downloads of one tree at once, and apart
   from those, is sent at most four of one host's histories. A host's keys share its four of each.
   Another waits up to 10 seconds for its turn, and then gets 429 `too_many_downloads`.
+- A tree or a history is sent as it was at its start, and isn't cut off for being slow. One that
+  isn't read for 60 seconds is dropped, though behind a proxy that's left to the proxy.
 - Each host has at most 100 keys, and so do the auditors together. A key works until it's revoked,
   even if the operator who made it changes their password or is removed. Revoking it also stops a
   proposal that's still arriving, with a 401 or a 503, and breaks off a tree or a history within

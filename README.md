@@ -27,15 +27,6 @@ outside ASCII, or how an accent is typed. To bar that name for good, start the s
 a spelling in both `OPERATOR_NAME` and `REMOVE_OPERATOR`, and a password in `OPERATOR_PASSWORD`. It
 logs "removed an operator". That also removes someone who has already come back.
 
-All the data is kept in memory, which `STET_MEMORY` limits, and writes get 507 once three quarters
-of that is in use. One host takes at most about 390 MB, with its namespaces, maps and rejected
-proposals all at their limits, or 680 MB while it downloads that tree four times at once. Going
-through all of its maps, as for an allocation, briefly takes up to 140 MB more. So a server with 1
-GB has room for one such host beside ordinary ones, and one with 256 MB doesn't. Those figures leave
-out the long maps of a host that's already over its limit, and about 500 bytes that are kept for a
-day for each registration or removal that has an `idempotency-key`. Each of a host's keys may use
-100,000 of those in a day, and its next request with a new one gets 429.
-
 The operator logs in, adds a host, and makes keys for it and for an auditor. A key is shown once.
 
     url=http://127.0.0.1:8080
@@ -63,6 +54,41 @@ parents first, and proposes their maps.
     # {"verdict":"accepted","lines":[{"inside":0,"outside":165536,"length":65536}]}
 
     call $auditor /hosts/web/tree --compressed
+
+## Memory
+
+All the data is kept in memory, which `STET_MEMORY` limits. Writes get 507 once three quarters of
+that is in use, and soon after, reads get 503. A full host is one whose namespaces, maps and
+rejected proposals are all at their limits. This is enough for one full host beside ordinary ones:
+
+    ulimit -n 4096
+    STET_MEMORY=2G tmp/main
+
+| What | At most about |
+|-|-|
+| A full host | 400 MB |
+| Each open download of its tree, whoever is reading it | 160 MB |
+| Each history that's being sent | 10 MB |
+| Going through all of its maps, as for an allocation, which one request does at a time | 140 MB |
+| Each connection that's waiting, or whose replies aren't read | 0.1 MB |
+
+A download shows the tree as it was at its start, so until it ends, it holds each namespace that has
+since been removed. A full host that replaces all of them during each of its four downloads takes
+the server to about 1,000 MB. The worst case that was measured is about 1,450 MB, which adds four
+unread histories, allocations, nearly 3,000 stalled connections and an auditor's download. For each
+further full host, or slow download by an auditor, add what the table gives and a third more.
+
+While its tree doesn't change, a full host with four downloads and four histories open stays within
+about 680 MB. But 1 GB isn't enough if it does change.
+
+`ulimit -n 4096` holds the server to about 3,000 connections. Otherwise it takes up to eight for
+each MB of `STET_MEMORY`, and a host that stalls them all can fill over half of the memory.
+
+These figures leave out the kernel's buffers for sockets, so in a container, set its limit to half
+as much again as `STET_MEMORY`. They also leave out the long maps of a host that's already over its
+limit, and about 500 bytes that are kept for a day for each registration or removal that has an
+`idempotency-key`. Each of a host's keys may use 100,000 of those in a day, and its next request
+with a new one gets 429.
 
 ## Routes
 
@@ -243,8 +269,9 @@ Who sees what:
 - That a tree or a history which changes during a download is sent as it was at the start.
 - That data from an older build opens, with the maps that would be rejected today.
 - By the scripts in slow/, which the gate doesn't run: the most memory that a host takes, that
-  others are served while it floods the server with allocations, the time that a request takes among
-  50,000 siblings, and the limit on idempotency keys.
+  auditors and other hosts are served while a full host reads slowly or not at all, that others are
+  served while it floods the server with allocations, the time that a request takes among 50,000
+  siblings, and the limit on idempotency keys.
 - The history's JSON, the tree document and its compression, and the largest sizes.
 
 That only an operator adds a host isn't proved, but the store checks it at each change.

@@ -1,5 +1,5 @@
 #!/usr/bin/env python3
-"""Takes one host to every limit at once, and expects another to be served in README.md's memory.
+"""Takes one host to every limit at once, and expects another to be served in 1 GB.
 
 Run it in an empty folder, with the built server's path in PROGRAM and a free port in PORT.
 """
