@@ -19,8 +19,8 @@ fn with_server(scenario: fn()) {
   scenarios.run(main, settings: ["OPERATOR_NAME=olga", "OPERATOR_PASSWORD={password}"], scenario)
 }
 
-fn try_login(name: Str, guess: Str = password) -> Reply {
-  anonymous().post("/login", json.object().put("name", name).put("password", guess).finish())
+fn try_login(name: Str, guess: Str = password, client: TestClient = anonymous()) -> Reply {
+  client.post("/login", json.object().put("name", name).put("password", guess).finish())
 }
 
 fn log_in(name: Str = "olga") -> TestClient { as_user("operator").with_login(try_login(name)) }
@@ -282,6 +282,35 @@ test "removing a name that's no operator's logs a warning, and removes nobody" w
     start(["REMOVE_OPERATOR=nobody"])
     expect since.was_logged("warn: REMOVE_OPERATOR names no operator")
     for name in ["olga", "omar"] { expect try_login(name).status() == 200 }
+  })
+}
+
+// The stranger claims olga's address, and each proxy adds the one that it really saw.
+test "a stranger's guesses hold up olga only if the proxies aren't declared" with scenarios {
+  (setting, inner_hops, status) = each(
+    ("https", "", 200),
+    ("http", "", 200),
+    ("https,2", ", 10.0.0.1", 200),
+    ("https,1,public", "", 200),
+    ("https", ", 10.0.0.1", 429),  // One proxy too few is declared.
+    ("https,2", "", 429),          // One too many is.
+    ("none", "", 429),
+    ("", "", 429),
+  )
+
+  with_server(() => {
+    start(["HOSTS=idmap.example.com", "STET_BEHIND_PROXY={setting}"])
+    olga = anonymous().with_header("x-forwarded-for", "198.51.100.7{inner_hops}")
+    stranger = anonymous().with_header("x-forwarded-for", "198.51.100.7, 203.0.113.9{inner_hops}")
+    (guesses, reply) = tasks.all(
+      () => tasks.map_index(30, _ => try_login("olga", "a wrong guess", stranger).status()),
+      () => {
+        wait(500ms)
+        try_login("olga", password, olga)
+      },
+    )
+
+    expect guesses.has(429) and reply.status() == status
   })
 }
 

@@ -4,9 +4,9 @@ import json
 import threading
 from concurrent.futures import ThreadPoolExecutor
 
-from harness import LOGIN, Client, start, wait_until_ready
+from harness import LOGIN, Client, from_readme, start, wait_until_ready
 
-SETTINGS = {"HOSTS": "idmap.example.com"}
+SETTINGS = dict(pair.split("=") for pair in from_readme(r"(HOSTS=.*) tmp/main").split())
 GUESSERS = 8
 
 was_limited, done = threading.Event(), threading.Event()
