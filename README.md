@@ -11,9 +11,8 @@ NOTES.md has the rules.
     stet build
     OPERATOR_NAME=olga OPERATOR_PASSWORD='correct horse battery' tmp/main
 
-It listens on `HOST` and `PORT` (127.0.0.1:8080), and saves its data in `DATA` (data/). Once it's
-deployed, set `HOSTS` to the names that it's called by. The two operator settings add an account the
-first time that its name is seen.
+It listens on `HOST` and `PORT` (127.0.0.1:8080), and saves its data in `DATA` (data/). The two
+operator settings add an account the first time that its name is seen.
 
 To remove an operator, start the server with `REMOVE_OPERATOR=olga`. Their sessions and logins then
 get 401. They stay removed even if `OPERATOR_NAME` names them, in any spelling that a login takes
@@ -54,6 +53,30 @@ parents first, and proposes their maps.
     # {"verdict":"accepted","lines":[{"inside":0,"outside":165536,"length":65536}]}
 
     call $auditor /hosts/web/tree --compressed
+
+## Deploying it
+
+Set `HOSTS` to the names that the server is called by, and size its memory as the next section says.
+Behind a reverse proxy or a load balancer, set `STET_BEHIND_PROXY` too:
+
+    HOSTS=idmap.example.com STET_BEHIND_PROXY=https tmp/main
+
+Wrong passwords are limited by the client's address. Without that setting every client has the
+proxy's, so a stranger's guesses can keep an operator from logging in, and so from revoking a key.
+With it, the address comes from `x-forwarded-for`.
+
+| `STET_BEHIND_PROXY` | Use it when |
+|-|-|
+| `none`, or not set | There's no proxy. The header is ignored |
+| `https`, `http` | There's one proxy, which clients reach by that protocol |
+| `https,2` | There are that many proxies in a row |
+| `https,1,public` | The nearest proxy connects from a public address. This needs the count |
+
+It's only safe if each proxy adds the address that it saw to `x-forwarded-for`, the count is exact,
+and no one else can reach the server's port. The header is believed from any peer on this machine or
+at a private address, and with `public`, from any peer at all. Someone who gets to choose their
+address can guess passwords faster, and can keep an operator out by using theirs. So never set it
+without a proxy. It doesn't help against a stranger who is on the operator's own network.
 
 ## Memory
 
@@ -258,6 +281,8 @@ Who sees what:
 - A reply's status and JSON, and each rejection's message, word for word.
 - That no route's reply tells a host about another, or that it exists.
 - Logging in and out, and making and revoking keys, including that a key is for the right host.
+- That behind a proxy, with the settings above, an operator logs in while a stranger at another
+  address guesses their password.
 - That a removed operator gets 401 from every route that needs a login, and stays removed under
   each spelling of their name.
 - That verdicts, allocations, registrations, changes of isolation and removals outlast crashes,
