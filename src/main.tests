@@ -666,6 +666,39 @@ test "an accepted map can be sent again, but not replaced" with scenarios {
   })
 }
 
+test "the same lines in another order are the same map, and the stored order stays" with scenarios {
+  with_server(() => {
+    web = host_with(log_in(), "web", plain: ["pod"])
+    own = (0, 1_000, 1)
+    rest = (1, 100_000, 65_536)
+    expect propose(web, "pod", [own, rest]).status() == 200
+    before = snapshot(web, "pod")
+    reply = propose(web, "pod", [rest, own])
+    expect reply.status() == 200 and reply.body == `{"verdict":"accepted"}`
+    expect snapshot(web, "pod") == before
+    kill()
+    start([])
+    expect snapshot(web, "pod") == before
+
+    others: List<List<(Int, Int, Int)>> = [
+      [own],
+      [own, own],
+      [rest, own, own],
+      [own, (1, 100_000, 1), (2, 100_001, 65_535)],
+    ]
+    for rows in others {
+      refused = propose(web, "pod", rows)
+      expect_rejection(refused, "already_written", "a different map was already accepted")
+    }
+
+    expect web.get("{path_of(web, "pod")}/rejections").int_at("rejections.size") == 4
+    expect propose(web, "pod", [rest, own], "gid_map").status() == 200
+    pod = web.get(path_of(web, "pod"))
+    expect pod.json_at("uid_map") == lines_json([own, rest])
+    expect pod.json_at("gid_map") == lines_json([rest, own])
+  })
+}
+
 test "when several maps are proposed at once, only the stored one is accepted" with scenarios {
   with_server(() => {
     web = host_with_pod(log_in(), "web")
@@ -1554,6 +1587,9 @@ test "a host holds 2,000 maps of over ten lines, and a removal makes room" with 
     expect_shared(propose(web, "vault", long), 1, 0, "n0")
     expect propose(web, "extra", single_ids(10)).status() == 200
     expect propose(web, "n0", long).status() == 200
+    before = snapshot(web, "n0")
+    expect propose(web, "n0", long.reversed()).status() == 200
+    expect snapshot(web, "n0") == before
     expect propose(web, "n0", single_ids(12)).text_at("error") == "already_written"
     expect register(db, "pod", "root").status() == 201
     expect propose(db, "pod", long).status() == 200

@@ -62,6 +62,7 @@ def fill_tree(key):
     unshared = [{"inside": at, "outside": at, "length": 1} for at in range(340)]
     refusal = host.call(409, "PUT", f"{NAMESPACES}/extra/uid_map", {"lines": unshared})
     assert refusal["error"] == "too_many_long_maps"
+    host.call(200, "PUT", f"{NAMESPACES}/{name_of(1)}/uid_map", {"lines": LONGEST[::-1]})
 
 
 def change_isolation(key):

@@ -48,7 +48,11 @@ class Host:
 
 def check_old_maps(web):
     for name, rows in OLD_MAPS.items():
+        paths = ["/hosts/web/tree", f"{web.path}/{name}/rejections"]
+        before = [web.client.call(200, "GET", path) for path in paths]
         web.propose(200, name, rows)
+        web.propose(200, name, rows[::-1])
+        assert [web.client.call(200, "GET", path) for path in paths] == before
 
     web.register("job", "app")
     assert web.propose(422, "job", [(0, 0, 65_537)])["error"] == "not_in_parent"
