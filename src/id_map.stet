@@ -325,6 +325,13 @@ pub spec fn is_true_rejection(why: Rejection, lines: [Line], parent: IdMap) -> B
   }
 }
 
+// These are the map's lines, each once, in any order, and no others.
+pub spec fn are_lines_of(lines: [Line], map: IdMap) -> Bool {
+  every line: Line {
+    lines.count_of(line) == if map.lines.has(line) { 1 } else { 0 }
+  }
+}
+
 // The harm that the rule on overlaps is there to prevent: one user with two identities in the
 // parent, or two users who can act as each other there. `a` and `b` are ids inside the namespace.
 pub proof fn ids_match_one_to_one(map: IdMap, i: Size, a: Int, j: Size, b: Int) {

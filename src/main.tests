@@ -1388,7 +1388,8 @@ fn Model.propose(edit self, host: TestClient, slot: Int, kind: Int, rows: [(Int,
   reply = propose(host, "n{slot}", rows, ["uid_map", "gid_map"][kind])
   lines = rows.map(((inside, outside, length)) => Line { inside, outside, length })
   if not @rows[slot].maps[kind].is_empty() {
-    expect reply.status() == if @rows[slot].maps[kind] == lines { 200 } else { 422 }
+    stored = @rows[slot].maps[kind].sorted_by(line => line.inside)
+    expect reply.status() == if lines.sorted_by(line => line.inside) == stored { 200 } else { 422 }
     return
   }
 
@@ -1511,7 +1512,9 @@ fn Model.take_random_step(edit self, host: TestClient, edit rng: random.Rng) {
     else => {
       var rows: List<(Int, Int, Int)> = [(0, first, length)]
       if rng.below(2) == 0 { rows.push((length, rng.below(10), 1)) }
-      @propose(host, slot, rng.below(2), rows)
+      kind = rng.below(2)
+      @propose(host, slot, kind, rows)
+      if rows.size > 1 { @propose(host, slot, kind, rows.reversed()) }
     }
   }
 }

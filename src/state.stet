@@ -535,11 +535,16 @@ pub fn State.propose(
   claim succeeds
     == ((old @namespaces).has((by.host, name))
       and not (old self).lacks_room_for(by.host, name, kind, lines))
+
+  spec had_map = (old self).stored_map(by.host, name, kind) is not none
   claim if succeeds and result is :accepted {
     is_true_verdict(none, old self, by.host, name, kind, lines)
       and @stored_map(by.host, name, kind) is some(stored)
-      and stored.lines == lines
+      and (had_map or stored.lines == lines)
   }
+
+  // A stored map never changes, even in the order of its lines.
+  claim if had_map { identical(@namespaces, old @namespaces) }
 
   // An auditor is shown what was proposed, and the reason that the host was given.
   spec position = (old @rejections).count_in(:under((by.host, name)))
@@ -588,11 +593,11 @@ fn State.write_map(edit self, by: Writer, name: Name, kind: Kind, lines: [Line])
     is_true_verdict(result, old self, by.host, name, kind, lines)
   }
 
-  claim if succeeds and result is none {
+  claim if succeeds and result is none and (old self).stored_map(by.host, name, kind) is none {
     @stored_map(by.host, name, kind) is some(stored) and stored.lines == lines
+  } else {
+    identical(self, old self)
   }
-
-  claim if succeeds and result is not none { identical(self, old self) }
 
   namespace = @find(by.host, name)
 
@@ -650,7 +655,8 @@ spec fn is_true_verdict(
   lines: [Line],
 ) -> Bool {
   if state.stored_map(host, name, kind) is some(written) {
-    return if written.lines == lines { refusal is none } else { refusal is some(:already_written) }
+    if id_map.are_lines_of(lines, written) { return refusal is none }
+    return refusal is some(:already_written)
   }
 
   bounds = state.parents_map(host, name, kind) else return refusal is some(:parent_has_no_map)
