@@ -38,10 +38,13 @@
     crash.
 16. With the memory and the limit on open files that README.md advises, a host's slow or unread
     replies keep no auditor from its tree, and no other host from being served.
+17. Once a namespace has a map, a proposal of that kind is accepted exactly when it has the same
+    lines, each once, in any order. The stored order stays, and nothing is recorded for it.
 
 ## Other rules
 - A stored map stays, even if it would be rejected today. It's still shown, it's accepted when it's
   sent again, and children are judged against it.
+- An `already_written` that an older build recorded for reordered lines stays in the history.
 - A name has 1 to 255 ASCII letters, digits, dots, dashes and underscores, doesn't start with a dot,
   and is case-sensitive. Each host has its own names for namespaces.
 - A root's maps are `0 0 4294967296`. It can't be removed or given others, and a host can't be

@@ -137,7 +137,7 @@ from `no_length` to `text_too_long` are tried on each line in turn, and `line` c
 
 | `error` | Why |
 |-|-|
-| `already_written` | A different map was already accepted. The same lines again are accepted again |
+| `already_written` | A different map was already accepted. The same lines, each once and in any order, are accepted again, and the stored order stays |
 | `parent_has_no_map` | The parent has no accepted map of this kind yet |
 | `no_lines`, `too_many_lines` | A map has 1 to 340 lines. For too many, `line` is 341 |
 | `no_length` | The length is less than 1 |
@@ -233,9 +233,9 @@ These say nothing of a call that panics, and the routes' own code is only tested
 Proposals:
 - A namespace's first map of a kind is accepted exactly when no reason for a rejection applies and
   its host has room. The lines that are stored are the ones that were judged.
-- Once it has that map, the same lines are always accepted, and any others are rejected. They aren't
-  judged again. So a root's map, or one from an older build, is accepted even if Linux would refuse
-  it.
+- Once it has that map, a proposal is accepted exactly when it has the same lines, each once, in any
+  order. Nothing is then changed or recorded, and the lines aren't judged again. So a root's map, or
+  one from an older build, is accepted even if Linux would refuse it.
 - A proposal gets `too_many_long_maps`, and changes nothing, exactly when it's a good new map of
   over ten lines and the host already has 2,000 or more.
 - A rejection's `error` is the first in the table of errors that applies. Its `line` is the first at

@@ -142,6 +142,14 @@ pub fn IdMap.is_writable_under(self, parent: IdMap) -> Bool {
   })
 }
 
+// The order doesn't matter.
+pub fn IdMap.has_same_lines(self, lines: [Line]) -> Bool {
+  claim result == are_lines_of(lines, self)
+
+  if lines == @lines { return true }  // This is the usual repeat, and needs no search.
+  lines.all(line => @lines.has(line)) and @lines.all(own => lines.count(line => line == own) == 1)
+}
+
 pub fn IdMap.add_outside_spans(self, edit spans: List<Span>) {
   claim every id: Int {
     covers(spans, id) == (covers(old spans, id) or uses(@lines, id))

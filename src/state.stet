@@ -601,9 +601,9 @@ fn State.write_map(edit self, by: Writer, name: Name, kind: Kind, lines: [Line])
 
   namespace = @find(by.host, name)
 
-  // A host that never got the verdict can send the same lines again.
+  // A host that never got the verdict can send the same lines again, in any order.
   if namespace.map(kind) is some(written) {
-    return if written.lines == lines { none } else { :already_written }
+    return if written.has_same_lines(lines) { none } else { :already_written }
   }
 
   parent_name = namespace.parent else panic("a root has both of its maps")
