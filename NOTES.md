@@ -1,14 +1,5 @@
 # Notes
 
-## Open questions about the spec
-- Is it right to refuse a change of `isolated` that would break rule 11? The ticket that added the
-  route names no such refusal, but it doesn't lift that rule either, so the rule is kept. A host
-  can't isolate a namespace that shares an id with a sibling (409 `shared_with_sibling`), or whose
-  parent is neither the root nor isolated (422 `parent_not_isolated`). Nor can it lift isolation from
-  one that has an isolated child (409 `has_isolated_children`). So running containers that share a
-  range can't be isolated until all but one are removed, and isolation that's lifted for a backup
-  container can't come back until that container is removed.
-
 ## Rules that must always hold
 1. No two lines of an accepted map overlap, on the inside or on the outside.
 2. A namespace is never given an id that its parent doesn't have: each outside range lies wholly
@@ -33,7 +24,8 @@
     kind.
 12. An allocation takes the lowest free range, and gets `no_free_range` only if there's none.
 13. An allocated map keeps every rule that a proposed one does.
-14. Turning isolation on or off changes that one value, and no map, history or other namespace.
+14. Turning isolation on or off changes that one value, and no map, history or other namespace. A
+    change that would break rule 11 is refused.
 15. Once a host gets 200 for that, its later requests are judged by the new value, also after a
     crash.
 16. With the memory and the limit on open files that README.md advises, a host's slow or unread
