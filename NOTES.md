@@ -72,7 +72,8 @@
   from those, is sent at most four of one host's histories. A host's keys share its four of each.
   Another waits up to 10 seconds for its turn, and then gets 429 `too_many_downloads`.
 - A tree or a history is sent as it was at its start, and isn't cut off for being slow. One that
-  isn't read for 60 seconds is dropped, though behind a proxy that's left to the proxy.
+  isn't read for 60 seconds is dropped, though behind a proxy that's left to the proxy. One of over
+  64 KB has no `content-length`.
 - Each host has at most 100 keys, and so do the auditors together. A key works until it's revoked,
   even if the operator who made it changes their password or is removed. Revoking it also stops a
   proposal that's still arriving, with a 401 or a 503, and breaks off a tree or a history within

@@ -5,7 +5,8 @@ import multiprocessing
 import time
 
 from harness import (
-    Client, in_parallel, log_in, new_auditor_key, new_host_key, start, wait_until_ready
+    Client, begin_get, in_parallel, log_in, new_auditor_key, new_host_key, read_status, start,
+    wait_until_ready,
 )
 
 MAX_NAMESPACES = 100_000
@@ -89,6 +90,17 @@ def fill_history(key):
     host.call(413, "PUT", f"{NAMESPACES}/extra/uid_map", {"lines": lines + [line] * 2})
 
 
+# Closing a connection gives its turn back.
+def stall_histories(key):
+    path = f"{NAMESPACES}/extra/rejections"
+    unread = [begin_get(key, path) for _ in range(4)]
+    assert [read_status(connection) for connection in unread] == [200] * 4
+    assert Client(key).call(429, "GET", path)["error"] == "too_many_downloads"
+    for connection in unread:
+        connection.close()
+    assert len(Client(key).call(200, "GET", path)["rejections"]) == 100
+
+
 def check_tree(key):
     tree = Client(key).call(200, "GET", f"/hosts/{HOST}/tree")["namespaces"]
     names = [name_of(number) for number in range(MAX_NAMESPACES - 2)] + ["extra", "root"]
@@ -127,6 +139,7 @@ def main():
         timed(fill_tree, host_key)
         timed(change_isolation, host_key)
         timed(fill_history, host_key)
+        timed(stall_histories, host_key)
 
         # Everything is really on the disk.
         server.kill()
