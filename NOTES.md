@@ -16,8 +16,8 @@
    counts against another.
 9. A map is newly accepted only if Linux would take it: each outside range lies within one line of
    its parent's map, no range includes id 4294967295, and its text is under 4,096 bytes.
-10. A removed operator can do nothing, and no spelling of their name brings them back. README.md says
-    what to do about those whom an older build removed.
+10. A removed operator can do nothing, and no spelling of their name brings them back. README.md
+    says what to do about those whom an older build removed.
 11. Traced through the maps up to the root, no uid or gid of an isolated namespace belongs to any
     namespace but itself, its ancestors and its descendants, however requests race. For that, its
     parent is the root or is isolated, and it shares no outside id with a sibling's map of the same

@@ -21,10 +21,11 @@ so revoke any that they may have kept. If the name is no operator's, the server 
 starts as usual. No route removes an operator.
 
 Older builds kept only a hash of a removed operator's name, which can't show its other spellings. So
-`OPERATOR_NAME` can still add back someone whom they removed, if it changes the case of a letter
-outside ASCII, or how an accent is typed. To bar that name for good, start the server once with such
-a spelling in both `OPERATOR_NAME` and `REMOVE_OPERATOR`, and a password in `OPERATOR_PASSWORD`. It
-logs "removed an operator". That also removes someone who has already come back.
+`OPERATOR_NAME` can still add back someone whom an older build removed, if it changes the case of a
+letter outside ASCII, or how a letter is encoded, as with a combining accent. To bar that name for
+good, start the server once with such a spelling in both `OPERATOR_NAME` and `REMOVE_OPERATOR`, and
+a password in `OPERATOR_PASSWORD`. That also removes someone who has already come back. If it
+doesn't log "removed an operator", that spelling was used before, so try another.
 
 The operator logs in, adds a host, and makes keys for it and for an auditor. A key is shown once.
 
