@@ -20,6 +20,10 @@ for the same name, such as `émile` for `Émile`. The keys that they made work u
 so revoke any that they may have kept. If the name is no operator's, the server logs a warning and
 starts as usual. No route removes an operator.
 
+`REMOVE_OPERATOR` ignores case, as a login does, and outranks an `OPERATOR_NAME` of the same name.
+It may remove the last operator, and another can then be added under a new name. If the removal
+can't be saved, the server doesn't start.
+
 Older builds kept only a hash of a removed operator's name, which can't show its other spellings. So
 `OPERATOR_NAME` can still add back someone whom an older build removed, if it changes the case of a
 letter outside ASCII, or how a letter is encoded, as with a combining accent. To bar that name for
@@ -153,7 +157,8 @@ from `no_length` to `text_too_long` are tried on each line in turn, and `line` c
 
 A host may hold 2,000 accepted maps of over ten lines, counting both kinds. One more that would be
 accepted gets 409 `too_many_long_maps`. That's no verdict, and nothing is stored or recorded.
-Removing a namespace makes room.
+Removing a namespace makes room. A host that already has more keeps them, and gets no other until it
+has fewer than 2,000.
 
 ## Isolated namespaces
 
@@ -202,7 +207,7 @@ applies.
 
 An allocation, a proposal for an isolated namespace or turning isolation on goes through all of the
 siblings, and any other proposal through the isolated ones. For 50,000 of one line each that takes
-10 to 95 ms, and for a host at every limit about 0.3 s. The server makes no other change meanwhile.
+under 100 ms, and for a host at every limit about 0.3 s. The server makes no other change meanwhile.
 
 ## What's proved, and what's tested
 
@@ -221,7 +226,7 @@ These hold whatever requests are sent, starting from an empty store.
   is in a sibling's map of the same kind. So no namespace on that host has any of its uids or gids,
   except its ancestors and its descendants.
 - A registered namespace's history only grows, and each entry has the time it was judged.
-- No request takes a host past NOTES.md's limits on its namespaces, long maps and rejected
+- No request takes a host past the limits on its namespaces, long maps and rejected
   proposals, or adds to the long maps of a host that's already past. Each long map is counted, and
   only against its own host. That each long rejected proposal is counted is only tested. These limit
   what a host stores, and the memory figures above aren't proved.
