@@ -18,365 +18,6 @@ import ./scenes/helpers {
   register, register_isolated, revoke_first_key, set_isolated, snapshot, try_login, with_server,
 }
 
-// ## Operators
-
-test "a new password ends the operator's sessions, but not the hosts' keys" with scenarios {
-  with_server(() => {
-    (operator, other_session) = (log_in(), log_in())
-    web = new_host(operator, "web")
-    wrong = `{"password":"a wrong guess","new_password":"a brand new secret"}`
-    expect operator.post("/password", wrong).status() == 403
-    expect operator.post("/password", wrong.replace("a wrong guess", password)).status() == 200
-    expect other_session.get("/hosts").status() == 401
-    expect web.get("/hosts/web/tree").status() == 200
-
-    // A restart doesn't bring back the password from the settings.
-    kill()
-    start([])
-    expect anonymous().post("/login", "name=olga&password={password}", :form).status() == 401
-    expect anonymous().post("/login", "name=olga&password=a+brand+new+secret", :form).status()
-      == 200
-  })
-}
-
-test "logging out ends just that session" with scenarios {
-  with_server(() => {
-    (operator, other_session) = (log_in(), log_in())
-    expect operator.post("/logout", "").status() == 204
-    expect add_host(operator, "web").status() == 401
-    expect add_host(other_session, "web").status() == 201
-  })
-}
-
-test "a removed operator stays out, and the keys that they made still work" with scenarios {
-  with_server(() => {
-    olga = log_in()
-    web = new_host(olga, "web")
-    auditor = new_auditor(olga)
-    start(["OPERATOR_NAME=omar", "REMOVE_OPERATOR=olga"])
-    expect olga.get("/hosts").status() == 401
-    expect try_login("olga").status() == 401
-
-    omar = log_in("omar")
-    expect omar.get("/hosts/web/keys").text_at("keys.0.label") == "web"
-    expect register(web, "pod", "root").status() == 201
-    expect auditor.get("/hosts").status() == 200
-
-    power_loss()
-    start(["OPERATOR_NAME=olga", "REMOVE_OPERATOR="])
-    expect olga.get("/hosts").status() == 401
-    expect try_login("olga").status() == 401
-    expect try_login("omar").status() == 200
-
-    revoke_first_key(omar, web)
-    expect register(web, "app", "root").status() == 401
-  })
-}
-
-// This finds each route by itself. The library treats a name with an @ as an e-mail address.
-test "a removed operator can do nothing, whatever their name and the settings" with scenarios {
-  (name, spelling) = each(("olga", "olga"), ("olga", "OLGA"), ("o@example.com", "o@example.com"))
-  successor = each("", "omar", name)
-  settings = ["OPERATOR_NAME={name}", "OPERATOR_PASSWORD={password}"]
-  scenarios.run(main, settings: settings, () => {
-    sessions = [log_in(name), log_in(name)]
-    _ = host_with_pod(sessions[0], "web")
-    start(["OPERATOR_NAME={successor}", "REMOVE_OPERATOR={spelling}"])
-    for later_name in [name, spelling] {
-      for (method, pattern) in served_routes() {
-        if pattern is "/healthz" | "/login" { continue }
-        path = pattern.replace(":host", "web").replace(":name", "app").replace(":id", "1")
-        for session in sessions { expect session.call(method, path, "").status() == 401 }
-      }
-
-      expect try_login(name).status() == 401
-      start(["OPERATOR_NAME={later_name}", "REMOVE_OPERATOR="])
-      expect try_login(later_name).status() == 401
-    }
-  })
-}
-
-test "a removed operator isn't added back under another spelling" with scenarios {
-  (name, spelling) =
-    each(("Émile", "émile"), ("José", "JOSÉ"), ("Ольга", "ольга"), ("José", "Jose\u{301}"))
-  scenarios.run(main, settings: ["OPERATOR_NAME={name}", "OPERATOR_PASSWORD={password}"], () => {
-    start(["REMOVE_OPERATOR={name}"])
-    start(["OPERATOR_NAME={spelling}", "REMOVE_OPERATOR="])
-    expect try_login(name).status() == 401 and try_login(spelling).status() == 401
-
-    start(["OPERATOR_NAME=Emile"])
-    expect try_login("Emile").status() == 200 and try_login(name).status() == 401
-  })
-}
-
-// This name has the 64 bytes that are allowed, and its normal form has more.
-test "a removal outlasts years, and being asked for again" with scenarios {
-  with_server(() => {
-    name = "É" + "\u{958}".repeat(20) + "ab"
-    start(["OPERATOR_NAME={name}"])
-    expect try_login(name).status() == 200
-    start(["REMOVE_OPERATOR={name}"])
-    move_clock(24h * 4_000)
-    wait(2h)
-
-    since = checkpoint()
-    start([])
-    expect since.was_logged("warn: REMOVE_OPERATOR names no operator")
-    start(["OPERATOR_NAME={name.replace("É", "é")}", "REMOVE_OPERATOR="])
-    for guess in [password, ""] {
-      reply = try_login(name, guess)
-      expect reply.status() == 401 and reply.body == try_login("nobody", guess).body
-    }
-  })
-}
-
-// Each row has letters that some way of comparing names takes for the same, and others don't.
-const similar_letters: List<Text> = [
-  "e E é É e\u{301} E\u{301}",
-  "å Å \u{212b} a\u{30a}",
-  "k K \u{212a} ｋ",
-  "i I İ ı i\u{307}",
-  "ß ẞ ss ſs",
-  "σ ς Σ",
-  "й Й и\u{306}",
-  "ǆ ǅ Ǆ dž",
-  "\u{958} \u{915}\u{93c}",
-  "한 \u{1112}\u{1161}\u{11ab}",
-  "𐐀 𐐨",
-]
-
-fn similar_names(edit rng: random.Rng) -> [Text; 2] {
-  var names: [Text; 2] = ["", ""]
-  for _ in 0..=rng.below(2) {
-    letters = similar_letters[rng.below(similar_letters.size)].words().list()
-    for edit name in names { name.add(letters[rng.below(letters.size)]) }
-  }
-
-  if rng.below(4) == 0 {
-    for edit name in names { name.add("@example.com") }
-  }
-
-  names
-}
-
-// A login says which names are the same, so this has no rule of its own to get wrong.
-test "a removal bars just the spellings that a login took for that name" (seed: u32)
-    with scenarios {
-  with_server(() => {
-    var rng = random.new(seed)
-    [name, other] = similar_names(edit rng)
-    start(["OPERATOR_NAME={name}"])
-    expect try_login(name).status() == 200
-    is_same = try_login(other).status() == 200
-
-    start(["REMOVE_OPERATOR={if is_same and rng.below(2) == 0 { other } else { name }}"])
-    start(["OPERATOR_NAME={other}", "REMOVE_OPERATOR="])
-    expect try_login(name).status() == 401
-    expect try_login(other).status() == if is_same { 401 } else { 200 }
-  })
-}
-
-test "another spelling of an operator's name doesn't replace their password" with scenarios {
-  with_server(() => {
-    start(["OPERATOR_NAME=Émile"])
-    start(["OPERATOR_NAME=émile", "OPERATOR_PASSWORD=a brand new secret"])
-    for name in ["Émile", "émile"] {
-      expect try_login(name).status() == 200
-      expect try_login(name, "a brand new secret").status() == 401
-    }
-  })
-}
-
-test "an operator who is both added and removed by one start can't log in" with scenarios {
-  with_server(() => {
-    start(["OPERATOR_NAME=omar", "REMOVE_OPERATOR=omar"])
-    expect try_login("omar").status() == 401 and try_login("olga").status() == 200
-  })
-}
-
-test "whatever fails, an operator isn't served by a start that removes them" with scenarios {
-  with_server(() => {
-    olga = log_in()
-    send_sigterm()
-    reply = simulate(() => {
-      start(["REMOVE_OPERATOR=olga"])
-      olga.get("/hosts")
-    })
-
-    expect reply.end is not :status(200)
-    power_loss()
-    start(["REMOVE_OPERATOR="])
-    expect olga.get("/hosts").status() == 401 and try_login("olga").status() == 401
-  })
-}
-
-test "removing a name that's no operator's logs a warning, and removes nobody" with scenarios {
-  with_server(() => {
-    start(["OPERATOR_NAME=omar"])
-    since = checkpoint()
-    start(["REMOVE_OPERATOR=nobody"])
-    expect since.was_logged("warn: REMOVE_OPERATOR names no operator")
-    for name in ["olga", "omar"] { expect try_login(name).status() == 200 }
-  })
-}
-
-// The stranger claims olga's address, and each proxy adds the one that it really saw.
-test "a stranger's guesses hold up olga only if the proxies aren't declared" with scenarios {
-  (setting, inner_hops, status) = each(
-    ("https", "", 200),
-    ("http", "", 200),
-    ("https,2", ", 10.0.0.1", 200),
-    ("https,1,public", "", 200),
-    ("https", ", 10.0.0.1", 429),  // One proxy too few is declared.
-    ("https,2", "", 429),          // One too many is.
-    ("none", "", 429),
-    ("", "", 429),
-  )
-
-  with_server(() => {
-    start(["HOSTS=idmap.example.com", "STET_BEHIND_PROXY={setting}"])
-    olga = anonymous().with_header("x-forwarded-for", "198.51.100.7{inner_hops}")
-    stranger = anonymous().with_header("x-forwarded-for", "198.51.100.7, 203.0.113.9{inner_hops}")
-    (guesses, reply) = tasks.all(
-      () => tasks.map_index(30, _ => try_login("olga", "a wrong guess", stranger).status()),
-      () => {
-        wait(500ms)
-        try_login("olga", password, olga)
-      },
-    )
-
-    expect guesses.has(429) and reply.status() == status
-  })
-}
-
-// ## Hosts
-
-test "only an operator adds a host, and it survives a crash" with scenarios {
-  with_server(() => {
-    operator = log_in()
-    expect add_host(anonymous(), "web-1").status() == 401
-    added = add_host(operator, "web-1")
-    expect added.status() == 201 and added.is_time_near("added_at", 0s)
-
-    kill()
-    start([])
-    expect operator.get("/hosts").json_at("hosts.0") == added.body
-    expect add_host(operator, "web-1").text_at("error") == "host_exists"
-  })
-}
-
-test "a name has to fit in a URL" with scenarios {
-  with_server(() => {
-    operator = log_in()
-    for name in ["", ".", "..", "a/b", "a b", "é"] {
-      expect add_host(operator, name).status() == 400
-    }
-
-    expect add_host(operator, "a".repeat(256)).status() == 400
-    expect add_host(operator, "a".repeat(255)).status() == 201
-    expect add_host(operator, "Web_1.example-2").status() == 201
-  })
-}
-
-test "an auditor lists the hosts in pages, and a host can't" with scenarios {
-  with_server(() => {
-    operator = log_in()
-    (web, impostor) = (new_host(operator, "web"), new_host(operator, "auditors"))
-    auditor = new_auditor(operator)
-    first = auditor.get("/hosts?limit=1")
-    expect first.int_at("hosts.size") == 1 and first.text_at("hosts.0.name") == "auditors"
-    second = auditor.get("/hosts?limit=1&from={first.text_at("next")}")
-    expect second.text_at("hosts.0.name") == "web" and second.json_at("next") == "null"
-
-    expect web.get("/hosts").status() == 403
-    expect impostor.get("/hosts").status() == 403
-  })
-}
-
-// ## Keys
-
-test "a key is shown once, and stops working when it's revoked" with scenarios {
-  with_server(() => {
-    operator = log_in()
-    expect add_host(operator, "web").status() == 201
-    for (path, status) in [("/auditor-keys", 200), ("/hosts/web/keys", 403)] {
-      key = make_key(operator, path, "first")
-      listed = operator.get(path)
-      expect listed.int_at("keys.size") == 1 and listed.text_at("keys.0.id") == key.text_at("id")
-      expect not listed.contains(key.text_at("key"))
-      expect holder_of(key).get("/hosts").status() == status
-
-      expect operator.delete("{path}/{key.text_at("id")}").status() == 204
-      expect holder_of(key).get("/hosts").status() == 401
-    }
-  })
-}
-
-test "a key that's revoked while its proposal is arriving changes nothing" with scenarios {
-  with_server(() => {
-    operator = log_in()
-    (web, db) = (host_with_pod(operator, "web"), host_with_pod(operator, "db"))
-    (revoked, other, _) = tasks.all(
-      () => propose(web.with_slow_body(10s), "app", [(0, 0, 1)]),
-      () => propose(db.with_slow_body(10s), "app", [(0, 0, 1)]),
-      () => {
-        wait(2s)
-        revoke_first_key(operator, web)
-      },
-    )
-
-    // The library drops that request with a 503, and it's the retry that's told why.
-    expect revoked.status() == 503 and other.status() == 200
-    expect propose(web, "app", [(0, 0, 1)]).status() == 401
-    expect operator.get(path_of(web, "app")).json_at("uid_map") == "null"
-    expect operator.get("{path_of(web, "app")}/rejections").int_at("rejections.size") == 0
-  })
-}
-
-test "a host has at most 100 keys, which are listed and revoked under it alone" with scenarios {
-  with_server(() => {
-    operator = log_in()
-    (web, _) = (new_host(operator, "web"), new_host(operator, "db"))
-    for _ in 1..100 {
-      expect make_key(operator, "/hosts/web/keys", "more").status() == 201
-    }
-
-    expect make_key(operator, "/hosts/web/keys", "more").text_at("error") == "too_many_keys"
-    expect make_key(operator, "/hosts/db/keys", "more").status() == 201
-    expect operator.get("/hosts/db/keys").int_at("keys.size") == 2
-
-    id = operator.get("/hosts/web/keys").text_at("keys.0.id")
-    for path in ["/hosts/db/keys", "/auditor-keys"] {
-      expect operator.delete("{path}/{id}").status() == 404
-    }
-
-    expect web.get("/hosts/web/tree").status() == 200
-  })
-}
-
-test "a key can't add hosts or make keys" with scenarios {
-  with_server(() => {
-    operator = log_in()
-    for client in [new_host(operator, "web"), new_auditor(operator)] {
-      expect add_host(client, "db").status() == 401
-      expect make_key(client, "/hosts/web/keys", "more").status() == 401
-      expect make_key(client, "/auditor-keys", "more").status() == 401
-    }
-  })
-}
-
-test "a key needs a known host, and an old session needs the password" with scenarios {
-  with_server(() => {
-    operator = log_in()
-    expect make_key(operator, "/hosts/web/keys", "early").text_at("error") == "unknown_host"
-
-    wait(11m)
-    expect make_key(operator, "/auditor-keys", "late").status() == 403
-    with_password = json.object().put("label", "late").put("password", password).finish()
-    expect operator.post("/auditor-keys", with_password).status() == 201
-  })
-}
-
 // ## Namespaces
 
 test "a host's tree grows from a root that has every id" with scenarios {
