@@ -1,7 +1,4 @@
-fn map_of(lines: [Line]) -> IdMap {
-  :accepted(map) = id_map.judge(lines, id_map.every_id()) else panic("the test's map is bad")
-  map
-}
+import ./sample_maps { map_of }
 
 fn wish_of(length: Int, pool_start: Int, pool_length: Int) -> Wish {
   Wish.from_numbers(length, pool_start, pool_length) else panic("the test's numbers are bad")
@@ -32,12 +29,12 @@ type SmallLength = Int where 1 <= it <= 6
 // The ids up to 39 but for `gap`, in lines of up to `width + 1`, last first.
 fn parent_map(gap: Int, width: Int) -> IdMap {
   ids = List.filled_by(40, id => Int(id)).filter(id => id != gap)
-  var lines = List<Line>()
+  var rows = List<(Int, Int, Int)>()
   for run in ids.chunks_by(id => (id / (width + 1), id < gap)) {
-    lines.push(Line { inside: run[0], outside: run[0] + 100, length: run.size })
+    rows.push((run[0], run[0] + 100, run.size))
   }
 
-  map_of(lines.reversed())
+  map_of(rows.reversed())
 }
 
 test "the line is the first that the judge accepts, when each start is tried in turn" (

@@ -1,12 +1,4 @@
-// Each line is written as in a uid_map file: inside start, outside start and length.
-fn lines_of(rows: [(Int, Int, Int)]) -> List<Line> {
-  rows.map(((inside, outside, length)) => Line { inside, outside, length })
-}
-
-fn map_of(rows: [(Int, Int, Int)]) -> IdMap {
-  :accepted(map) = judge(lines_of(rows), every_id()) else panic("the test's map is bad")
-  map
-}
+import ./sample_maps { lines_of, map_of, single_ids }
 
 fn rejection(rows: [(Int, Int, Int)], parent: IdMap = every_id()) -> Rejection? {
   match judge(lines_of(rows), parent) {
@@ -58,7 +50,7 @@ test "a start can't be negative, and a length has to be positive" {
 }
 
 test "a map has 1 to 340 lines" {
-  rows = List.filled_by(341, i => (Int(i), Int(i), 1))
+  rows = single_ids(341)
   expect rejection(rows[..0]) == :no_lines
   expect rejection(rows[..340]) is none
   expect rejection(rows) == :too_many_lines
@@ -129,7 +121,7 @@ test "a line that overlaps several names the first that was sent" {
 
 test "the line that takes the text past its limit is blamed for any other fault first" {
   parent = map_of([(0, 0, 200_000), (200_000, 200_000, 10)])
-  rows = List.filled_by(323, i => (Int(i), 100_000 + i, 1))  // 4,089 bytes
+  rows = single_ids(323, outside: 100_000)  // 4,089 bytes
   cases: List<((Int, Int, Int), Fault)> = [
     ((400, 0, 1), :text_too_long),
     ((400, 199_999, 2), :spans_parent_lines(200_000)),
@@ -145,7 +137,7 @@ test "the line that takes the text past its limit is blamed for any other fault 
 
 // This is for the store's rule. It's tested here, since only this module can make such a map.
 test "a map whose text takes 4,096 bytes isn't writable" {
-  rows = List.filled_by(322, i => (Int(i), 100_000 + i, 1))
+  rows = single_ids(322, outside: 100_000)
   for (length, is_writable) in [(1_000_000, true), (10_000_000, false)] {
     map = IdMap { lines: lines_of(rows + [(322, 100_322, length)]) }
     expect map.is_writable_under(every_id()) == is_writable

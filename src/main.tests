@@ -17,6 +17,7 @@ import ./scenes/helpers {
   host_with_pod, lines_json, log_in, make_key, new_auditor, new_host, password, path_of, propose,
   register, register_isolated, revoke_first_key, set_isolated, snapshot, try_login, with_server,
 }
+import ./sample_maps { lines_of, single_ids }
 
 // ## Namespaces
 
@@ -155,7 +156,7 @@ test "each reason for rejecting a whole map is given in the right words" with sc
 test "a map has 1 to 340 lines" with scenarios {
   with_server(() => {
     web = host_with_pod(log_in(), "web")
-    rows = List.filled_by(341, i => (Int(i), Int(i), 1))
+    rows = single_ids(341)
     expect propose(web, "app", rows[..0]).text_at("error") == "no_lines"
     too_many = propose(web, "app", rows)
     expect too_many.text_at("error") == "too_many_lines" and too_many.int_at("line") == 341
@@ -353,7 +354,7 @@ test "a map takes at most 4,095 bytes as text" with scenarios {
   with_server(() => {
     web = new_host(log_in(), "web")
     expect register(web, "pod", "root").status() == 201
-    rows = List.filled_by(341, i => (Int(i), 100_000 + i, 1))
+    rows = single_ids(341, outside: 100_000)
     expect_too_long(propose(web, "pod", rows[..324]), line: 324)
     expect_too_long(propose(web, "pod", rows[..340]), line: 324)
     expect propose(web, "pod", rows).text_at("error") == "too_many_lines"
@@ -361,8 +362,7 @@ test "a map takes at most 4,095 bytes as text" with scenarios {
     // These take 4,096, 4,095 and 3,180 bytes.
     expect_too_long(propose(web, "pod", rows[..322] + [(322, 100_322, 10_000_000)]), line: 323)
     expect propose(web, "pod", rows[..322] + [(322, 100_322, 1_000_000)]).status() == 200
-    expect propose(web, "pod", List.filled_by(340, i => (Int(i), Int(i), 1)), "gid_map").status()
-      == 200
+    expect propose(web, "pod", single_ids(340), "gid_map").status() == 200
   })
 }
 
@@ -910,7 +910,7 @@ fn Model.holders(self, slot: Int, kind: Int, id: Int) -> List<Int> {
 
 fn Model.propose(edit self, host: TestClient, slot: Int, kind: Int, rows: [(Int, Int, Int)]) {
   reply = propose(host, "n{slot}", rows, ["uid_map", "gid_map"][kind])
-  lines = rows.map(((inside, outside, length)) => Line { inside, outside, length })
+  lines = lines_of(rows)
   if not @rows[slot].maps[kind].is_empty() {
     stored = @rows[slot].maps[kind].sorted_by(line => line.inside)
     expect reply.status() == if lines.sorted_by(line => line.inside) == stored { 200 } else { 422 }
@@ -1071,10 +1071,6 @@ test "the server agrees with the model, and no isolated id is another's on the h
 
 // ## Long maps
 
-fn single_ids(count: Size) -> List<(Int, Int, Int)> {
-  List.filled_by(count, i => (Int(i), Int(i), 1))
-}
-
 fn expect_no_room(reply: Reply) {
   expect reply.status() == 409 and reply.text_at("error") == "too_many_long_maps"
   expect not reply.contains("verdict") and not reply.contains("recorded")
@@ -1216,7 +1212,7 @@ test "a host's histories hold 1,000 long proposals, and a removal makes room" wi
     expect extra.text_at("error") == "inside_overlap" and extra.json_at("recorded") == "false"
     expect propose(web, "app", long[..10]).json_at("recorded") == "true"
     expect propose(db, "app", long).json_at("recorded") == "true"
-    expect propose(web, "app", List.filled_by(11, i => (Int(i), Int(i), 1))).status() == 200
+    expect propose(web, "app", single_ids(11)).status() == 200
 
     kill()
     start([])
@@ -1331,7 +1327,7 @@ test "a tree has all of one host's namespaces, and none of another's" with scena
 test "a tree is compressed only for a client that accepts gzip" with scenarios {
   with_server(() => {
     web = host_with_pod(log_in(), "web")
-    expect propose(web, "app", List.filled_by(340, i => (Int(i), Int(i), 1))).status() == 200
+    expect propose(web, "app", single_ids(340)).status() == 200
     plain = web.get("/hosts/web/tree")
     expect plain.int_at("namespaces.0.uid_map.size") == 340
     expect web.with_header("accept-encoding", "gzip;q=0").get("/hosts/web/tree").body == plain.body

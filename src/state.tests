@@ -1,18 +1,9 @@
 // These tests break each rule in `State.rules` on purpose. The routes never do, so nothing else
 // would notice if a rule were weakened or removed.
+import ./sample_maps { map_of, single_ids }
 
 // A map of `length` ids from 0 on, which are the parent's from `outside` on.
-fn shifted(outside: Int, length: Int) -> IdMap { map_of([Line { inside: 0, outside, length }]) }
-
-fn map_of(lines: [Line]) -> IdMap {
-  :accepted(map) = id_map.judge(lines, id_map.every_id()) else panic("the test's map is bad")
-  map
-}
-
-// Each of these lines maps one id to itself.
-fn single_ids(count: Size) -> List<Line> {
-  List.filled_by(count, id => Line { inside: id, outside: id, length: 1 })
-}
+fn shifted(outside: Int, length: Int) -> IdMap { map_of([(0, outside, length)]) }
 
 fn State.set(edit self, name: Str, take namespace: Namespace) {
   @namespaces.put(("web", name), Frozen.of(namespace))

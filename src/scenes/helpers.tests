@@ -2,8 +2,8 @@
 // and clock. A helper that only one subject needs is at the top of that subject's file.
 import json
 import server/scenarios { Reply, TestClient, anonymous, as_user }
-import ../id_map { Line }
 import ../main
+import ../sample_maps { lines_of }
 
 pub const password = "correct horse battery"
 
@@ -66,9 +66,7 @@ pub fn register_isolated(host: TestClient, name: Str, parent: Str = "root") -> R
 }
 
 // Each row is a line's inside start, outside start and length.
-pub fn lines_json(rows: [(Int, Int, Int)]) -> Text {
-  json.encode(rows.map(((inside, outside, length)) => Line { inside, outside, length }))
-}
+pub fn lines_json(rows: [(Int, Int, Int)]) -> Text { json.encode(lines_of(rows)) }
 
 pub fn propose(
   host: TestClient,
