@@ -15,7 +15,7 @@ import ./id_map { Line }
 import ./scenes/helpers {
   add_host, allocate, expect_range, expect_rejection, expect_shared, holder_of, host_with,
   host_with_pod, lines_json, log_in, make_key, new_auditor, new_host, password, path_of, propose,
-  register, register_isolated, revoke_first_key, set_isolated, snapshot, try_login, with_server,
+  register, revoke_first_key, set_isolated, snapshot, try_login, with_server,
 }
 import ./sample_maps { lines_of, single_ids }
 
@@ -87,36 +87,9 @@ test "a grandchild is judged against the map that was stored, even after a crash
   })
 }
 
-test "a rejection gives its line and its reason, and stores no map" with scenarios {
-  with_server(() => {
-    web = host_with_pod(log_in(), "web")
-    cases = [
-      ((5, 5, 0), "no_length"),
-      ((-1, 5, 1), "inside_negative"),
-      ((5, -1, 1), "outside_negative"),
-      ((1 << 32, 5, 1), "inside_overflow"),
-      ((5, 1 << 32, 1), "outside_overflow"),
-      ((1, 5, 1), "inside_overlap"),
-      ((5, 1, 1), "outside_overlap"),
-      ((5, 999, 2), "not_in_parent"),
-    ]
-
-    for (row, code) in cases {
-      reply = propose(web, "app", [(0, 0, 1), (1, 1, 1), row])
-      expect reply.status() == 422 and reply.text_at("verdict") == "rejected"
-      expect reply.text_at("error") == code and reply.int_at("line") == 3
-    }
-
-    overlap = propose(web, "app", [(0, 0, 1), (1, 1, 1), (5, 1, 1)])
-    expect overlap.int_at("other_line") == 2
-    expect overlap.text_at("message") == "line 3: its outside range overlaps line 2's"
-    expect propose(web, "app", [(0, 990, 20)]).int_at("id") == 1_000
-    expect web.get(path_of(web, "app")).json_at("uid_map") == "null"
-  })
-}
-
 // No two numbers in a reply are the same, so that a message can't give one in place of another.
-test "each reason for blaming a line is given in the right words" with scenarios {
+test "each reason for blaming a line is given in the right words, and no map is stored"
+    with scenarios {
   with_server(() => {
     web = host_with_pod(log_in(), "web")
     cases = [
@@ -128,12 +101,18 @@ test "each reason for blaming a line is given in the right words" with scenarios
       ((11, 60, 1), "inside_overlap", "its inside range overlaps line 2's", `,"other_line":2`),
       ((50, 22, 1), "outside_overlap", "its outside range overlaps line 3's", `,"other_line":3`),
       ((50, 990, 30), "not_in_parent", "the parent doesn't map outside id 1000", `,"id":1000`),
+      ((50, 999, 2), "not_in_parent", "the parent doesn't map outside id 1000", `,"id":1000`),
     ]
 
     for (row, code, reason, more) in cases {
       rows = [(10, 20, 1), (11, 21, 1), (12, 22, 1), (13, 23, 1), row, (14, 24, 1)]
-      expect_rejection(propose(web, "app", rows), code, "line 5: {reason}", `,"line":5` + more)
+      for count in [5, 6] {
+        reply = propose(web, "app", rows[..count])
+        expect_rejection(reply, code, "line 5: {reason}", `,"line":5` + more)
+      }
     }
+
+    expect web.get(path_of(web, "app")).json_at("uid_map") == "null"
   })
 }
 
@@ -372,17 +351,17 @@ test "an isolated namespace's parent is the root or is isolated" with scenarios 
   with_server(() => {
     web = new_host(log_in(), "web")
     expect register(web, "plain", "root").status() == 201
-    refused = register_isolated(web, "vault", "plain")
+    refused = register(web, "vault", "plain", isolated: true)
     expect refused.status() == 422 and refused.text_at("error") == "parent_not_isolated"
     expect web.get(path_of(web, "vault")).status() == 404
 
-    expect register_isolated(web, "vault", "nobody").text_at("error") == "unknown_parent"
-    expect register_isolated(web, "plain", "plain").status() == 409
+    expect register(web, "vault", "nobody", isolated: true).text_at("error") == "unknown_parent"
+    expect register(web, "plain", "plain", isolated: true).status() == 409
 
-    expect register_isolated(web, "pod").status() == 201
-    expect register_isolated(web, "vault", "pod").status() == 201
+    expect register(web, "pod", "root", isolated: true).status() == 201
+    expect register(web, "vault", "pod", isolated: true).status() == 201
     expect register(web, "app", "pod").status() == 201
-    expect register_isolated(web, "job", "app").text_at("error") == "parent_not_isolated"
+    expect register(web, "job", "app", isolated: true).text_at("error") == "parent_not_isolated"
   })
 }
 
@@ -468,7 +447,7 @@ test "an isolated namespace's children may share, unless one is isolated too" wi
     web = host_with(log_in(), "web", plain: ["plain"], isolated: ["pod"])
     expect propose(web, "plain", [(0, 1_000, 1_000)]).status() == 200
     expect propose(web, "pod", [(0, 100_000, 65_536)]).status() == 200
-    expect register_isolated(web, "vault", "pod").status() == 201
+    expect register(web, "vault", "pod", isolated: true).status() == 201
     expect web.delete(path_of(web, "pod")).text_at("error") == "has_children"
     for name in ["app", "side"] {
       expect register(web, name, "pod").status() == 201
@@ -620,7 +599,7 @@ test "an idempotency key doesn't bring back a range that's now another's" with s
     expect_range(keyed, "a", 10, (0, 100), 0)
     expect web.delete(path_of(web, "a")).status() == 204
     expect_range(web, "b", 10, (0, 100), 0)
-    expect register_isolated(web, "a").status() == 201
+    expect register(web, "a", "root", isolated: true).status() == 201
     expect_range(keyed, "a", 10, (0, 100), 10)
   })
 }
@@ -651,7 +630,10 @@ test "anyone but the host is refused an allocation as they are a proposal" with 
 test "fifty allocations at once fill a pool of forty ranges" with scenarios {
   with_server(() => {
     web = new_host(log_in(), "web")
-    for i in 0..50 { expect register_isolated(web, "n{i}").status() == 201 }
+    for i in 0..50 {
+      expect register(web, "n{i}", "root", isolated: true).status() == 201
+    }
+
     replies = tasks.map_index(50, i => allocate(web, "n{i}", 65_536, 100_000, 2_621_440))
     starts = replies.filter(it => it.status() == 200).map(it => it.int_at("lines.0.outside"))
     expect starts.sorted() == List.filled_by(40, i => 100_000 + 65_536 * i)
@@ -824,7 +806,7 @@ test "isolation is turned on from the top down, and off from the bottom up" with
     expect_set(web, "app", false)
     expect_set(web, "pod", true)
     expect_set(web, "app", true)
-    expect register_isolated(web, "job", "app").status() == 201
+    expect register(web, "job", "app", isolated: true).status() == 201
 
     for name in ["pod", "app"] {
       _ = expect_not_set(web, name, false, 409, "has_isolated_children")
@@ -832,7 +814,7 @@ test "isolation is turned on from the top down, and off from the bottom up" with
     }
 
     for name in ["job", "app", "pod"] { expect_set(web, name, false) }
-    expect register_isolated(web, "vault", "pod").text_at("error") == "parent_not_isolated"
+    expect register(web, "vault", "pod", isolated: true).text_at("error") == "parent_not_isolated"
   })
 }
 
@@ -869,7 +851,7 @@ test "lifting a parent's isolation races with isolating a child, and only one su
       () => tasks.all(
         () => set_isolated(web, "pod", false).status(),
         () => set_isolated(web, "app", true).status(),
-        () => register_isolated(web, "vault", "pod").status(),
+        () => register(web, "vault", "pod", isolated: true).status(),
       ),
     )
 
@@ -985,7 +967,8 @@ fn Model.register(self, host: TestClient, slot: Int, isolated: Bool) -> Bool {
   parent = parents[slot].map(above => "n{above}") else "root"
   if isolated {
     is_allowed = parents[slot] is not some(above) or @rows[above].isolated
-    expect register_isolated(host, "n{slot}", parent).status() == if is_allowed { 201 } else { 422 }
+    expect register(host, "n{slot}", parent, isolated: true).status()
+      == if is_allowed { 201 } else { 422 }
     if is_allowed { return true }
   }
 
@@ -1106,7 +1089,7 @@ test "a host holds 2,000 maps of over ten lines, and a removal makes room" with 
       `,"line":2,"other_line":1`,
     )
 
-    expect register_isolated(web, "vault").status() == 201
+    expect register(web, "vault", "root", isolated: true).status() == 201
     expect_shared(propose(web, "vault", long), 1, 0, "n0")
     expect propose(web, "extra", single_ids(10)).status() == 200
     expect propose(web, "n0", long).status() == 200
@@ -1677,7 +1660,7 @@ fn set_up_customer(name: Str) -> Customer {
   expect propose(host, "pod", [(0, 200_000, 10)], "gid_map").status() == 200
   expect register(host, "{name}-job", "pod").status() == 201
   expect propose(host, "{name}-job", [(0, 5, 10)], "gid_map").status() == 422
-  expect register_isolated(host, "vault").status() == 201
+  expect register(host, "vault", "root", isolated: true).status() == 201
   expect allocate(host, "vault", 10, 0, 100).status() == 200
   expect set_isolated(host, "pod", true).status() == 200
   spare = make_key(operator, "/hosts/{name}/keys", "{name}-spare")

@@ -55,14 +55,11 @@ pub fn revoke_first_key(operator: TestClient, host: TestClient) {
 // Each client that `new_host` makes is named after its host.
 pub fn path_of(host: TestClient, name: Str) -> Text { "/hosts/{host.name}/namespaces/{name}" }
 
-pub fn register(host: TestClient, name: Str, parent: Str) -> Reply {
-  body = json.object().put("name", name).put("parent", parent).finish()
-  host.post("/hosts/{host.name}/namespaces", body)
-}
-
-pub fn register_isolated(host: TestClient, name: Str, parent: Str = "root") -> Reply {
-  body = json.object().put("name", name).put("parent", parent).put("isolated", true).finish()
-  host.post("/hosts/{host.name}/namespaces", body)
+// `isolated` is left out of the request unless it's true.
+pub fn register(host: TestClient, name: Str, parent: Str, isolated: Bool = false) -> Reply {
+  var body = json.object().put("name", name).put("parent", parent)
+  if isolated { body = body.put("isolated", true) }
+  host.post("/hosts/{host.name}/namespaces", body.finish())
 }
 
 // Each row is a line's inside start, outside start and length.
@@ -108,7 +105,10 @@ pub fn host_with(
 ) -> TestClient {
   host = new_host(operator, name)
   for child in plain { expect register(host, child, "root").status() == 201 }
-  for child in isolated { expect register_isolated(host, child).status() == 201 }
+  for child in isolated {
+    expect register(host, child, "root", isolated: true).status() == 201
+  }
+
   host
 }
 
