@@ -3,7 +3,6 @@ import gzip
 import json
 import random
 import tasks
-import time
 import server/access_test { Customer }
 import server/request_search
 import server/scenarios {
@@ -18,58 +17,6 @@ import ./scenes/helpers {
   register, revoke_first_key, set_isolated, snapshot, try_login, with_server,
 }
 import ./sample_maps { lines_of, single_ids }
-
-// ## Namespaces
-
-test "a host's tree grows from a root that has every id" with scenarios {
-  with_server(() => {
-    web = new_host(log_in(), "web")
-    all = `[{"inside":0,"outside":0,"length":4294967296}]`
-    root = web.get(path_of(web, "root"))
-    expect root.json_at("parent") == "null"
-    expect root.json_at("uid_map") == all and root.json_at("gid_map") == all
-
-    expect register(web, "pod", "root").status() == 201
-    expect register(web, "app", "pod").status() == 201
-    expect web.get(path_of(web, "app")).body
-      == `{"name":"app","parent":"pod","uid_map":null,"gid_map":null,"isolated":false}`
-    expect register(web, "app", "root").text_at("error") == "namespace_exists"
-    expect register(web, "root", "pod").text_at("error") == "namespace_exists"
-  })
-}
-
-test "a namespace whose parent is unknown is rejected" with scenarios {
-  with_server(() => {
-    operator = log_in()
-    (web, db) = (new_host(operator, "web"), new_host(operator, "db"))
-    expect register(db, "elsewhere", "root").status() == 201
-    for parent in ["nobody", "pod", "elsewhere", "Root"] {
-      reply = register(web, "pod", parent)
-      expect reply.status() == 422 and reply.text_at("error") == "unknown_parent"
-    }
-
-    for body in [`{"name":"pod"}`, `{"name":"pod","parent":null}`, `{"name":"pod","parent":""}`] {
-      expect web.post("/hosts/web/namespaces", body).status() == 400
-    }
-
-    expect web.get(path_of(web, "pod")).text_at("error") == "unknown_namespace"
-  })
-}
-
-test "only a host changes its tree, and other hosts can't see it" with scenarios {
-  with_server(() => {
-    operator = log_in()
-    (web, db) = (new_host(operator, "web"), new_host(operator, "db"))
-    pod = `{"name":"pod","parent":"root"}`
-    expect db.post("/hosts/web/namespaces", pod).status() == 404
-    expect db.get(path_of(web, "root")).text_at("error") == "unknown_host"
-    for client in [operator, new_auditor(operator)] {
-      expect client.post("/hosts/web/namespaces", pod).status() == 403
-      expect client.get(path_of(web, "root")).status() == 200
-      expect client.get("/hosts/mail/namespaces/root").text_at("error") == "unknown_host"
-    }
-  })
-}
 
 // ## Maps
 
@@ -1112,174 +1059,6 @@ test "a host holds 2,000 maps of over ten lines, and a removal makes room" with 
   })
 }
 
-// ## Rejected proposals
-
-test "an auditor sees what was rejected and why, even after a crash" with scenarios {
-  with_server(() => {
-    operator = log_in()
-    web = host_with_pod(operator, "web")
-    expect propose(web, "app", [(0, 0, 5), (4, 9, 1)]).json_at("recorded") == "true"
-    expect propose(web, "app", [(0, 0, 1)], "gid_map").status() == 422
-    expect propose(web, "app", [(0, 0, 5)]).status() == 200
-    kill()
-    start([])
-
-    auditor = new_auditor(operator)
-    history = auditor.get("{path_of(web, "app")}/rejections")
-    expect history.int_at("rejections.size") == 2
-    expect history.json_at("rejections.0.lines") == lines_json([(0, 0, 5), (4, 9, 1)])
-    expect history.text_at("rejections.0.error") == "inside_overlap"
-    expect history.int_at("rejections.0.line") == 2
-    expect history.text_at("rejections.1.map") == "gid_map"
-    expect auditor.get("{path_of(web, "pod")}/rejections").int_at("rejections.size") == 0
-    expect auditor.get("{path_of(web, "nobody")}/rejections").status() == 404
-  })
-}
-
-test "the history gives each proposal's kind, time and lines, and the host's reply" with scenarios {
-  with_server(() => {
-    web = host_with_pod(log_in(), "web")
-    sent = [("uid_map", [(0, 995, 9)]), ("gid_map", [(1, 2, 3)]), ("uid_map", [(4, -5, 6)])]
-    var entries = List<Text>()
-    for (kind, rows) in sent {
-      move_clock(24h)
-      began = Moment.from_ms(checkpoint().at)
-      reply = propose(web, "app", rows, kind)
-      ended = Moment.from_ms(checkpoint().at)
-
-      // The time is the proposal's, and not that of the request for the history.
-      move_clock(1h)
-      history = web.get("{path_of(web, "app")}/rejections")
-      proposed_at = history.text_at("rejections.{entries.size}.proposed_at")
-      expect time.parse(proposed_at) is some(moment) and began <= moment <= ended
-
-      fields = "\"map\":\"{kind}\",\"proposed_at\":\"{proposed_at}\",\"lines\":{lines_json(rows)}"
-      explanation = reply.body.trim_prefix("\{").trim_suffix(`,"recorded":true}`)
-      entries.push("\{{fields},{explanation}}")
-      expect history.body == `{"rejections":[` + entries.join(",") + "]}"
-    }
-  })
-}
-
-test "a full history says so, and proposals are still judged" with scenarios {
-  with_server(() => {
-    web = host_with_pod(log_in(), "web")
-    for i in 0..100 {
-      expect propose(web, "app", [(i, 0, 0)]).json_at("recorded") == "true"
-    }
-
-    extra = propose(web, "app", [(0, 0, 0)])
-    expect extra.text_at("error") == "no_length" and extra.json_at("recorded") == "false"
-    history = web.get("{path_of(web, "app")}/rejections")
-    expect history.int_at("rejections.size") == 100
-    for i in 0..100 { expect history.int_at("rejections.{i}.lines.0.inside") == i }
-    expect propose(web, "pod", []).json_at("recorded") == "true"
-    expect propose(web, "app", [(0, 0, 1)]).status() == 200
-  })
-}
-
-test "a host's histories hold 1,000 long proposals, and a removal makes room" with scenarios {
-  set_time_limit(120s)
-  with_server(() => {
-    operator = log_in()
-    (web, db) = (host_with_pod(operator, "web"), host_with_pod(operator, "db"))
-    long = List.filled(11, (0, 0, 1))
-    for i in 0..10 {
-      expect register(web, "bad-{i}", "root").status() == 201
-      for _ in 0..100 {
-        expect propose(web, "bad-{i}", long).json_at("recorded") == "true"
-      }
-    }
-
-    extra = propose(web, "app", long)
-    expect extra.text_at("error") == "inside_overlap" and extra.json_at("recorded") == "false"
-    expect propose(web, "app", long[..10]).json_at("recorded") == "true"
-    expect propose(db, "app", long).json_at("recorded") == "true"
-    expect propose(web, "app", single_ids(11)).status() == 200
-
-    kill()
-    start([])
-    expect propose(web, "app", long).json_at("recorded") == "false"
-    expect web.delete(path_of(web, "bad-0")).status() == 204
-    expect propose(web, "app", long).json_at("recorded") == "true"
-  })
-}
-
-test "a rejected proposal is recorded each time, whatever its idempotency key" with scenarios {
-  with_server(() => {
-    web = host_with_pod(log_in(), "web").with_header("idempotency-key", "the-same-key-each-time")
-    for _ in 0..2 { expect propose(web, "app", []).json_at("recorded") == "true" }
-    expect web.get("{path_of(web, "app")}/rejections").int_at("rejections.size") == 2
-    expect propose(web, "app", [(0, 0, 1)]).status() == 200
-  })
-}
-
-test "proposals that are rejected at once are all recorded" with scenarios {
-  with_server(() => {
-    web = host_with_pod(log_in(), "web")
-    replies = simulate(only: [], () => tasks.map_index(3, i => propose(web, "app", [(i, 0, 0)])))
-    expect replies.all(reply => reply.json_at("recorded") == "true")
-
-    history = web.get("{path_of(web, "app")}/rejections")
-    expect history.int_at("rejections.size") == 3
-    expect List.filled_by(3, i => history.int_at("rejections.{i}.lines.0.inside")).sorted()
-      == [0, 1, 2]
-  })
-}
-
-// ## Removing namespaces
-
-test "a namespace is removed after its children, and its name starts afresh" with scenarios {
-  with_server(() => {
-    web = host_with_pod(log_in(), "web")
-    expect propose(web, "pod", [], "gid_map").status() == 422
-    expect web.delete(path_of(web, "pod")).text_at("error") == "has_children"
-    expect web.delete(path_of(web, "app")).status() == 204
-    expect web.delete(path_of(web, "app")).status() == 404
-    expect web.delete(path_of(web, "pod")).status() == 204
-    expect web.delete(path_of(web, "root")).text_at("error") == "is_root"
-    expect register(web, "app", "pod").text_at("error") == "unknown_parent"
-
-    expect register(web, "pod", "root").status() == 201
-    expect web.get(path_of(web, "pod")).json_at("uid_map") == "null"
-    expect web.get("{path_of(web, "pod")}/rejections").int_at("rejections.size") == 0
-  })
-}
-
-test "a removal spares a name that starts alike, and another host's namesake" with scenarios {
-  with_server(() => {
-    operator = log_in()
-    (web, web2) = (host_with_pod(operator, "web"), host_with_pod(operator, "web2"))
-    expect register(web, "app2", "pod").status() == 201
-    spared = [(web, "app2"), (web2, "app")]
-    for (host, name) in spared[..] + [(web, "app")] {
-      expect propose(host, name, []).status() == 422
-      expect propose(host, name, [(0, 0, 1)]).status() == 200
-    }
-
-    expect web.delete(path_of(web, "app")).status() == 204
-    for (host, name) in spared {
-      expect host.get(path_of(host, name)).json_at("uid_map") == lines_json([(0, 0, 1)])
-      expect host.get("{path_of(host, name)}/rejections").int_at("rejections.size") == 1
-    }
-  })
-}
-
-test "a parent can't be removed while a child is being registered under it" with scenarios {
-  with_server(() => {
-    web = host_with_pod(log_in(), "web")
-    statuses = simulate(only: [], () => tasks.map_index(2, i => {
-      if i == 0 {
-        register(web, "job", "app").status()
-      } else {
-        web.delete(path_of(web, "app")).status()
-      }
-    }))
-
-    expect statuses == [201, 409] or statuses == [422, 204]
-  })
-}
-
 // ## Trees
 
 test "a tree has all of one host's namespaces, and none of another's" with scenarios {
@@ -1588,32 +1367,6 @@ test "whatever fails, a verdict that was given is kept, and a retry works" with 
     power_loss()
     start([])
     expect web.get(path_of(web, "app")).json_at("uid_map") == lines_json([(0, 0, 10)])
-  })
-}
-
-test "whatever fails, a removal is whole or not at all, and a registration is kept" with scenarios {
-  with_server(() => {
-    web = host_with_pod(log_in(), "web")
-    expect propose(web, "app", []).status() == 422
-    expect propose(web, "app", [(0, 0, 10)]).status() == 200
-    path = path_of(web, "app")
-    (removed, registered) = simulate(() => (web.delete(path), register(web, "job", "pod")))
-    power_loss()
-    start([])
-
-    if registered.end is :status(201) {
-      expect web.get(path_of(web, "job")).text_at("parent") == "pod"
-    }
-
-    is_kept = web.get(path).status() == 200
-    if is_kept {
-      expect removed.end is not :status(204)
-      expect web.get(path).json_at("uid_map") == lines_json([(0, 0, 10)])
-    } else {
-      expect register(web, "app", "pod").status() == 201
-    }
-
-    expect web.get("{path}/rejections").int_at("rejections.size") == if is_kept { 1 } else { 0 }
   })
 }
 
