@@ -71,7 +71,7 @@ fn at_line(line: Int, error: Str, reason: Str) -> Explanation {
 }
 
 // ## The reply, as README.md gives it
-// These are only for claims. The messages are tested, word for word, in main.tests.
+// These are only for claims. The messages are tested, word for word, in scenes/.
 
 spec fn code_of(refusal: Refusal) -> Str {
   match refusal {
