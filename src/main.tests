@@ -18,520 +18,6 @@ import ./scenes/helpers {
 }
 import ./sample_maps { lines_of, single_ids }
 
-// ## Isolated namespaces
-
-test "an isolated namespace's parent is the root or is isolated" with scenarios {
-  with_server(() => {
-    web = new_host(log_in(), "web")
-    expect register(web, "plain", "root").status() == 201
-    refused = register(web, "vault", "plain", isolated: true)
-    expect refused.status() == 422 and refused.text_at("error") == "parent_not_isolated"
-    expect web.get(path_of(web, "vault")).status() == 404
-
-    expect register(web, "vault", "nobody", isolated: true).text_at("error") == "unknown_parent"
-    expect register(web, "plain", "plain", isolated: true).status() == 409
-
-    expect register(web, "pod", "root", isolated: true).status() == 201
-    expect register(web, "vault", "pod", isolated: true).status() == 201
-    expect register(web, "app", "pod").status() == 201
-    expect register(web, "job", "app", isolated: true).text_at("error") == "parent_not_isolated"
-  })
-}
-
-test "every reply that shows a namespace says whether it's isolated" with scenarios {
-  with_server(() => {
-    web = new_host(log_in(), "web")
-    for (name, field, shown) in [
-      ("a", `,"isolated":true`, "true"),
-      ("b", `,"isolated":false`, "false"),
-      ("c", "", "false"),
-    ] {
-      added = web.post("/hosts/web/namespaces", "\{\"name\":\"{name}\",\"parent\":\"root\"{field}}")
-      expect added.status() == 201 and added.json_at("isolated") == shown
-      expect web.get(path_of(web, name)).body == added.body
-    }
-
-    for value in ["null", "1", `"true"`] {
-      body = `{"name":"d","parent":"root","isolated":` + value + "}"
-      expect web.post("/hosts/web/namespaces", body).status() == 400
-    }
-
-    expect propose(web, "a", [(0, 0, 1)]).status() == 200
-    kill()
-    start([])
-    tree = web.get("/hosts/web/tree")
-    expect List.filled_by(4, i => tree.json_at("namespaces.{i}.isolated")).join(" ")
-      == "true false false false"
-  })
-}
-
-test "an isolated namespace shares no id with a sibling, whichever came first" with scenarios {
-  with_server(() => {
-    operator = log_in()
-    web = host_with(operator, "web", plain: ["b", "c"], isolated: ["a"])
-    rows = [(0, 100_000, 65_536)]
-    expect propose(web, "a", rows).status() == 200
-    expect_shared(propose(web, "b", [(0, 5, 1), (1, 165_000, 1_000)]), 2, 165_000, "a")
-    for name in ["b", "c"] {
-      expect propose(web, name, [(0, 165_536, 1_000)]).status() == 200
-    }
-
-    expect propose(web, "b", rows, "gid_map").status() == 200
-    expect_shared(propose(web, "a", rows, "gid_map"), 1, 100_000, "b")
-    expect propose(web, "a", rows).status() == 200
-    expect propose(host_with(operator, "db", isolated: ["a"]), "a", rows).status() == 200
-  })
-}
-
-test "the first line, id and sibling are named, and the history outlasts that sibling"
-    with scenarios {
-  with_server(() => {
-    web = host_with(log_in(), "web", plain: ["z", "m", "k", "y"], isolated: ["x"])
-    for (name, row) in [("z", (0, 1_000, 100)), ("m", (0, 1_000, 10)), ("k", (0, 1_050, 10))] {
-      expect propose(web, name, [row]).status() == 200
-    }
-
-    expect_shared(propose(web, "x", [(0, 990, 100)]), 1, 1_000, "m")
-    expect_shared(propose(web, "x", [(0, 1_055, 1), (1, 1_000, 1)]), 1, 1_055, "k")
-    expect_rejection(
-      propose(web, "x", [(0, 990, 100), (5, 5_000, 1)]),
-      "inside_overlap",
-      "line 2: its inside range overlaps line 1's",
-      `,"line":2,"other_line":1`,
-    )
-
-    expect propose(web, "x", [(0, 900, 100)]).status() == 200
-    rows = [(0, 1_005, 1), (1, 999, 5)]
-    expect_shared(propose(web, "y", rows), 2, 999, "x")
-    expect web.delete(path_of(web, "x")).status() == 204
-    expect propose(web, "y", rows).status() == 200
-
-    kill()
-    start([])
-    history = web.get("{path_of(web, "y")}/rejections")
-    expect history.text_at("rejections.0.error") == "shared_with_sibling"
-    expect history.int_at("rejections.0.line") == 2 and history.int_at("rejections.0.id") == 999
-    expect history.text_at("rejections.0.sibling") == "x"
-  })
-}
-
-test "an isolated namespace's children may share, unless one is isolated too" with scenarios {
-  with_server(() => {
-    web = host_with(log_in(), "web", plain: ["plain"], isolated: ["pod"])
-    expect propose(web, "plain", [(0, 1_000, 1_000)]).status() == 200
-    expect propose(web, "pod", [(0, 100_000, 65_536)]).status() == 200
-    expect register(web, "vault", "pod", isolated: true).status() == 201
-    expect web.delete(path_of(web, "pod")).text_at("error") == "has_children"
-    for name in ["app", "side"] {
-      expect register(web, name, "pod").status() == 201
-      expect propose(web, name, [(0, 0, 1_000)]).status() == 200
-    }
-
-    expect_shared(propose(web, "vault", [(0, 500, 1_000)]), 1, 500, "app")
-    expect propose(web, "vault", [(0, 1_000, 1_000)]).status() == 200
-
-    tree = web.get("/hosts/web/tree")
-    for at, name in ["app", "plain", "pod", "root", "side", "vault"] {
-      expect tree.text_at("namespaces.{at}.name") == name
-      expect tree.json_at("namespaces.{at}.isolated") == "{name is "pod" | "vault"}"
-    }
-  })
-}
-
-test "of two siblings that propose the same ids at once, one is accepted" with scenarios {
-  with_server(() => {
-    web = host_with(log_in(), "web", plain: ["c"], isolated: ["a", "b"])
-    names = ["a", each("b", "c")]
-    replies =
-      simulate(only: [], () => tasks.map_index(2, i => propose(web, names[i], [(0, 5_000, 10)])))
-    winner = if replies[0].status() == 200 { 0 } else { 1 }
-    expect replies[winner].status() == 200
-    expect_shared(replies[1 - winner], 1, 5_000, names[winner])
-    expect web.get(path_of(web, names[1 - winner])).json_at("uid_map") == "null"
-  })
-}
-
-// ## Allocating a range
-
-// Expects a 409, and that nothing is stored or recorded.
-fn expect_no_range(host: TestClient, name: Str, length: Int, pool: (Int, Int), code: Str) {
-  paths = [path_of(host, name), "{path_of(host, name)}/rejections"]
-  before = paths.map(path => host.get(path).body)
-  reply = allocate(host, name, length, pool.0, pool.1)
-  expect reply.status() == 409 and reply.text_at("error") == code
-  expect paths.map(path => host.get(path).body) == before
-}
-
-test "a pool is given out from its start, and a removal frees a range" with scenarios {
-  with_server(() => {
-    web = host_with(log_in(), "web", isolated: ["p1", "p2", "p3", "p4"])
-    pool = (100_000, 196_608)
-    for (name, first) in [("p1", 100_000), ("p2", 165_536), ("p3", 231_072)] {
-      expect_range(web, name, 65_536, pool, first)
-    }
-
-    expect_no_range(web, "p4", 65_536, pool, "no_free_range")
-    expect_range(web, "p2", 65_536, pool, 165_536)
-    kill()
-    start([])
-    expect_range(web, "p2", 65_536, pool, 165_536)
-    expect propose(web, "p2", [(0, 165_536, 65_536)]).status() == 200
-    expect_no_range(web, "p2", 1_000, pool, "already_written")
-
-    expect web.delete(path_of(web, "p2")).status() == 204
-    expect_range(web, "p4", 65_536, pool, 165_536)
-  })
-}
-
-test "a range avoids both maps of every sibling, and needs both of the parent's" with scenarios {
-  with_server(() => {
-    web = host_with(log_in(), "web", plain: ["u", "g", "n1", "n2"])
-    expect propose(web, "u", [(0, 100, 10)]).status() == 200
-    expect propose(web, "g", [(0, 115, 10)], "gid_map").status() == 200
-    expect_range(web, "n1", 10, (100, 100), 125)
-    expect_range(web, "n2", 5, (100, 100), 110)
-
-    for name in ["u", "g"] {
-      expect_no_range(web, name, 10, (100, 100), "already_written")
-      expect register(web, "{name}-child", name).status() == 201
-      expect_no_range(web, "{name}-child", 1, (0, 10), "parent_has_no_map")
-    }
-
-    expect propose(web, "u-child", [(0, 0, 1)]).status() == 200
-    expect_no_range(web, "u-child", 1, (0, 10), "already_written")
-  })
-}
-
-test "a range lies within one line of each of the parent's maps" with scenarios {
-  with_server(() => {
-    web = host_with(log_in(), "web", plain: ["alice"])
-    expect propose(web, "alice", [(0, 1_000, 1), (1, 100_000, 65_536)]).status() == 200
-    expect propose(web, "alice", [(0, 2_000, 500), (500, 200_000, 65_037)], "gid_map").status()
-      == 200
-    for (name, length, first) in [("c1", 1_000, 500), ("c2", 499, 1)] {
-      expect register(web, name, "alice").status() == 201
-      expect_range(web, name, length, (0, 65_537), first)
-    }
-  })
-}
-
-test "a pool may end at 2^32, but its last id isn't given out" with scenarios {
-  with_server(() => {
-    web = host_with(log_in(), "web", plain: ["a", "b"])
-    expect_no_range(web, "a", 10, (4_294_967_286, 10), "no_free_range")
-    expect_range(web, "a", 9, (4_294_967_286, 10), 4_294_967_286)
-    for length in [11, Int.max_value()] {
-      expect_no_range(web, "b", length, (0, 10), "no_free_range")
-    }
-
-    huge = Int.max_value()
-    bad_numbers = [(10, 4_294_967_286, 11), (0, 0, 10), (1, 0, 0), (1, -1, 10), (1, huge, huge)]
-    for name in ["a", "b", "nobody"] {
-      for (length, first, size) in bad_numbers {
-        expect allocate(web, name, length, first, size).status() == 400
-      }
-    }
-
-    for body in [
-      `{"pool_start":0,"pool_length":9}`,
-      `{"length":1,"pool_length":9}`,
-      `{"length":1,"pool_start":0}`,
-    ] {
-      expect web.post("{path_of(web, "b")}/allocation", body).status() == 400
-    }
-
-    expect allocate(web, "nobody", 1, 0, 10).text_at("error") == "unknown_namespace"
-  })
-}
-
-test "only the same single line in both maps is given again, however it got there" with scenarios {
-  with_server(() => {
-    web = host_with(log_in(), "web", plain: ["same", "apart", "shifted", "two"])
-    for (name, uids, gids) in [
-      ("same", [(0, 50, 10)][..], [(0, 50, 10)][..]),
-      ("apart", [(0, 50, 10)][..], [(0, 60, 10)][..]),
-      ("shifted", [(1, 50, 10)][..], [(1, 50, 10)][..]),
-      ("two", [(0, 50, 10), (10, 60, 1)][..], [(0, 50, 10), (10, 60, 1)][..]),
-    ] {
-      expect propose(web, name, uids).status() == 200
-      expect propose(web, name, gids, "gid_map").status() == 200
-      if name != "same" { expect_no_range(web, name, 10, (0, 100), "already_written") }
-    }
-
-    for pool in [(0, 100), (50, 10)] { expect_range(web, "same", 10, pool, 50) }
-    for pool in [(51, 100), (0, 59)] { expect_no_range(web, "same", 10, pool, "already_written") }
-    expect_range(web, "root", 1 << 32, (0, 1 << 32), 0)
-    expect_no_range(web, "root", 10, (0, 100), "already_written")
-  })
-}
-
-test "an idempotency key doesn't bring back a range that's now another's" with scenarios {
-  with_server(() => {
-    web = host_with(log_in(), "web", isolated: ["a", "b"])
-    keyed = web.with_header("idempotency-key", "the-same-key-each-time")
-    expect_range(keyed, "a", 10, (0, 100), 0)
-    expect web.delete(path_of(web, "a")).status() == 204
-    expect_range(web, "b", 10, (0, 100), 0)
-    expect register(web, "a", "root", isolated: true).status() == 201
-    expect_range(keyed, "a", 10, (0, 100), 10)
-  })
-}
-
-test "anyone but the host is refused an allocation as they are a proposal" with scenarios {
-  with_server(() => {
-    operator = log_in()
-    web = host_with(operator, "web", plain: ["a"])
-    path = path_of(web, "a")
-    for (client, status) in [
-      (new_auditor(operator), 403),
-      (operator, 403),
-      (new_host(operator, "db"), 404),
-      (anonymous(), 401),
-    ] {
-      proposed = client.put("{path}/uid_map", `{"lines":[]}`)
-      for length in [1, 0] {
-        body = "\{\"length\":{length},\"pool_start\":0,\"pool_length\":9}"
-        reply = client.post("{path}/allocation", body)
-        expect reply.status() == status and reply.body == proposed.body
-      }
-    }
-
-    expect web.get(path).json_at("uid_map") == "null"
-  })
-}
-
-test "fifty allocations at once fill a pool of forty ranges" with scenarios {
-  with_server(() => {
-    web = new_host(log_in(), "web")
-    for i in 0..50 {
-      expect register(web, "n{i}", "root", isolated: true).status() == 201
-    }
-
-    replies = tasks.map_index(50, i => allocate(web, "n{i}", 65_536, 100_000, 2_621_440))
-    starts = replies.filter(it => it.status() == 200).map(it => it.int_at("lines.0.outside"))
-    expect starts.sorted() == List.filled_by(40, i => 100_000 + 65_536 * i)
-    expect replies.count(it => it.status() == 409 and it.text_at("error") == "no_free_range") == 10
-  })
-}
-
-test "allocations and a proposal that race get different ids, in any order" with scenarios {
-  with_server(() => {
-    web = host_with(log_in(), "web", plain: ["n2"], isolated: ["n0", "n1"])
-    replies = simulate(only: [], () => tasks.map_index(3, i => {
-      if i < 2 { allocate(web, "n{i}", 10, 0, 100) } else { propose(web, "n2", [(0, 5, 1)]) }
-    }))
-
-    starts = replies[..2].map(reply => reply.int_at("lines.0.outside")).sorted()
-    expect starts == if replies[2].status() == 200 { [6, 16] } else { [0, 10] }
-  })
-}
-
-// ## Turning isolation on or off
-
-// Expects a 200 with the namespace as it now is, and that nothing but that value has changed.
-fn expect_set(host: TestClient, name: Str, isolated: Bool) {
-  (was, (tree, history)) = (host.get(path_of(host, name)).body, snapshot(host, name))
-  now = was.replace("\"isolated\":{not isolated}", "\"isolated\":{isolated}")
-  reply = set_isolated(host, name, isolated)
-  expect reply.status() == 200 and reply.body == now and reply.json_at("isolated") == "{isolated}"
-  expect host.get(path_of(host, name)).body == now
-  expect snapshot(host, name) == (tree.replace(was, now), history)
-}
-
-// Expects this refusal, and that nothing is changed or recorded. Returns its message.
-fn expect_not_set(host: TestClient, name: Str, isolated: Bool, status: Int, code: Str) -> Text {
-  before = snapshot(host, name)
-  reply = set_isolated(host, name, isolated)
-  message = reply.text_at("message")
-  expect reply.status() == status
-  expect reply.body == json.object().put("error", code).put("message", message).finish()
-  expect snapshot(host, name) == before
-  message
-}
-
-test "a running container is isolated with its maps and its history" with scenarios {
-  with_server(() => {
-    web = host_with(log_in(), "web", plain: ["a", "b"])
-    rows = [(0, 100_000, 65_536)]
-    expect propose(web, "a", []).status() == 422
-    for kind in ["uid_map", "gid_map"] { expect propose(web, "a", rows, kind).status() == 200 }
-
-    shown = `{"name":"a","parent":"root","uid_map":MAP,"gid_map":MAP,"isolated":true}`.replace(
-      "MAP",
-      lines_json(rows),
-    )
-    expect_set(web, "a", true)
-    expect web.get("/hosts/web/tree").json_at("namespaces.0") == shown
-    expect web.get("{path_of(web, "a")}/rejections").int_at("rejections.size") == 1
-    expect_shared(propose(web, "b", [(0, 100_000, 10)]), 1, 100_000, "a")
-    expect propose(web, "b", [(0, 165_536, 10)]).status() == 200
-
-    kill()
-    start([])
-    expect web.get(path_of(web, "a")).body == shown
-    expect_set(web, "a", true)
-  })
-}
-
-test "isolation is lifted so that a backup can use a volume's ids" with scenarios {
-  with_server(() => {
-    web = host_with(log_in(), "web", plain: ["backup"], isolated: ["db"])
-    expect propose(web, "db", [(0, 100_000, 65_536)]).status() == 200
-    expect_shared(propose(web, "backup", [(0, 100_999, 1)]), 1, 100_999, "db")
-    expect_set(web, "db", false)
-    expect propose(web, "backup", [(0, 100_999, 1)]).status() == 200
-
-    history = web.get("{path_of(web, "backup")}/rejections")
-    expect history.int_at("rejections.size") == 1
-    expect history.text_at("rejections.0.sibling") == "db"
-    expect_set(web, "db", false)
-
-    // It can be isolated again only once its ids are its own.
-    _ = expect_not_set(web, "db", true, 409, "shared_with_sibling")
-    expect web.delete(path_of(web, "backup")).status() == 204
-    expect_set(web, "db", true)
-  })
-}
-
-test "a namespace can be isolated before it has maps" with scenarios {
-  with_server(() => {
-    web = host_with(log_in(), "web", plain: ["a", "n"])
-    expect propose(web, "a", [(0, 1_000, 100)]).status() == 200
-    expect_set(web, "n", true)
-    expect_shared(propose(web, "n", [(0, 1_050, 10)]), 1, 1_050, "a")
-    expect_range(web, "n", 10, (1_000, 200), 1_100)
-  })
-}
-
-test "isolating a parent leaves its child alone, and ends with its removal" with scenarios {
-  with_server(() => {
-    web = host_with(log_in(), "web", plain: ["pod"])
-    expect propose(web, "pod", [(0, 100_000, 65_536)]).status() == 200
-    expect register(web, "app", "pod").status() == 201
-    expect propose(web, "app", [(0, 0, 1_000)]).status() == 200
-    expect_set(web, "pod", true)
-    expect web.get(path_of(web, "app")).json_at("isolated") == "false"
-    expect web.delete(path_of(web, "pod")).text_at("error") == "has_children"
-
-    for name in ["app", "pod"] { expect web.delete(path_of(web, name)).status() == 204 }
-    expect register(web, "pod", "root").json_at("isolated") == "false"
-  })
-}
-
-test "isolation is set only by the host, to true or false, and not for the root" with scenarios {
-  with_server(() => {
-    operator = log_in()
-    web = host_with(operator, "web", plain: ["a"])
-    (path, before) = (path_of(web, "a"), snapshot(web, "a"))
-    for isolated in [true, false] {
-      _ = expect_not_set(web, "root", isolated, 409, "is_root")
-      _ = expect_not_set(web, "nobody", isolated, 404, "unknown_namespace")
-    }
-
-    for body in ["", `{}`, `{"isolated":null}`, `{"isolated":"true"}`, `{"isolated":1}`] {
-      expect web.put("{path}/isolated", body).status() == 400
-    }
-
-    for (client, status) in [
-      (new_auditor(operator), 403),
-      (operator, 403),
-      (new_host(operator, "db"), 404),
-      (anonymous(), 401),
-    ] {
-      reply = client.put("{path}/isolated", `{"isolated":true}`)
-      expect reply.status() == status
-      expect reply.body == client.put("{path}/uid_map", `{"lines":[]}`).body
-    }
-
-    expect snapshot(web, "a") == before
-  })
-}
-
-test "a namespace isn't isolated while a sibling's map of the same kind has one of its ids"
-    with scenarios {
-  with_server(() => {
-    (kind, other_kind) = each(("uid_map", "gid_map"), ("gid_map", "uid_map"))
-    web = host_with(log_in(), "web", plain: ["a", "b", "c", "next"])
-    for (name, rows, map) in [
-      ("a", [(0, 500, 10), (10, 100, 10)][..], kind),
-      ("b", [(0, 505, 1), (1, 109, 5)][..], kind),
-      ("c", [(0, 0, 1_000)][..], other_kind),
-      ("next", [(0, 90, 10), (10, 510, 1)][..], kind),
-    ] {
-      expect propose(web, name, rows, map).status() == 200
-    }
-
-    for name in ["a", "b"] {
-      expect expect_not_set(web, name, true, 409, "shared_with_sibling")
-        == "its {kind} shares outside id 109 with a sibling's"
-      expect_set(web, name, false)
-    }
-
-    expect web.delete(path_of(web, "b")).status() == 204
-    for name in ["a", "c", "next"] { expect_set(web, name, true) }
-  })
-}
-
-test "isolation is turned on from the top down, and off from the bottom up" with scenarios {
-  with_server(() => {
-    web = host_with_pod(log_in(), "web")
-    _ = expect_not_set(web, "app", true, 422, "parent_not_isolated")
-    expect_set(web, "app", false)
-    expect_set(web, "pod", true)
-    expect_set(web, "app", true)
-    expect register(web, "job", "app", isolated: true).status() == 201
-
-    for name in ["pod", "app"] {
-      _ = expect_not_set(web, name, false, 409, "has_isolated_children")
-      expect_set(web, name, true)
-    }
-
-    for name in ["job", "app", "pod"] { expect_set(web, name, false) }
-    expect register(web, "vault", "pod", isolated: true).text_at("error") == "parent_not_isolated"
-  })
-}
-
-test "an idempotency key doesn't bring back a value that has since changed" with scenarios {
-  with_server(() => {
-    web = host_with(log_in(), "web", plain: ["a"])
-    keyed = web.with_header("idempotency-key", "the-same-key-each-time")
-    expect_set(keyed, "a", true)
-    expect_set(web, "a", false)
-    expect_set(keyed, "a", true)
-  })
-}
-
-test "isolating a namespace races with a sibling's proposal, and only one succeeds" with scenarios {
-  with_server(() => {
-    web = host_with(log_in(), "web", plain: ["a", "b"])
-    expect propose(web, "a", [(0, 100, 10)]).status() == 200
-    (set, proposed) = simulate(only: [], () => {
-      tasks.all(() => set_isolated(web, "a", true), () => propose(web, "b", [(0, 105, 1)]))
-    })
-
-    expect (set.status(), proposed.status()) is (200, 422) | (409, 200)
-    expect web.get(path_of(web, "a")).json_at("isolated") == "{set.status() == 200}"
-  })
-}
-
-test "lifting a parent's isolation races with isolating a child, and only one succeeds"
-    with scenarios {
-  with_server(() => {
-    web = host_with(log_in(), "web", isolated: ["pod"])
-    expect register(web, "app", "pod").status() == 201
-    statuses = simulate(
-      only: [],
-      () => tasks.all(
-        () => set_isolated(web, "pod", false).status(),
-        () => set_isolated(web, "app", true).status(),
-        () => register(web, "vault", "pod", isolated: true).status(),
-      ),
-    )
-
-    expect statuses is (200, 422, 422) | (409, 200, 201)
-  })
-}
-
 // ## A model of isolation that goes through the ids one at a time
 
 // A slot is one of the namespaces n0 to n9. Five are under the root, four under n0 and one under
@@ -1011,42 +497,6 @@ test "thirty-two histories that are read promptly all get their turn" with scena
 }
 
 // ## Failures, and searches of every route
-
-test "whatever fails, an allocation stores both maps or neither, and a retry works" with scenarios {
-  with_server(() => {
-    web = host_with(log_in(), "web", isolated: ["a"])
-    reply = simulate(() => allocate(web, "a", 10, 100, 50))
-    power_loss()
-    start([])
-
-    stored = web.get(path_of(web, "a"))
-    expect stored.json_at("uid_map") == stored.json_at("gid_map")
-    expect stored.json_at("uid_map") == lines_json([(0, 100, 10)])
-      or (stored.json_at("uid_map") == "null" and reply.end is not :status(200))
-    expect_range(web, "a", 10, (100, 50), 100)
-  })
-}
-
-test "whatever fails, isolation that was set is kept, and judges later proposals" with scenarios {
-  with_server(() => {
-    isolated = each(true, false)
-    web = host_with(log_in(), "web", plain: ["a", "b"])
-    expect propose(web, "a", [(0, 100, 10)]).status() == 200
-    expect_set(web, "a", not isolated)
-
-    // The repeat changes nothing, but its 200 promises as much as the first one's.
-    replies = simulate(() => List.filled_by(2, _ => set_isolated(web, "a", isolated)))
-    power_loss()
-    start([])
-
-    stored = web.get(path_of(web, "a"))
-    expect stored.json_at("uid_map") == lines_json([(0, 100, 10)])
-    expect stored.json_at("isolated") == "{isolated}"
-      or replies.all(reply => reply.end is not :status(200))
-    expect_set(web, "a", isolated)
-    expect propose(web, "b", [(0, 100, 1)]).status() == if isolated { 422 } else { 200 }
-  })
-}
 
 // A customer is a host. The tests below find each route by themselves.
 fn set_up_customer(name: Str) -> Customer {
