@@ -3,7 +3,7 @@ import tasks
 import server/scenarios { TestClient, anonymous, kill, power_loss, start }
 import ./helpers {
   allocate, expect_range, host_with, lines_json, log_in, new_auditor, new_host, path_of, propose,
-  register, with_server,
+  register, set_isolated, with_server,
 }
 
 // Expects a 409, and that nothing is stored or recorded.
@@ -52,6 +52,20 @@ test "a range avoids both maps of every sibling, and needs both of the parent's"
 
     expect propose(web, "u-child", [(0, 0, 1)]).status() == 200
     expect_no_range(web, "u-child", 1, (0, 10), "already_written")
+  })
+}
+
+test "a range isn't reserved for a namespace that isn't isolated" with scenarios {
+  with_server(() => {
+    web = host_with(log_in(), "web", plain: ["a", "b"])
+    pool = (100_000, 1_000_000)
+    expect_range(web, "a", 65_536, pool, 100_000)
+    expect propose(web, "b", [(0, 100_000, 65_536)]).status() == 200
+    expect_range(web, "a", 65_536, pool, 100_000)
+    for name in ["a", "b"] {
+      reply = set_isolated(web, name, true)
+      expect reply.status() == 409 and reply.text_at("error") == "shared_with_sibling"
+    }
   })
 }
 

@@ -6,8 +6,8 @@ import server/scenarios {
 }
 import ../sample_maps { single_ids }
 import ./helpers {
-  holder_of, host_with_pod, lines_json, log_in, make_key, new_auditor, new_host, path_of, propose,
-  register, revoke_first_key, with_server,
+  holder_of, host_with, host_with_pod, lines_json, log_in, make_key, new_auditor, new_host, path_of,
+  propose, register, revoke_first_key, with_server,
 }
 
 // The added namespaces come first in the document, and fill the buffers several times over.
@@ -191,6 +191,24 @@ test "a key that's revoked while it waits for a download gets none of it" with s
 }
 
 // ## Histories
+
+test "a history is never compressed, and only a short one has a length" with scenarios {
+  with_server(() => {
+    web = host_with(log_in(), "web", plain: ["big"]).with_header("accept-encoding", "gzip")
+    expect propose(web, "big", []).status() == 422
+    short = web.get(big_history)
+    expect short.int_at("rejections.size") == 1 and not short.contains("content-encoding")
+    expect short.header("content-length") == "{short.body.size}"
+
+    for _ in 0..2 {
+      expect propose(web, "big", List.filled(1_820, (0, 0, 1))).status() == 422
+    }
+
+    long = web.get(big_history)
+    expect long.int_at("rejections.size") == 3
+    expect not long.contains("content-encoding") and not long.contains("content-length")
+  })
+}
 
 test "a host's keys share four histories at once, and nothing else waits for them" with scenarios {
   with_server(() => {

@@ -43,3 +43,19 @@ test "an auditor lists the hosts in pages, and a host can't" with scenarios {
     expect impostor.get("/hosts").status() == 403
   })
 }
+
+test "a page has 1 to 1,000 hosts, and a cursor that wasn't given out gets the first"
+    with scenarios {
+  with_server(() => {
+    operator = log_in()
+    for name in ["a", "b", "c"] { expect add_host(operator, name).status() == 201 }
+    auditor = new_auditor(operator)
+    page = auditor.get("/hosts?from=b&limit=2")
+    expect page.int_at("hosts.size") == 2
+    expect page.text_at("hosts.0.name") == "a" and page.text_at("hosts.1.name") == "b"
+
+    for (limit, status) in [(0, 400), (1_000, 200), (1_001, 400)] {
+      expect auditor.get("/hosts?limit={limit}").status() == status
+    }
+  })
+}

@@ -66,6 +66,24 @@ test "a host has at most 100 keys, which are listed and revoked under it alone" 
   })
 }
 
+test "the auditors have at most 100 keys between them, and revoking one makes room" with scenarios {
+  with_server(() => {
+    operator = log_in()
+    for _ in 0..100 {
+      expect make_key(operator, "/auditor-keys", "more").status() == 201
+    }
+
+    extra = make_key(operator, "/auditor-keys", "more")
+    expect extra.status() == 409 and extra.text_at("error") == "too_many_keys"
+    expect add_host(operator, "web").status() == 201
+    expect make_key(operator, "/hosts/web/keys", "web").status() == 201
+
+    id = operator.get("/auditor-keys").text_at("keys.0.id")
+    expect operator.delete("/auditor-keys/{id}").status() == 204
+    expect make_key(operator, "/auditor-keys", "more").status() == 201
+  })
+}
+
 test "a key can't add hosts or make keys" with scenarios {
   with_server(() => {
     operator = log_in()

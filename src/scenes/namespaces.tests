@@ -2,7 +2,8 @@
 import tasks
 import server/scenarios { power_loss, start }
 import ./helpers {
-  host_with_pod, lines_json, log_in, new_auditor, new_host, path_of, propose, register, with_server,
+  host_with, host_with_pod, lines_json, log_in, new_auditor, new_host, path_of, propose, register,
+  set_isolated, with_server,
 }
 
 // ## Registering
@@ -42,6 +43,19 @@ test "a namespace whose parent is unknown is rejected" with scenarios {
   })
 }
 
+test "names differ by case and are listed in ASCII order, and an unknown parent is named first"
+    with scenarios {
+  with_server(() => {
+    web = host_with(log_in(), "web", plain: ["pod", "Pod", "_x", "9", "10"])
+    tree = web.get("/hosts/web/tree")
+    names = List.filled_by(tree.int_at("namespaces.size"), i => tree.text_at("namespaces.{i}.name"))
+    expect names.join(" ") == "10 9 Pod _x pod root"
+
+    again = register(web, "pod", "nobody")
+    expect again.status() == 422 and again.text_at("error") == "unknown_parent"
+  })
+}
+
 test "only a host changes its tree, and other hosts can't see it" with scenarios {
   with_server(() => {
     operator = log_in()
@@ -54,6 +68,27 @@ test "only a host changes its tree, and other hosts can't see it" with scenarios
       expect client.get(path_of(web, "root")).status() == 200
       expect client.get("/hosts/mail/namespaces/root").text_at("error") == "unknown_host"
     }
+  })
+}
+
+test "a registration's idempotency key gets its first reply, whatever has changed" with scenarios {
+  with_server(() => {
+    web = new_host(log_in(), "web")
+    keyed = web.with_header("idempotency-key", "the-same-key-each-time")
+    first = register(keyed, "r", "root", isolated: true)
+    expect first.status() == 201 and first.json_at("isolated") == "true"
+
+    expect set_isolated(web, "r", false).status() == 200
+    after_change = register(keyed, "r", "root", isolated: true)
+    expect after_change.status() == 201 and after_change.body == first.body
+    expect web.get(path_of(web, "r")).json_at("isolated") == "false"
+    unkeyed = register(web, "r", "root", isolated: true)
+    expect unkeyed.status() == 409 and unkeyed.text_at("error") == "namespace_exists"
+
+    expect web.delete(path_of(web, "r")).status() == 204
+    after_removal = register(keyed, "r", "root", isolated: true)
+    expect after_removal.status() == 201 and after_removal.body == first.body
+    expect web.get(path_of(web, "r")).status() == 404
   })
 }
 

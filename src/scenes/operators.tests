@@ -39,6 +39,22 @@ fn similar_names(edit rng: random.Rng) -> [Text; 2] {
   names
 }
 
+test "a password that's too short stops a new server, but one with an operator only warns"
+    with scenarios {
+  scenarios.run(main.main, autostart: false, () => {
+    first = checkpoint()
+    start(["OPERATOR_NAME=olga", "OPERATOR_PASSWORD=x"])
+    expect first.exit_codes() == [2]
+    expect anonymous().get("/healthz").end is :refused
+
+    start(["OPERATOR_PASSWORD={password}"])
+    later = checkpoint()
+    start(["OPERATOR_NAME=omar", "OPERATOR_PASSWORD=x"])
+    expect later.was_logged("WARNING: the admin can't be added")
+    expect try_login("olga").status() == 200 and try_login("omar", "x").status() == 401
+  })
+}
+
 test "a new password ends the operator's sessions, but not the hosts' keys" with scenarios {
   with_server(() => {
     (operator, other_session) = (log_in(), log_in())
