@@ -1,7 +1,7 @@
 #!/usr/bin/env python3
 """Takes one host to every limit at once, and expects another to be served in 1 GB.
 
-Run it in an empty folder, with the built server's path in PROGRAM and a free port in PORT.
+Run it as test/harness.py says.
 """
 import multiprocessing
 import pathlib
@@ -10,7 +10,7 @@ import time
 
 sys.path.insert(0, str(pathlib.Path(__file__).resolve().parent.parent / "test"))
 from crowding import LINE, expect_db_is_served
-from harness import Client, in_parallel, log_in, new_host_key, start, wait_until_ready
+from harness import Client, Server, add_host, in_parallel
 from largest import FULL_MAPS, HOST, LONGEST, MAX_NAMESPACES, NAMESPACES, name_of, register
 
 MEMORY = "1G"
@@ -93,39 +93,20 @@ def download(client, _):
     assert len(client.call(200, "GET", f"/hosts/{HOST}/tree")["namespaces"]) == MAX_NAMESPACES
 
 
-def print_memory(server, when):
-    status = pathlib.Path(f"/proc/{server.pid}/status").read_text().splitlines()
-    print(when, *(" ".join(line.split()) for line in status if line[:5] in ("VmRSS", "VmHWM")))
-
-
-# The most that the server has had resident since it started.
-def peak_mb(server):
-    status = pathlib.Path(f"/proc/{server.pid}/status").read_text()
-    return int(status.split("VmHWM:")[1].split()[0]) * 1_024 // 1_000_000
-
-
 def main():
-    server = start(STET_MEMORY=MEMORY)
-    try:
-        wait_until_ready(server)
-        operator = log_in()
-        key, db_key = new_host_key(operator, HOST), new_host_key(operator, "db")
+    with Server(STET_MEMORY=MEMORY) as server:
+        key, db_key = add_host(HOST), add_host("db")
         fill_host(key)
-        print_memory(server, "filled:")
+        server.print_memory("filled")
         keep_apart_from_all(key, db_key)
-        print_memory(server, "allocated:")
+        server.print_memory("allocated")
         in_parallel(key, range(4), download)
-        print_memory(server, "downloaded:")
+        server.print_memory("downloaded")
         expect_db_is_served(db_key, "before-restart")
 
-        server.kill()
-        server.wait()
-        server = start(STET_MEMORY=MEMORY)
-        wait_until_ready(server)
-        print_memory(server, "restarted:")
+        server.restart()
+        server.print_memory("restarted")
         expect_db_is_served(db_key, "after-restart")
-    finally:
-        server.kill()
 
 
 if __name__ == "__main__":

@@ -1,14 +1,13 @@
 #!/usr/bin/env python3
 """Expects a host's key to get 429 once it has used 100,000 idempotency keys.
 
-Run it as slow/fullest.py says.
+Run it as test/harness.py says.
 """
 import pathlib
 import sys
 
 sys.path.insert(0, str(pathlib.Path(__file__).resolve().parent.parent / "test"))
-from fullest import print_memory
-from harness import Client, in_parallel, log_in, new_host_key, start, wait_until_ready
+from harness import Client, Server, add_host, in_parallel
 
 PATH = "/hosts/web/namespaces"
 
@@ -21,20 +20,16 @@ def register_and_remove(client, number):
 
 
 def main():
-    server = start()
-    try:
-        wait_until_ready(server)
-        key = new_host_key(log_in(), "web")
-        print_memory(server, "before:")
+    with Server() as server:
+        key = add_host("web")
+        server.print_memory("before")
         in_parallel(key, range(50_000), register_and_remove)
-        print_memory(server, "after:")
+        server.print_memory("after")
 
         web, pod = Client(key), {"name": "pod", "parent": "root"}
         web.headers["idempotency-key"] = "one-more-than-the-limit"
         web.call(429, "POST", PATH, pod)
         Client(key).call(201, "POST", PATH, pod)
-    finally:
-        server.kill()
 
 
 if __name__ == "__main__":

@@ -1,7 +1,7 @@
 #!/usr/bin/env python3
 """Expects each request that goes through 50,000 siblings of one line each to take under 100 ms.
 
-Run it as slow/fullest.py says, on a quiet machine.
+Run it as test/harness.py says, on a quiet machine.
 """
 import pathlib
 import statistics
@@ -10,7 +10,7 @@ import time
 from functools import partial
 
 sys.path.insert(0, str(pathlib.Path(__file__).resolve().parent.parent / "test"))
-from harness import Client, in_parallel, log_in, new_host_key, start, wait_until_ready
+from harness import Client, Server, add_host, in_parallel
 
 SIBLINGS = 50_000
 OTHERS = 49_000  # namespaces under another parent, which nearly fill the host
@@ -86,11 +86,9 @@ class Host:
 
 
 def main():
-    server = start()
-    try:
-        wait_until_ready(server)
+    with Server():
         for host in [Host(width=12), Host(width=255)]:
-            key = new_host_key(log_in(), host.name)
+            key = add_host(host.name)
             client = Client(key)
             pod = host.register(client, "pod", "root", True)
             client.call(200, "POST", f"{pod}/allocation", POOL | {"length": 2**31})
@@ -98,8 +96,6 @@ def main():
                 in_parallel(key, range(count), add)
                 print(f"names of {host.width} letters, after {add.__name__}:")
                 host.time_each_request(Client(key))
-    finally:
-        server.kill()
 
 
 if __name__ == "__main__":

@@ -2,20 +2,19 @@
 """Has a full host replace its namespaces during each of four slow downloads of its tree.
 
 The server has the settings that README.md advises, and has to stay within its table of memory. Run
-it as you would fullest.py. It takes about ten minutes.
+it as test/harness.py says. It takes about ten minutes.
 """
 import hashlib
 import http.client
 import itertools
 import resource
 import threading
-from concurrent.futures import ThreadPoolExecutor
 
-from fullest import FULL_BODY, LAST, ask_for_too_much, fill, fill_host, peak_mb
+from fullest import FULL_BODY, LAST, ask_for_too_much, fill, fill_host
 from crowding import expect_db_is_served
 from harness import (
-    Client, begin_get, from_readme, in_parallel, log_in, new_auditor_key, new_host_key, read_status,
-    start, wait_until_ready,
+    Client, Server, add_host, background, begin_get, from_readme, in_parallel, new_auditor_key,
+    read_status,
 )
 from largest import HOST, NAMESPACES, name_of
 from unread_histories import HISTORY, TREE
@@ -72,18 +71,15 @@ def stall_connections(key):
 
 
 def expect_peak(server, when, max_mb):
-    print(f"{when}: {peak_mb(server)} MB of {max_mb:.0f}", flush=True)
-    assert peak_mb(server) <= max_mb
+    print(f"{when}: {server.peak_mb()} MB of {max_mb:.0f}", flush=True)
+    assert server.peak_mb() <= max_mb
 
 
 def main():
     resource.setrlimit(resource.RLIMIT_NOFILE, (MAX_FILES, MAX_FILES))
-    server, threads = start(STET_MEMORY=MEMORY), ThreadPoolExecutor(16)
-    try:
-        wait_until_ready(server)
-        operator = log_in()
-        key, db_key = new_host_key(operator, HOST), new_host_key(operator, "db")
-        auditor_key = new_auditor_key(operator)
+    with Server(STET_MEMORY=MEMORY) as server, background(16, done) as threads:
+        key, db_key = add_host(HOST), add_host("db")
+        auditor_key = new_auditor_key()
         fill_host(key)
         max_mb = HOST_MB
         expect_peak(server, "filled", max_mb)
@@ -110,9 +106,6 @@ def main():
         assert [read_slowly(audit)] * 4 == [tree.result() for tree in trees]
         db.result()
         expect_peak(server, "in all", max_mb + 4 * HISTORY_MB + SEARCH_MB + DOWNLOAD_MB)
-    finally:
-        done.set()
-        server.kill()
 
 
 if __name__ == "__main__":

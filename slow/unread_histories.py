@@ -1,13 +1,11 @@
 #!/usr/bin/env python3
 """Has a full host leave its tree and its largest history unread, and expects others to be served.
 
-Run it as you would fullest.py.
+Run it as test/harness.py says.
 """
-from fullest import fill_host, peak_mb
+from fullest import fill_host
 from crowding import expect_db_is_served
-from harness import (
-    Client, begin_get, log_in, new_auditor_key, new_host_key, read_status, start, wait_until_ready
-)
+from harness import Client, Server, add_host, begin_get, new_auditor_key, read_status
 from largest import HOST, MAX_NAMESPACES, NAMESPACES, name_of
 
 MEMORY = "1G"
@@ -17,27 +15,22 @@ HISTORY = f"{NAMESPACES}/{name_of(1)}/rejections"
 
 
 def main():
-    server = start(STET_MEMORY=MEMORY)
-    try:
-        wait_until_ready(server)
-        operator = log_in()
-        key, db_key = new_host_key(operator, HOST), new_host_key(operator, "db")
-        auditor_key = new_auditor_key(operator)
+    with Server(STET_MEMORY=MEMORY) as server:
+        key, db_key = add_host(HOST), add_host("db")
+        auditor_key = new_auditor_key()
         fill_host(key)
 
         downloads = [begin_get(key, TREE) for _ in range(4)]
         assert [read_status(download) for download in downloads] == [200] * 4
-        print(f"with four downloads: {peak_mb(server)} MB")
+        print(f"with four downloads: {server.peak_mb()} MB")
         histories = [begin_get(key, HISTORY) for _ in range(100)]
         statuses = sorted(read_status(history) for history in histories)
-        print(f"with the histories too: {peak_mb(server)} MB")
-        assert peak_mb(server) <= MAX_MB
+        print(f"with the histories too: {server.peak_mb()} MB")
+        assert server.peak_mb() <= MAX_MB
         assert statuses == [200] * 4 + [429] * 96, statuses
 
         assert len(Client(auditor_key).call(200, "GET", TREE)["namespaces"]) == MAX_NAMESPACES
         expect_db_is_served(db_key, "during-histories")
-    finally:
-        server.kill()
 
 
 if __name__ == "__main__":

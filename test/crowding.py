@@ -5,9 +5,7 @@ import socket
 import time
 from functools import partial
 
-from harness import (
-    Client, in_parallel, log_in, new_auditor_key, new_host_key, start, wait_until_ready
-)
+from harness import Client, Server, add_host, in_parallel, new_auditor_key
 
 MEMORY = "256M"
 LINE = {"inside": 0, "outside": 0, "length": 1}
@@ -53,12 +51,9 @@ def stall_download(key):
 
 
 def main():
-    server = start(STET_MEMORY=MEMORY)
-    try:
-        wait_until_ready(server)
-        operator = log_in()
-        web_key, db_key = new_host_key(operator, "web"), new_host_key(operator, "db")
-        auditor_key = new_auditor_key(operator)
+    with Server(STET_MEMORY=MEMORY):
+        web_key, db_key = add_host("web"), add_host("db")
+        auditor_key = new_auditor_key()
         in_parallel(web_key, range(4_000), partial(register, "web"))
         in_parallel(db_key, range(20_000), partial(register, "db"))
 
@@ -79,8 +74,6 @@ def main():
         in_parallel(web_key, range(750), partial(propose_long_maps, 200))
         in_parallel(web_key, range(750, 10_145), partial(propose_long_maps, 409))
         expect_db_is_served(db_key, "after-long-maps")
-    finally:
-        server.kill()
 
 
 if __name__ == "__main__":

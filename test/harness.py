@@ -1,7 +1,8 @@
-"""Starts and calls the built server, for the scripts beside this file.
+"""Starts and calls the built server, for the scripts in test/ and slow/.
 
-The server's path is in PROGRAM, and its port in PORT.
+A script runs in an empty folder, with the server's path in PROGRAM and a free port in PORT.
 """
+import contextlib
 import gzip
 import http.client
 import json
@@ -11,9 +12,55 @@ import pathlib
 import re
 import socket
 import subprocess
+from concurrent.futures import ThreadPoolExecutor
 
 CLIENTS = 32
 LOGIN = {"name": "olga", "password": "correct horse battery"}
+
+
+class Server:
+    """Runs the server with these settings, for the length of a `with` block."""
+
+    def __init__(self, **settings):
+        operator = {"OPERATOR_NAME": LOGIN["name"], "OPERATOR_PASSWORD": LOGIN["password"]}
+        self.environment = os.environ | operator | settings
+
+    def __enter__(self):
+        self.start()
+        return self
+
+    def __exit__(self, *_):
+        self.kill()
+
+    def start(self):
+        with open("server.log", "a") as log:
+            self.process = subprocess.Popen(
+                [os.environ["PROGRAM"]], env=self.environment, stdout=subprocess.PIPE, stderr=log
+            )
+        assert self.process.stdout.readline(), "the server didn't start"
+
+    def kill(self):
+        self.process.kill()
+        self.process.wait()
+
+    def restart(self):
+        self.kill()
+        self.start()
+
+    def stop(self):
+        self.process.terminate()
+        assert self.process.wait(30) == 0, "the server didn't stop cleanly"
+
+    # The most that it has had resident since it started.
+    def peak_mb(self):
+        return self.status_mb("VmHWM")
+
+    def print_memory(self, when):
+        print(f"{when}: {self.status_mb('VmRSS')} MB, and at most {self.peak_mb()}", flush=True)
+
+    def status_mb(self, field):
+        status = pathlib.Path(f"/proc/{self.process.pid}/status").read_text()
+        return int(re.search(rf"{field}:\s*(\d+) kB", status)[1]) * 1_024 // 1_000_000
 
 
 class Client:
@@ -60,18 +107,6 @@ def from_readme(pattern):
     return found[1]
 
 
-def start(**settings):
-    settings = {"OPERATOR_NAME": LOGIN["name"], "OPERATOR_PASSWORD": LOGIN["password"]} | settings
-    with open("server.log", "a") as log:
-        return subprocess.Popen(
-            [os.environ["PROGRAM"]], env=os.environ | settings, stdout=subprocess.PIPE, stderr=log
-        )
-
-
-def wait_until_ready(server):
-    assert server.stdout.readline(), "the server didn't start"
-
-
 def call_each(key, numbers, action):
     client = Client(key)
     for number in numbers:
@@ -84,14 +119,28 @@ def in_parallel(key, numbers, action):
         pool.starmap(call_each, [(key, numbers[at::CLIENTS], action) for at in range(CLIENTS)])
 
 
+# Gives threads for work that goes on until `done` is set, and sets it however the block ends.
+@contextlib.contextmanager
+def background(count, done):
+    try:
+        yield ThreadPoolExecutor(count)
+    finally:
+        done.set()
+
+
 def log_in():
     return Client(Client().call(200, "POST", "/login", LOGIN)["token"])
 
 
-def new_host_key(operator, host):
-    operator.call(201, "POST", "/hosts", {"name": host})
-    return operator.call(201, "POST", f"/hosts/{host}/keys", {"label": "host"})["key"]
+def new_key(path):
+    return log_in().call(201, "POST", path, {"label": "script"})["key"]
 
 
-def new_auditor_key(operator):
-    return operator.call(201, "POST", "/auditor-keys", {"label": "audit"})["key"]
+# Adds the host, and returns its key.
+def add_host(name):
+    log_in().call(201, "POST", "/hosts", {"name": name})
+    return new_key(f"/hosts/{name}/keys")
+
+
+def new_auditor_key():
+    return new_key("/auditor-keys")

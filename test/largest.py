@@ -4,10 +4,7 @@ import json
 import multiprocessing
 import time
 
-from harness import (
-    Client, begin_get, in_parallel, log_in, new_auditor_key, new_host_key, read_status, start,
-    wait_until_ready,
-)
+from harness import Client, Server, add_host, begin_get, in_parallel, new_auditor_key, read_status
 
 MAX_NAMESPACES = 100_000
 MAX_BODY = 65_536
@@ -130,28 +127,18 @@ def timed(step, argument):
 
 
 def main():
-    server = start()
-    try:
-        wait_until_ready(server)
-        operator = log_in()
-        host_key = new_host_key(operator, HOST)
-        auditor_keys = [new_auditor_key(operator) for _ in range(AUDITORS)]
+    with Server() as server:
+        host_key = add_host(HOST)
+        auditor_keys = [new_auditor_key() for _ in range(AUDITORS)]
         timed(fill_tree, host_key)
         timed(change_isolation, host_key)
         timed(fill_history, host_key)
         timed(stall_histories, host_key)
 
         # Everything is really on the disk.
-        server.kill()
-        server.wait()
-        server = start()
-        timed(wait_until_ready, server)
+        timed(Server.restart, server)
         timed(audit_at_once, auditor_keys)
-
-        server.terminate()
-        assert server.wait(30) == 0, "the server didn't stop cleanly"
-    finally:
-        server.kill()
+        server.stop()
 
 
 if __name__ == "__main__":

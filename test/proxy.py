@@ -2,9 +2,8 @@
 """Deploys the server as README.md advises, and logs in while a stranger guesses the password."""
 import json
 import threading
-from concurrent.futures import ThreadPoolExecutor
 
-from harness import LOGIN, Client, from_readme, start, wait_until_ready
+from harness import LOGIN, Client, Server, background, from_readme
 
 SETTINGS = dict(pair.split("=") for pair in from_readme(r"(HOSTS=.*) tmp/main").split())
 GUESSERS = 8
@@ -30,17 +29,12 @@ def guess():
 
 
 def main():
-    server, threads = start(**SETTINGS), ThreadPoolExecutor(GUESSERS)
-    try:
-        wait_until_ready(server)
+    with Server(**SETTINGS), background(GUESSERS, done) as threads:
         guessers = [threads.submit(guess) for _ in range(GUESSERS)]
         assert was_limited.wait(60), "the stranger never got 429"
         for _ in range(10):
             forwarded_for("198.51.100.7").call(200, "POST", "/login", LOGIN)
         assert all(guesser.running() for guesser in guessers)
-    finally:
-        done.set()
-        server.kill()
 
 
 if __name__ == "__main__":

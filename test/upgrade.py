@@ -14,7 +14,7 @@ import pathlib
 import shutil
 import tarfile
 
-from harness import LOGIN, Client, log_in, start, wait_until_ready
+from harness import LOGIN, Client, Server, log_in, new_key
 
 OLD_MAPS = {
     "root": [(0, 0, 2**32)],
@@ -27,9 +27,8 @@ LONG_MAP = [(i, i, 1) for i in range(11)]
 
 
 class Host:
-    def __init__(self, operator, name):
-        key = operator.call(201, "POST", f"/hosts/{name}/keys", {"label": "new"})["key"]
-        self.client, self.path = Client(key), f"/hosts/{name}/namespaces"
+    def __init__(self, name):
+        self.client, self.path = Client(new_key(f"/hosts/{name}/keys")), f"/hosts/{name}/namespaces"
 
     def register(self, name, parent, **more):
         self.client.call(201, "POST", self.path, {"name": name, "parent": parent, **more})
@@ -77,13 +76,13 @@ def check_host_over_its_limit(db):
     db.propose(200, "long", LONG_MAP)
 
 
-def check_refused_maps(operator):
-    check_old_maps(Host(operator, "web"))
-    check_host_over_its_limit(Host(operator, "db"))
+def check_refused_maps():
+    check_old_maps(Host("web"))
+    check_host_over_its_limit(Host("db"))
 
 
-def check_shared_maps(operator):
-    web = Host(operator, "web")
+def check_shared_maps():
+    web = Host("web")
     web.register("new", "root", isolated=True)
     clash = web.propose(422, "new", [(0, 100_000, 10)])
     assert clash["error"] == "shared_with_sibling"
@@ -96,8 +95,8 @@ def check_shared_maps(operator):
     assert web.set_isolated(409, "old1", True)["error"] == "shared_with_sibling"
 
 
-def check_changed_isolation(operator):
-    web = Host(operator, "web")
+def check_changed_isolation():
+    web = Host("web")
     assert web.set_isolated(200, "old", True)["isolated"]
     assert not web.set_isolated(200, "safe", False)["isolated"]
 
@@ -118,29 +117,19 @@ def unpack(archive_name):
 def bar_removed_operator():
     unpack("removed-operator.tar.xz")
     for added, removed in [("Émile", ""), ("émile", "émile"), ("E\u0301mile", "")]:
-        server = start(OPERATOR_NAME=added, REMOVE_OPERATOR=removed)
-        try:
-            wait_until_ready(server)
+        with Server(OPERATOR_NAME=added, REMOVE_OPERATOR=removed):
             Client().call(401, "POST", "/login", LOGIN | {"name": "Émile"})
-        finally:
-            server.kill()
-            server.wait()
 
 
 def start_on(archive_name, check):
     unpack(archive_name)
-    server = start()
-    try:
-        wait_until_ready(server)
+    with Server():
         operator = log_in()
         for path, reply in json.loads(pathlib.Path("shown.json").read_text()).items():
             for namespace in reply.get("namespaces", []):
                 namespace.setdefault("isolated", False)
             assert operator.call(200, "GET", path) == reply, path
-        check(operator)
-    finally:
-        server.kill()
-        server.wait()
+        check()
 
 
 def main():
