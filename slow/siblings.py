@@ -24,8 +24,8 @@ def line(outside, length, inside=0):
 GAPS = [line(11 * i + 10, 1, inside=i) for i in range(340)]
 
 
-class Host:
-    """Each of its names is padded to `width`, and its siblings are under the isolated "pod"."""
+class PaddedHost:
+    """A host whose names are padded to `width`, and whose siblings are under the isolated "pod"."""
 
     def __init__(self, width):
         self.width = width
@@ -82,12 +82,12 @@ class Host:
         assert reply["lines"] == [line(end, 2)]
         reply = timed("no room", 409, "POST", "allocation", POOL | {"length": 2**31})
         assert reply["error"] == "no_free_range"
-        timed("isolated", 200, "PUT", "isolated", {"isolated": True}, add=Host.add_running)
+        timed("isolated", 200, "PUT", "isolated", {"isolated": True}, add=PaddedHost.add_running)
 
 
 def main():
     with Server():
-        for host in [Host(width=12), Host(width=255)]:
+        for host in [PaddedHost(width=12), PaddedHost(width=255)]:
             key = add_host(host.name)
             client = Client(key)
             pod = host.register(client, "pod", "root", True)

@@ -7,17 +7,20 @@ it as test/harness.py says. It takes about ten minutes.
 import hashlib
 import http.client
 import itertools
+import pathlib
 import resource
+import sys
 import threading
 
-from fullest import FULL_BODY, LAST, ask_for_too_much, fill, fill_host
-from crowding import expect_db_is_served
-from harness import (
-    Client, Server, add_host, background, begin_get, from_readme, in_parallel, new_auditor_key,
-    read_status,
+sys.path.insert(0, str(pathlib.Path(__file__).resolve().parent.parent / "test"))
+from full_host import (
+    FILLED, FULL_BODY, HOST, LARGEST_HISTORY, NAMESPACES, TREE, ask_for_too_much, fill, fill_host,
+    name_of,
 )
-from largest import HOST, NAMESPACES, name_of
-from unread_histories import HISTORY, TREE
+from harness import (
+    Client, Server, add_host, background, begin_get, expect_db_is_served, from_readme, in_parallel,
+    new_auditor_key, read_status,
+)
 
 MEMORY = from_readme(r"STET_MEMORY=(\w+)")
 MAX_FILES = int(from_readme(r"ulimit -n (\d+)"))
@@ -87,7 +90,7 @@ def main():
         db, trees = threads.submit(keep_db_busy, db_key), []
         for count in range(1, 5):
             trees.append(threads.submit(read_slowly, begin_download(key, TREE)))
-            in_parallel(key, range(1, LAST), replace)
+            in_parallel(key, FILLED, replace)
             max_mb += DOWNLOAD_MB
             expect_peak(server, f"replaced during download {count}", max_mb)
 
@@ -95,7 +98,7 @@ def main():
         unread = stall_connections(key)
         max_mb += len(unread) * CONNECTION_MB
         expect_peak(server, f"with {len(unread)} stalled connections", max_mb)
-        unread += [begin_download(key, HISTORY) for _ in range(4)]
+        unread += [begin_download(key, LARGEST_HISTORY) for _ in range(4)]
         searches = [threads.submit(ask_for_too_much, Client(key), at) for at in range(8)]
         audit = begin_download(auditor_key, TREE)
         for search in searches:

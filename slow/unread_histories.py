@@ -3,15 +3,17 @@
 
 Run it as test/harness.py says.
 """
-from fullest import fill_host
-from crowding import expect_db_is_served
-from harness import Client, Server, add_host, begin_get, new_auditor_key, read_status
-from largest import HOST, MAX_NAMESPACES, NAMESPACES, name_of
+import pathlib
+import sys
+
+sys.path.insert(0, str(pathlib.Path(__file__).resolve().parent.parent / "test"))
+from full_host import HOST, LARGEST_HISTORY, MAX_NAMESPACES, TREE, fill_host
+from harness import (
+    Client, Server, add_host, begin_get, expect_db_is_served, new_auditor_key, read_status,
+)
 
 MEMORY = "1G"
 MAX_MB = 680
-TREE = f"/hosts/{HOST}/tree"
-HISTORY = f"{NAMESPACES}/{name_of(1)}/rejections"
 
 
 def main():
@@ -23,7 +25,7 @@ def main():
         downloads = [begin_get(key, TREE) for _ in range(4)]
         assert [read_status(download) for download in downloads] == [200] * 4
         print(f"with four downloads: {server.peak_mb()} MB")
-        histories = [begin_get(key, HISTORY) for _ in range(100)]
+        histories = [begin_get(key, LARGEST_HISTORY) for _ in range(100)]
         statuses = sorted(read_status(history) for history in histories)
         print(f"with the histories too: {server.peak_mb()} MB")
         assert server.peak_mb() <= MAX_MB

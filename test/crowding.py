@@ -5,40 +5,35 @@ import socket
 import time
 from functools import partial
 
-from harness import Client, Server, add_host, in_parallel, new_auditor_key
+from full_host import name_of
+from harness import (
+    LINE, Client, Server, add_host, expect_db_is_served, in_parallel, new_auditor_key, single_ids,
+)
 
 MEMORY = "256M"
-LINE = {"inside": 0, "outside": 0, "length": 1}
-LONG_MAP = {"lines": [{"inside": i, "outside": i, "length": 1} for i in range(340)]}
+MOST_LINES = {"lines": single_ids(340)}
 
 
-def expect_db_is_served(key, name):
-    db, path = Client(key), f"/hosts/db/namespaces/{name}"
-    db.call(201, "POST", "/hosts/db/namespaces", {"name": name, "parent": "root"})
-    assert db.call(422, "PUT", f"{path}/uid_map", {"lines": [LINE, LINE]})["recorded"]
-    db.call(200, "PUT", f"{path}/uid_map", {"lines": [LINE]})
-
-
-def fill_history(web, number):
+def propose_bad_maps(web, number):
     web.call(201, "POST", "/hosts/web/namespaces", {"name": f"bad-{number}", "parent": "root"})
     for _ in range(100):
         path = f"/hosts/web/namespaces/bad-{number}/uid_map"
         assert web.call(422, "PUT", path, {"lines": [LINE] * 1_500})["error"] == "too_many_lines"
 
 
-def register(host, client, number):
-    name = f"{number:06}".ljust(255, "x")
+def grow_tree(host, client, number):
+    name = name_of(number)
     client.call(201, "POST", f"/hosts/{host}/namespaces", {"name": name, "parent": "root"})
 
     # These make the document too large for a socket's buffers.
     if number < 500:
-        client.call(200, "PUT", f"/hosts/{host}/namespaces/{name}/uid_map", LONG_MAP)
+        client.call(200, "PUT", f"/hosts/{host}/namespaces/{name}/uid_map", MOST_LINES)
 
 
 def propose_long_maps(status, web, number):
     web.call(201, "POST", "/hosts/web/namespaces", {"name": f"long-{number}", "parent": "root"})
     for kind in ["uid_map", "gid_map"]:
-        web.call(status, "PUT", f"/hosts/web/namespaces/long-{number}/{kind}", LONG_MAP)
+        web.call(status, "PUT", f"/hosts/web/namespaces/long-{number}/{kind}", MOST_LINES)
 
 
 # Asks for web's tree, and reads none of it.
@@ -54,8 +49,8 @@ def main():
     with Server(STET_MEMORY=MEMORY):
         web_key, db_key = add_host("web"), add_host("db")
         auditor_key = new_auditor_key()
-        in_parallel(web_key, range(4_000), partial(register, "web"))
-        in_parallel(db_key, range(20_000), partial(register, "db"))
+        in_parallel(web_key, range(4_000), partial(grow_tree, "web"))
+        in_parallel(db_key, range(20_000), partial(grow_tree, "db"))
 
         # These downloads would hold over 300 MB.
         downloads = [stall_download(web_key) for _ in range(200)]
@@ -67,7 +62,7 @@ def main():
             download.close()
 
         # These lines would take 230 MB.
-        in_parallel(web_key, range(64), fill_history)
+        in_parallel(web_key, range(64), propose_bad_maps)
         expect_db_is_served(db_key, "after-rejections")
 
         # These maps would fill the memory by themselves. The host has room for 1,500 more.

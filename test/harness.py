@@ -16,6 +16,7 @@ from concurrent.futures import ThreadPoolExecutor
 
 CLIENTS = 32
 LOGIN = {"name": "olga", "password": "correct horse battery"}
+LINE = {"inside": 0, "outside": 0, "length": 1}
 
 
 class Server:
@@ -144,3 +145,16 @@ def add_host(name):
 
 def new_auditor_key():
     return new_key("/auditor-keys")
+
+
+# Each of these lines maps one id to itself.
+def single_ids(count):
+    return [{"inside": i, "outside": i, "length": 1} for i in range(count)]
+
+
+# The host "db" is the bystander, in the scripts where another host takes all that it can.
+def expect_db_is_served(key, name):
+    db, path = Client(key), f"/hosts/db/namespaces/{name}"
+    db.call(201, "POST", "/hosts/db/namespaces", {"name": name, "parent": "root"})
+    assert db.call(422, "PUT", f"{path}/uid_map", {"lines": [LINE, LINE]})["recorded"]
+    db.call(200, "PUT", f"{path}/uid_map", {"lines": [LINE]})

@@ -1,29 +1,18 @@
 #!/usr/bin/env python3
 """Runs the built server at its limits: the longest maps, a full history and a full tree."""
-import json
 import multiprocessing
 import time
 
-from harness import Client, Server, add_host, begin_get, in_parallel, new_auditor_key, read_status
+from full_host import (
+    EVERY_ID, FULL_BODY, FULL_MAPS, HOST, LONGEST, MAX_NAMESPACES, NAMESPACES, TREE, name_of,
+    register,
+)
+from harness import (
+    LINE, Client, Server, add_host, begin_get, in_parallel, new_auditor_key, read_status,
+    single_ids,
+)
 
-MAX_NAMESPACES = 100_000
-MAX_BODY = 65_536
-FULL_MAPS = 1_000  # namespaces with two maps of 340 lines, which is all that a host may hold
 AUDITORS = 8
-HOST = "h" * 255
-NAMESPACES = f"/hosts/{HOST}/namespaces"
-
-# These 340 lines take 4,095 bytes as text, and reach the highest id that's allowed.
-RANGES = [(2**32 - 11, 10), (10_000, 1)] + [(start, 1) for start in range(1_337, 999, -1)]
-LONGEST = [{"inside": start, "outside": start, "length": length} for start, length in RANGES]
-
-
-def name_of(number):
-    return f"{number:06}".ljust(255, "x")
-
-
-def register(client, number):
-    client.call(201, "POST", NAMESPACES, {"name": name_of(number), "parent": name_of(0)})
 
 
 def write_maps(client, number):
@@ -36,8 +25,7 @@ def keep_apart_from_all(host):
     host.call(201, "POST", NAMESPACES, {"name": "vault", "parent": name_of(0), "isolated": True})
     clash = host.call(422, "PUT", f"{NAMESPACES}/vault/uid_map", {"lines": LONGEST})
     assert (clash["line"], clash["id"], clash["sibling"]) == (1, 2**32 - 11, name_of(1))
-    wanted = {"length": 1, "pool_start": 0, "pool_length": 2**32}
-    refusal = host.call(409, "POST", f"{NAMESPACES}/vault/allocation", wanted)
+    refusal = host.call(409, "POST", f"{NAMESPACES}/vault/allocation", EVERY_ID | {"length": 1})
     assert refusal["error"] == "no_free_range"
     host.call(204, "DELETE", f"{NAMESPACES}/vault")
 
@@ -57,8 +45,7 @@ def fill_tree(key):
     host.call(204, "DELETE", f"{NAMESPACES}/{name_of(MAX_NAMESPACES - 2)}")
     keep_apart_from_all(host)
     host.call(201, "POST", NAMESPACES, extra)
-    unshared = [{"inside": at, "outside": at, "length": 1} for at in range(340)]
-    refusal = host.call(409, "PUT", f"{NAMESPACES}/extra/uid_map", {"lines": unshared})
+    refusal = host.call(409, "PUT", f"{NAMESPACES}/extra/uid_map", {"lines": single_ids(340)})
     assert refusal["error"] == "too_many_long_maps"
     host.call(200, "PUT", f"{NAMESPACES}/{name_of(1)}/uid_map", {"lines": LONGEST[::-1]})
 
@@ -77,14 +64,12 @@ def change_isolation(key):
 
 
 def fill_history(key):
-    host = Client(key)
-    line = {"inside": 0, "outside": 0, "length": 1}
-    lines = [line] * ((MAX_BODY - 20) // len('{"inside":0,"outside":0,"length":1},'))
+    host, path = Client(key), f"{NAMESPACES}/extra"
     for _ in range(100):
-        assert host.call(422, "PUT", f"{NAMESPACES}/extra/uid_map", {"lines": lines})["line"] == 341
-    history = host.call(200, "GET", f"{NAMESPACES}/extra/rejections")["rejections"]
-    assert [proposal["lines"] for proposal in history] == [lines] * 100
-    host.call(413, "PUT", f"{NAMESPACES}/extra/uid_map", {"lines": lines + [line] * 2})
+        assert host.call(422, "PUT", f"{path}/uid_map", {"lines": FULL_BODY})["line"] == 341
+    history = host.call(200, "GET", f"{path}/rejections")["rejections"]
+    assert [proposal["lines"] for proposal in history] == [FULL_BODY] * 100
+    host.call(413, "PUT", f"{path}/uid_map", {"lines": FULL_BODY + [LINE]})
 
 
 # Closing a connection gives its turn back.
@@ -99,7 +84,7 @@ def stall_histories(key):
 
 
 def check_tree(key):
-    tree = Client(key).call(200, "GET", f"/hosts/{HOST}/tree")["namespaces"]
+    tree = Client(key).call(200, "GET", TREE)["namespaces"]
     names = [name_of(number) for number in range(MAX_NAMESPACES - 2)] + ["extra", "root"]
     assert [namespace["name"] for namespace in tree] == names
     for number, namespace in enumerate(tree[:-1]):

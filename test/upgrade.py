@@ -23,7 +23,7 @@ OLD_MAPS = {
     "all": [(0, 0, 2**32)],  # This has the reserved id.
     "wordy": [(i, 100_000 + i, 1) for i in range(324)],  # This takes 4,102 bytes.
 }
-LONG_MAP = [(i, i, 1) for i in range(11)]
+ELEVEN_ROWS = [(i, i, 1) for i in range(11)]
 
 
 class Host:
@@ -59,21 +59,21 @@ def check_old_maps(web):
 
     web.register("some", "all")
     assert web.propose(422, "some", [(0, 2**32 - 1, 1)])["error"] == "outside_reserved"
-    web.propose(200, "some", LONG_MAP)
+    web.propose(200, "some", ELEVEN_ROWS)
 
 
 def check_host_over_its_limit(db):
     tree = db.client.call(200, "GET", "/hosts/db/tree")["namespaces"]
     assert sum(len(row[kind]) == 11 for row in tree for kind in ["uid_map", "gid_map"]) == 2_002
-    db.propose(200, "n0", LONG_MAP)
+    db.propose(200, "n0", ELEVEN_ROWS)
     db.register("short", "root")
-    db.propose(200, "short", LONG_MAP[:10])
+    db.propose(200, "short", ELEVEN_ROWS[:10])
 
     db.register("long", "root")
     for name in ["n0", "n1"]:
-        assert db.propose(409, "long", LONG_MAP)["error"] == "too_many_long_maps"
+        assert db.propose(409, "long", ELEVEN_ROWS)["error"] == "too_many_long_maps"
         db.remove(name)
-    db.propose(200, "long", LONG_MAP)
+    db.propose(200, "long", ELEVEN_ROWS)
 
 
 def check_refused_maps():
