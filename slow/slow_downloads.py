@@ -5,7 +5,6 @@ The server has the settings that README.md advises, and has to stay within its t
 it as test/harness.py says. It takes about ten minutes.
 """
 import hashlib
-import http.client
 import itertools
 import pathlib
 import resource
@@ -38,13 +37,6 @@ def replace(client, number, long_rejection=FULL_BODY):
     fill(client, number, long_rejection)
 
 
-def begin_download(key, path):
-    reply = http.client.HTTPResponse(begin_get(key, path))
-    reply.begin()
-    assert reply.status == 200, reply.status
-    return reply
-
-
 # Reads at 20 KB/s until `done` is set, and returns the body's hash. It fails if that's cut short.
 def read_slowly(reply):
     body = hashlib.sha256()
@@ -66,11 +58,11 @@ def keep_db_busy(key):
 def stall_connections(key):
     replace(Client(key), 1_000, FULL_BODY[:1_760])
     path = f"{NAMESPACES}/{name_of(1_000)}/rejections"
-    connections = []
+    replies = []
     for _ in range(STALLED_CONNECTIONS):
-        connections.append(begin_get(key, path, times=10))
-        assert read_status(connections[-1]) == 200
-    return connections
+        replies.append(begin_get(key, path, times=10))
+        assert read_status(replies[-1]) == 200
+    return replies
 
 
 def expect_peak(server, when, max_mb):
@@ -89,7 +81,9 @@ def main():
 
         db, trees = threads.submit(keep_db_busy, db_key), []
         for count in range(1, 5):
-            trees.append(threads.submit(read_slowly, begin_download(key, TREE)))
+            tree = begin_get(key, TREE)
+            assert read_status(tree) == 200
+            trees.append(threads.submit(read_slowly, tree))
             in_parallel(key, FILLED, replace)
             max_mb += DOWNLOAD_MB
             expect_peak(server, f"replaced during download {count}", max_mb)
@@ -98,9 +92,11 @@ def main():
         unread = stall_connections(key)
         max_mb += len(unread) * CONNECTION_MB
         expect_peak(server, f"with {len(unread)} stalled connections", max_mb)
-        unread += [begin_download(key, LARGEST_HISTORY) for _ in range(4)]
+        histories = [begin_get(key, LARGEST_HISTORY) for _ in range(4)]
+        assert [read_status(history) for history in histories] == [200] * 4
         searches = [threads.submit(ask_for_too_much, Client(key), at) for at in range(8)]
-        audit = begin_download(auditor_key, TREE)
+        audit = begin_get(auditor_key, TREE)
+        assert read_status(audit) == 200
         for search in searches:
             search.result()
         expect_db_is_served(db_key, "at-the-peak")

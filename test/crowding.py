@@ -1,13 +1,12 @@
 #!/usr/bin/env python3
 """Has one host take all the memory that it can, and expects everyone else to be served."""
-import os
-import socket
 import time
 from functools import partial
 
 from full_host import name_of
 from harness import (
-    LINE, Client, Server, add_host, expect_db_is_served, in_parallel, new_auditor_key, single_ids,
+    LINE, Client, Server, add_host, begin_get, expect_db_is_served, in_parallel, new_auditor_key,
+    single_ids,
 )
 
 MEMORY = "256M"
@@ -36,15 +35,6 @@ def propose_long_maps(status, web, number):
         web.call(status, "PUT", f"/hosts/web/namespaces/long-{number}/{kind}", MOST_LINES)
 
 
-# Asks for web's tree, and reads none of it.
-def stall_download(key):
-    connection = socket.create_connection(("127.0.0.1", os.environ["PORT"]))
-    headers = f"host: localhost\r\nauthorization: Bearer {key}\r\n"
-    connection.sendall(f"GET /hosts/web/tree HTTP/1.1\r\n{headers}\r\n".encode())
-    time.sleep(0.02)
-    return connection
-
-
 def main():
     with Server(STET_MEMORY=MEMORY):
         web_key, db_key = add_host("web"), add_host("db")
@@ -53,7 +43,10 @@ def main():
         in_parallel(db_key, range(20_000), partial(grow_tree, "db"))
 
         # These downloads would hold over 300 MB.
-        downloads = [stall_download(web_key) for _ in range(200)]
+        downloads = []
+        for _ in range(200):
+            downloads.append(begin_get(web_key, "/hosts/web/tree"))
+            time.sleep(0.02)
         auditor = Client(auditor_key)
         assert len(auditor.call(200, "GET", "/hosts/db/tree")["namespaces"]) == 20_001
         assert len(auditor.call(200, "GET", "/hosts/web/tree")["namespaces"]) == 4_001

@@ -83,21 +83,23 @@ class Client:
         return json.loads(content) if content else None
 
 
-# Sends a GET and reads nothing, on a connection for which the kernel buffers little.
+# Sends a GET and reads nothing, on a connection for which the kernel buffers little. Closing the
+# reply that's returned closes the connection.
 def begin_get(key, path, times=1):
-    connection = socket.socket()
-    connection.settimeout(120)
-    connection.setsockopt(socket.SOL_SOCKET, socket.SO_RCVBUF, 4_096)
-    connection.setsockopt(socket.IPPROTO_TCP, socket.TCP_MAXSEG, 536)
-    connection.connect(("127.0.0.1", int(os.environ["PORT"])))
-    headers = f"host: localhost\r\nauthorization: Bearer {key}\r\n"
-    connection.sendall(f"GET {path} HTTP/1.1\r\n{headers}\r\n".encode() * times)
-    return connection
+    with socket.socket() as connection:
+        connection.settimeout(120)
+        connection.setsockopt(socket.SOL_SOCKET, socket.SO_RCVBUF, 4_096)
+        connection.setsockopt(socket.IPPROTO_TCP, socket.TCP_MAXSEG, 536)
+        connection.connect(("127.0.0.1", int(os.environ["PORT"])))
+        headers = f"host: localhost\r\nauthorization: Bearer {key}\r\n"
+        connection.sendall(f"GET {path} HTTP/1.1\r\n{headers}\r\n".encode() * times)
+        return http.client.HTTPResponse(connection)
 
 
-def read_status(connection):
-    with connection.makefile("rb", buffering=0) as reply:
-        return int(reply.readline().split()[1])
+# Waits for the headers of a reply from `begin_get`, and leaves its body unread.
+def read_status(reply):
+    reply.begin()
+    return reply.status
 
 
 # Returns what the pattern's group matches, so that a script tests the advice that users are given.

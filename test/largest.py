@@ -76,10 +76,10 @@ def fill_history(key):
 def stall_histories(key):
     path = f"{NAMESPACES}/extra/rejections"
     unread = [begin_get(key, path) for _ in range(4)]
-    assert [read_status(connection) for connection in unread] == [200] * 4
+    assert [read_status(reply) for reply in unread] == [200] * 4
     assert Client(key).call(429, "GET", path)["error"] == "too_many_downloads"
-    for connection in unread:
-        connection.close()
+    for reply in unread:
+        reply.close()
     assert len(Client(key).call(200, "GET", path)["rejections"]) == 100
 
 
