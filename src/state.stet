@@ -1,6 +1,7 @@
 // The stored data, and the rules that it follows. Rows are kept in memory, and each change is
 // synced to a log on disk before its response is sent.
-part isolation, privacy, siblings
+part state/allocations, state/history, state/hosts, state/namespaces, state/proposals
+part state/isolation, state/privacy, state/siblings, state/terms
 
 import error
 import server/saved_state { Tx }
@@ -277,519 +278,6 @@ pub proof fn new_state_is_valid() {
   claim State {}.is_valid() and State {}.has_no_stray_history()
 }
 
-// No host has changed, and nor has any namespace or history but this one's.
-spec fn State.differs_only_in(self, was: State, host: Str, name: Str) -> Bool {
-  // A new table won't compile until it's listed here.
-  State { hosts, namespaces, rejections } = self
-
-  identical(hosts, was.hosts)
-    and every other_host: Text, other: Text {
-      if other_host != host or other != name {
-        identical(namespaces.row((other_host, other)), was.namespaces.row((other_host, other)))
-      }
-    }
-    and every other_host: Text, other: Text, at: Int {
-      if other_host != host or other != name {
-        identical(
-          rejections.row((other_host, other, at)),
-          was.rejections.row((other_host, other, at)),
-        )
-      }
-    }
-}
-
 fn is_unchanged_or_fits(was: IdMap?, now: IdMap?, parent_map: IdMap?) -> Bool {
   now == was or (now is some(map) and parent_map is some(bounds) and map.is_writable_under(bounds))
-}
-
-// ## Hosts
-
-pub fn State.add_host(edit self, name: Name, now: Moment) {
-  claim succeeds == not (old @hosts).has(name)
-  claim if succeeds {
-    @hosts.has(name) and @hosts.differs_only_at(old @hosts, name)
-  }
-
-  // Every other map is judged against these in the end.
-  claim if succeeds {
-    every kind: Kind {
-      @stored_map(name, "root", kind) is some(map)
-        and map.lines == [Line { inside: 0, outside: 0, length: 1 << 32 }]
-    }
-  }
-
-  claim if succeeds { @namespaces.differs_only_at(old @namespaces, (name, "root")) }
-  claim identical(@rejections, old @rejections)
-  claim if fails { identical(self, old self) }
-
-  if @hosts.has(name) {
-    fail error.conflict("that host already exists", code: "host_exists")
-  }
-
-  @hosts.insert(name, Host { added_at: now })
-  root = Namespace { parent: none, uid_map: id_map.every_id(), gid_map: id_map.every_id() }
-  @namespaces.insert((name, root_name), Frozen.of(root))
-}
-
-pub fn State.check_host_exists(self, name: Str) {
-  if not @hosts.has(name) { fail access.unknown_host() }
-}
-
-pub fn State.page_of_hosts(
-  self,
-  _by: Overseer,
-  cursor: Str,
-  limit: Int,
-) -> store.Page<(Text, Host)> {
-  @hosts.all().page(cursor, limit, (name, host) => some((copy name, host)))
-}
-
-// ## Namespaces
-
-pub fn State.register(
-  edit self,
-  by: Writer,
-  name: Name,
-  parent: Name,
-  isolated: Bool,
-) -> Namespace {
-  claim succeeds
-    == ((old @namespaces).row((by.host, parent)) is some(above)
-      and not (old @namespaces).has((by.host, name))
-      and (old @namespaces).count_under(by.host) < 100_000
-      and (not isolated or above.parent is none or above.isolated))
-  claim if succeeds {
-    @namespaces.row((by.host, name)) is some(saved)
-      and saved.parent == parent
-      and saved.isolated == isolated
-  }
-
-  claim if succeeds {
-    every kind: Kind { @stored_map(by.host, name, kind) is none }
-  }
-
-  claim @differs_only_in(old self, by.host, name) and identical(@rejections, old @rejections)
-  claim if fails { identical(self, old self) }
-
-  parent_row = @namespaces.get((by.host, parent))
-    else fail error.new(422, "the parent namespace isn't registered", code: "unknown_parent")
-
-  if @namespaces.has((by.host, name)) {
-    fail error.conflict("that namespace is already registered", code: "namespace_exists")
-  }
-
-  if @namespaces.count_under(by.host) >= max_namespaces_per_host {
-    fail error.conflict("the host has too many namespaces", code: "too_many_namespaces")
-  }
-
-  if isolated and not parent_row.can_have_isolated_children() { fail parent_not_isolated() }
-
-  namespace = Namespace { parent, isolated }
-  @namespaces.insert((by.host, name), Frozen.of(namespace))
-  namespace
-}
-
-// Removes a namespace with its maps and its history, so that a new one of that name inherits
-// nothing.
-pub fn State.remove(edit self, by: Writer, name: Name) {
-  claim succeeds
-    == ((old @namespaces).has((by.host, name))
-      and name != "root"
-      and not (old self).has_child(by.host, name))
-  claim if succeeds { @namespaces.row((by.host, name)) is none }
-  claim if succeeds {
-    every at: Int { @rejections.row((by.host, name, at)) is none }
-  }
-
-  claim @differs_only_in(old self, by.host, name)
-  claim if fails { identical(self, old self) }
-
-  _ = @find(by.host, name)
-  if name == root_name {
-    fail error.conflict("the root can't be removed", code: "is_root")
-  }
-
-  if @child_count((by.host, name)) > 0 {
-    fail error.conflict("remove its children first", code: "has_children")
-  }
-
-  @namespaces.remove((by.host, name))
-  _ = @rejections.remove_range(:under((by.host, name)))
-}
-
-// Turns isolation on or off, and returns the namespace as it now is. A change is refused if an
-// isolated namespace's ids wouldn't be its own afterwards.
-pub fn State.set_isolated(edit self, by: Writer, name: Name, isolated: Bool) -> Namespace {
-  claim succeeds == (old self).could_set_isolated(by.host, name, isolated)
-  claim if succeeds {
-    (old @namespaces).row((by.host, name)) is some(was)
-      and @namespaces.row((by.host, name)) is some(saved)
-      and identical(saved.value, Namespace { ..was.value, isolated })
-      and identical(result, saved.value)
-  }
-
-  claim @differs_only_in(old self, by.host, name) and identical(@rejections, old @rejections)
-  claim if fails or (old self).is_isolated(by.host, name) == isolated { identical(self, old self) }
-
-  namespace = @find(by.host, name)
-  parent_name =
-    namespace.parent else fail error.conflict("the root's isolation can't be set", code: "is_root")
-
-  // A host that never got the reply can ask again.
-  if namespace.isolated == isolated { return namespace.value }
-
-  parent = @namespaces.get((by.host, parent_name)) else panic("a parent outlasts its children")
-  if isolated {
-    if not parent.can_have_isolated_children() { fail parent_not_isolated() }
-    if @find_shared_id(by.host, name, namespace) is some((kind, id)) {
-      reason: error.Sentence = "its {kind} shares outside id {id} with a sibling's"
-      fail error.conflict(reason, code: "shared_with_sibling")
-    }
-  } else if @namespaces.count_by(it => it.isolated_by_parent, (by.host, name)) > 0 {
-    fail error.conflict("lift its children's isolation first", code: "has_isolated_children")
-  }
-
-  changed = Namespace { ..namespace.value, isolated }
-  @namespaces.put((by.host, name), Frozen.of(changed))
-  changed
-}
-
-spec fn State.could_set_isolated(self, host: Str, name: Str, isolated: Bool) -> Bool {
-  namespace = @namespaces.row((host, name)) else return false
-  parent = namespace.parent else return false
-  if namespace.isolated == isolated { return true }
-  if isolated {
-    @namespaces.row((host, parent)) is some(above)
-      and (above.parent is none or above.isolated)
-      and every kind: Kind, id: Int { not @shares(host, name, namespace, kind, id) }
-  } else {
-    every other: Text {
-      if @namespaces.row((host, other)) is some(child) and child.parent == name {
-        not child.isolated
-      }
-    }
-  }
-}
-
-fn parent_not_isolated() -> error.Error {
-  error.new(422, "the parent has to be the root or isolated", code: "parent_not_isolated")
-}
-
-fn State.child_count(self, key: (Text, Text)) -> Int {
-  @namespaces.count_by(it => it.plain_by_parent, key)
-    + @namespaces.count_by(it => it.isolated_by_parent, key)
-}
-
-// This uses no index, so that a mistake there can't change the claims along with the code.
-spec fn State.has_child(self, host: Str, name: Str) -> Bool {
-  any child: Text { @namespaces.row((host, child))?.parent == name }
-}
-
-pub fn State.namespace(self, by: Reader, name: Name) -> Frozen<Namespace> {
-  claim succeeds == (@hosts.has(by.host) and @namespaces.has((by.host, name)))
-  claim if succeeds { identical(@namespaces.row((by.host, name)), some(result)) }
-
-  @check_host_exists(by.host)
-  @find(by.host, name)
-}
-
-// Returns all of a host's namespaces, in the order of their names.
-pub fn State.tree(self, by: Reader) -> List<(Text, Frozen<Namespace>)> {
-  claim succeeds == @hosts.has(by.host)
-  claim if succeeds { result.size == @namespaces.count_in(:under(by.host)) }
-  claim if succeeds {
-    every (name, namespace) in result {
-      identical(@namespaces.row((by.host, name)), some(namespace))
-    }
-  }
-
-  claim if succeeds {
-    every name: Text {
-      if @namespaces.row((by.host, name)) is not none { result.any(row => row.0 == name) }
-    }
-  }
-
-  @check_host_exists(by.host)
-  @namespaces.all().under(by.host).map(row => (copy row.key().1, row.value()))
-}
-
-fn State.find(self, host: Str, name: Str) -> Frozen<Namespace> {
-  @namespaces.get((host, name))
-    else fail error.new(404, "that namespace isn't registered", code: "unknown_namespace")
-}
-
-// ## Maps
-
-pub type Outcome = accepted | rejected(Refusal, Bool)  // and whether the history had room for it
-
-// Saves the map if it's accepted, and otherwise adds the proposal to the namespace's history. A
-// good map that the host has no room for gets no verdict, so it fails.
-pub fn State.propose(
-  edit self,
-  by: Writer,
-  name: Name,
-  kind: Kind,
-  lines: [Line],
-  now: Moment,
-) -> Outcome {
-  claim succeeds
-    == ((old @namespaces).has((by.host, name))
-      and not (old self).lacks_room_for(by.host, name, kind, lines))
-
-  spec had_map = (old self).stored_map(by.host, name, kind) is not none
-  claim if succeeds and result is :accepted {
-    is_true_verdict(none, old self, by.host, name, kind, lines)
-      and @stored_map(by.host, name, kind) is some(stored)
-      and (had_map or stored.lines == lines)
-  }
-
-  // A stored map never changes, even in the order of its lines.
-  claim if had_map { identical(@namespaces, old @namespaces) }
-
-  // An auditor is shown what was proposed, and the reason that the host was given.
-  spec position = (old @rejections).count_in(:under((by.host, name)))
-  claim if succeeds and result is :rejected(refusal, is_recorded) {
-    is_true_verdict(refusal, old self, by.host, name, kind, lines)
-      and is_recorded == (position < 100 and (old self).has_share_left(by.host, lines))
-      and if is_recorded {
-        @rejections.row((by.host, name, position)) is some(saved)
-          and saved.kind == kind
-          and saved.lines == lines
-          and saved.refusal == refusal
-          and saved.proposed_at == now
-      }
-  }
-
-  // All else is left as it was, including the namespace's other map.
-  claim @differs_only_in(old self, by.host, name)
-  claim @is_isolated(by.host, name) == (old self).is_isolated(by.host, name)
-  claim every other: Kind {
-    other == kind
-      or @stored_map(by.host, name, other) == (old self).stored_map(by.host, name, other)
-  }
-
-  claim if succeeds and result is :accepted { identical(@rejections, old @rejections) }
-  claim if succeeds and result is :rejected(_, is_recorded) {
-    identical(@namespaces, old @namespaces)
-      and if is_recorded {
-        @rejections.differs_only_at(old @rejections, (by.host, name, position))
-      } else {
-        identical(@rejections, old @rejections)
-      }
-  }
-
-  claim if fails { identical(self, old self) }
-
-  refusal = @write_map(by, name, kind, lines) else return :accepted
-  :rejected(refusal, @record(by, name, RejectedProposal { kind, lines, refusal, proposed_at: now }))
-}
-
-// Saves the map if it's accepted, and otherwise returns why it isn't.
-fn State.write_map(edit self, by: Writer, name: Name, kind: Kind, lines: [Line]) -> Refusal? {
-  claim succeeds
-    == ((old @namespaces).has((by.host, name))
-      and not (old self).lacks_room_for(by.host, name, kind, lines))
-  claim if succeeds {
-    is_true_verdict(result, old self, by.host, name, kind, lines)
-  }
-
-  claim if succeeds and result is none and (old self).stored_map(by.host, name, kind) is none {
-    @stored_map(by.host, name, kind) is some(stored) and stored.lines == lines
-  } else {
-    identical(self, old self)
-  }
-
-  namespace = @find(by.host, name)
-
-  // A host that never got the verdict can send the same lines again, in any order.
-  if namespace.map(kind) is some(written) {
-    return if written.has_same_lines(lines) { none } else { :already_written }
-  }
-
-  parent_name = namespace.parent else panic("a root has both of its maps")
-  parent = @namespaces.get((by.host, parent_name)) else panic("a parent outlasts its children")
-  parent_map = parent.map(kind) else return :parent_has_no_map
-  map = match id_map.judge(lines, parent_map) {
-    :accepted(accepted) => accepted
-    :rejected(why) => return :bad_map(why)
-  }
-
-  if @find_clash(by.host, namespace, kind, map) is some(clash) {
-    return :shared_with_sibling(clash)
-  }
-
-  if is_long(lines) and @long_map_count(by.host) >= max_long_maps_per_host {
-    fail error.conflict("the host has too many maps of over ten lines", code: "too_many_long_maps")
-  }
-
-  with_map = match kind {
-    :uid_map => Namespace { ..namespace.value, uid_map: map }
-    :gid_map => Namespace { ..namespace.value, gid_map: map }
-  }
-
-  @namespaces.put((by.host, name), Frozen.of(with_map))
-  none
-}
-
-fn State.long_map_count(self, host: Str) -> Int {
-  @namespaces.count_by(it => it.long_uid_map, host)
-    + @namespaces.count_by(it => it.long_gid_map, host)
-}
-
-spec fn State.stored_map(self, host: Str, name: Str, kind: Kind) -> IdMap? {
-  namespace = try @namespaces.row((host, name))
-  if kind is :uid_map { namespace.uid_map } else { namespace.gid_map }
-}
-
-spec fn State.parents_map(self, host: Str, name: Str, kind: Kind) -> IdMap? {
-  @stored_map(host, try @namespaces.row((host, name))?.parent, kind)
-}
-
-// The rules would all hold if every map were refused, so this says exactly which are accepted.
-spec fn is_true_verdict(
-  refusal: Refusal?,
-  state: State,
-  host: Str,
-  name: Str,
-  kind: Kind,
-  lines: [Line],
-) -> Bool {
-  if state.stored_map(host, name, kind) is some(written) {
-    if id_map.are_lines_of(lines, written) { return refusal is none }
-    return refusal is some(:already_written)
-  }
-
-  bounds = state.parents_map(host, name, kind) else return refusal is some(:parent_has_no_map)
-  if not id_map.is_allowed(lines, bounds) {
-    return refusal is some(:bad_map(why)) and id_map.is_true_rejection(why, lines, bounds)
-  }
-
-  namespace = state.namespaces.row((host, name)) else return false
-  if state.may_have_all(host, namespace, kind, lines) { return refusal is none }
-  refusal is some(:shared_with_sibling(clash))
-    and state.is_first_clash(clash, host, namespace, kind, lines)
-}
-
-// This would be a new long map, and the host already has its share of them.
-spec fn State.lacks_room_for(self, host: Str, name: Str, kind: Kind, lines: [Line]) -> Bool {
-  @stored_map(host, name, kind) is none
-    and is_true_verdict(none, self, host, name, kind, lines)
-    and lines.size > 10
-    and @namespaces.count_by(it => it.long_uid_map, host)
-        + @namespaces.count_by(it => it.long_gid_map, host)
-      >= 2_000
-}
-
-// ## Allocating a range
-
-// Saves the lowest free line that meets the wish as both of the namespace's maps, and returns it.
-pub fn State.allocate(edit self, by: Writer, name: Name, wish: Wish) -> Line {
-  claim succeeds == any line: Line { (old self).could_give(by.host, name, wish, line) }
-  claim if succeeds { (old self).could_give(by.host, name, wish, result) }
-  claim every other: Line {
-    if succeeds and (old self).could_give(by.host, name, wish, other) {
-      result.outside <= other.outside
-    }
-  }
-
-  claim if succeeds { @has_only(by.host, name, result) }
-  claim @differs_only_in(old self, by.host, name) and identical(@rejections, old @rejections)
-  claim @is_isolated(by.host, name) == (old self).is_isolated(by.host, name)
-  claim if fails or (old self).has_only(by.host, name, result) { identical(self, old self) }
-
-  namespace = @find(by.host, name)
-
-  // A host that never got the reply can ask again.
-  if namespace.sole_line() is some(line) and wish.is_met_by(line) { return line }
-  if namespace.uid_map is not none or namespace.gid_map is not none {
-    fail error.conflict("a different map was already accepted", code: "already_written")
-  }
-
-  parent_name = namespace.parent else panic("a root has both of its maps")
-  parent = @namespaces.get((by.host, parent_name)) else panic("a parent outlasts its children")
-  (some(uids), some(gids)) = (parent.uid_map, parent.gid_map)
-    else fail error.conflict("the parent needs both of its maps", code: "parent_has_no_map")
-
-  taken = outside_ids(@children(by.host, parent_name, only_isolated: false), Kind.all)
-  line = allocator.lowest_free_line(wish, uids, gids, taken)
-    else fail error.conflict("the pool has no free range of that length", code: "no_free_range")
-
-  :accepted(map) = id_map.judge([line], uids) else panic("the parent's maps allow a free line")
-  with_maps = Namespace { ..namespace.value, uid_map: map, gid_map: map }
-  @namespaces.put((by.host, name), Frozen.of(with_maps))
-  line
-}
-
-// Returns none unless both maps are the same single line.
-fn Namespace.sole_line(self) -> Line? {
-  (some(uids), some(gids)) = (@uid_map, @gid_map) else return none
-  if uids.lines.size == 1 and gids.lines == uids.lines { uids.lines[0] } else { none }
-}
-
-// Both of its maps are just this line.
-spec fn State.has_only(self, host: Str, name: Str, line: Line) -> Bool {
-  every kind: Kind {
-    @stored_map(host, name, kind) is some(map) and map.lines == [line]
-  }
-}
-
-// It has no map, this line would be accepted as either, and no sibling has any of its ids.
-spec fn State.is_free_for(self, host: Str, name: Str, line: Line) -> Bool {
-  namespace = @namespaces.row((host, name)) else return false
-  every kind: Kind {
-    @stored_map(host, name, kind) is none and is_true_verdict(none, self, host, name, kind, [line])
-  }
-    and every other: Text, kind: Kind, id: Int {
-      if @namespaces.row((host, other)) is some(sibling) and sibling.parent == namespace.parent {
-        not (line.holds(:outside, id) and sibling.uses(kind, id))
-      }
-    }
-}
-
-spec fn State.could_give(self, host: Str, name: Str, wish: Wish, line: Line) -> Bool {
-  wish.asks_for(line) and (@has_only(host, name, line) or @is_free_for(host, name, line))
-}
-
-// ## Rejected proposals
-
-// Returns false if there's no room, in the namespace's history or in the host's share. The oldest
-// rows aren't dropped to make room, so a host that keeps retrying doesn't push its first attempts
-// out of the auditors' sight.
-fn State.record(edit self, by: Writer, name: Name, take proposal: RejectedProposal) -> Bool {
-  position = @rejections.count_under((by.host, name))
-  if position >= max_rejections_per_namespace { return false }
-  if @rejections.count_under(by.host) >= max_rejections_per_host { return false }
-
-  long_count = @rejections.count_by(it => it.long_by_host, by.host)
-  if is_long(proposal.lines) and long_count >= max_long_rejections_per_host { return false }
-
-  @rejections.insert((by.host, name, position), proposal)
-  true
-}
-
-spec fn State.has_share_left(self, host: Str, lines: [Line]) -> Bool {
-  @rejections.count_in(:under(host)) < 100_000
-    and (lines.size <= 10 or @rejections.count_by(it => it.long_by_host, host) < 1_000)
-}
-
-// Oldest first.
-pub fn State.rejections_of(self, by: Reader, name: Name) -> List<RejectedProposal> {
-  claim succeeds == (@hosts.has(by.host) and @namespaces.has((by.host, name)))
-  claim if succeeds { result.size == @rejections.count_in(:under((by.host, name))) }
-  claim if succeeds {
-    every proposal in result {
-      any at: Int { @rejections.row((by.host, name, at)) == proposal }
-    }
-  }
-
-  claim if succeeds {
-    every at: Int {
-      if @rejections.row((by.host, name, at)) is some(proposal) { result.has(proposal) }
-    }
-  }
-
-  _ = @namespace(by, name)
-  rows = @rejections.all().under((by.host, name)).to_list()
-  prove every (key, proposal) in rows { @rejections.row((by.host, name, key.2)) == proposal }
-  rows.map(((_, proposal)) => proposal)
 }

@@ -47,10 +47,6 @@ spec fn State.is_step(self, host: Str, kind: Kind, above: OwnId, below: OwnId) -
     and id_map.sends(map, below.id, above.id)
 }
 
-spec fn State.is_isolated(self, host: Str, name: Str) -> Bool {
-  @namespaces.row((host, name)) is some(namespace) and namespace.isolated
-}
-
 // The harm that isolation is there to prevent. If an isolated namespace has one of the host's ids,
 // any other trace of that id goes the same way. So it ends at that namespace, above it or below it.
 pub proof fn isolated_ids_stay_with_kin(

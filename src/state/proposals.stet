@@ -1,0 +1,159 @@
+// Judging a proposed map against what's stored, and saving it.
+part of state
+
+pub type Outcome = accepted | rejected(Refusal, Bool)  // and whether the history had room for it
+
+// Saves the map if it's accepted, and otherwise adds the proposal to the namespace's history. A
+// good map that the host has no room for gets no verdict, so it fails.
+pub fn State.propose(
+  edit self,
+  by: Writer,
+  name: Name,
+  kind: Kind,
+  lines: [Line],
+  now: Moment,
+) -> Outcome {
+  claim succeeds
+    == ((old @namespaces).has((by.host, name))
+      and not (old self).lacks_room_for(by.host, name, kind, lines))
+
+  spec had_map = (old self).stored_map(by.host, name, kind) is not none
+  claim if succeeds and result is :accepted {
+    is_true_verdict(none, old self, by.host, name, kind, lines)
+      and @stored_map(by.host, name, kind) is some(stored)
+      and (had_map or stored.lines == lines)
+  }
+
+  // A stored map never changes, even in the order of its lines.
+  claim if had_map { identical(@namespaces, old @namespaces) }
+
+  // An auditor is shown what was proposed, and the reason that the host was given.
+  spec position = (old @rejections).count_in(:under((by.host, name)))
+  claim if succeeds and result is :rejected(refusal, is_recorded) {
+    is_true_verdict(refusal, old self, by.host, name, kind, lines)
+      and is_recorded == (position < 100 and (old self).has_share_left(by.host, lines))
+      and if is_recorded {
+        @rejections.row((by.host, name, position)) is some(saved)
+          and saved.kind == kind
+          and saved.lines == lines
+          and saved.refusal == refusal
+          and saved.proposed_at == now
+      }
+  }
+
+  // All else is left as it was, including the namespace's other map.
+  claim @differs_only_in(old self, by.host, name)
+  claim @is_isolated(by.host, name) == (old self).is_isolated(by.host, name)
+  claim every other: Kind {
+    other == kind
+      or @stored_map(by.host, name, other) == (old self).stored_map(by.host, name, other)
+  }
+
+  claim if succeeds and result is :accepted { identical(@rejections, old @rejections) }
+  claim if succeeds and result is :rejected(_, is_recorded) {
+    identical(@namespaces, old @namespaces)
+      and if is_recorded {
+        @rejections.differs_only_at(old @rejections, (by.host, name, position))
+      } else {
+        identical(@rejections, old @rejections)
+      }
+  }
+
+  claim if fails { identical(self, old self) }
+
+  refusal = @write_map(by, name, kind, lines) else return :accepted
+  :rejected(refusal, @record(by, name, RejectedProposal { kind, lines, refusal, proposed_at: now }))
+}
+
+// Saves the map if it's accepted, and otherwise returns why it isn't.
+fn State.write_map(edit self, by: Writer, name: Name, kind: Kind, lines: [Line]) -> Refusal? {
+  claim succeeds
+    == ((old @namespaces).has((by.host, name))
+      and not (old self).lacks_room_for(by.host, name, kind, lines))
+  claim if succeeds {
+    is_true_verdict(result, old self, by.host, name, kind, lines)
+  }
+
+  claim if succeeds and result is none and (old self).stored_map(by.host, name, kind) is none {
+    @stored_map(by.host, name, kind) is some(stored) and stored.lines == lines
+  } else {
+    identical(self, old self)
+  }
+
+  namespace = @find(by.host, name)
+
+  // A host that never got the verdict can send the same lines again, in any order.
+  if namespace.map(kind) is some(written) {
+    return if written.has_same_lines(lines) { none } else { :already_written }
+  }
+
+  parent_name = namespace.parent else panic("a root has both of its maps")
+  parent = @namespaces.get((by.host, parent_name)) else panic("a parent outlasts its children")
+  parent_map = parent.map(kind) else return :parent_has_no_map
+  map = match id_map.judge(lines, parent_map) {
+    :accepted(accepted) => accepted
+    :rejected(why) => return :bad_map(why)
+  }
+
+  if @find_clash(by.host, namespace, kind, map) is some(clash) {
+    return :shared_with_sibling(clash)
+  }
+
+  if is_long(lines) and @long_map_count(by.host) >= max_long_maps_per_host {
+    fail error.conflict("the host has too many maps of over ten lines", code: "too_many_long_maps")
+  }
+
+  with_map = match kind {
+    :uid_map => Namespace { ..namespace.value, uid_map: map }
+    :gid_map => Namespace { ..namespace.value, gid_map: map }
+  }
+
+  @namespaces.put((by.host, name), Frozen.of(with_map))
+  none
+}
+
+fn State.long_map_count(self, host: Str) -> Int {
+  @namespaces.count_by(it => it.long_uid_map, host)
+    + @namespaces.count_by(it => it.long_gid_map, host)
+}
+
+// ## For claims
+
+spec fn State.parents_map(self, host: Str, name: Str, kind: Kind) -> IdMap? {
+  @stored_map(host, try @namespaces.row((host, name))?.parent, kind)
+}
+
+// The rules would all hold if every map were refused, so this says exactly which are accepted.
+spec fn is_true_verdict(
+  refusal: Refusal?,
+  state: State,
+  host: Str,
+  name: Str,
+  kind: Kind,
+  lines: [Line],
+) -> Bool {
+  if state.stored_map(host, name, kind) is some(written) {
+    if id_map.are_lines_of(lines, written) { return refusal is none }
+    return refusal is some(:already_written)
+  }
+
+  bounds = state.parents_map(host, name, kind) else return refusal is some(:parent_has_no_map)
+  if not id_map.is_allowed(lines, bounds) {
+    return refusal is some(:bad_map(why)) and id_map.is_true_rejection(why, lines, bounds)
+  }
+
+  namespace = state.namespaces.row((host, name)) else return false
+  if state.may_have_all(host, namespace, kind, lines) { return refusal is none }
+  refusal is some(:shared_with_sibling(clash))
+    and state.is_first_clash(clash, host, namespace, kind, lines)
+}
+
+// This would be a new long map, and the host already has its share of them.
+spec fn State.lacks_room_for(self, host: Str, name: Str, kind: Kind, lines: [Line]) -> Bool {
+  @stored_map(host, name, kind) is none
+    and is_true_verdict(none, self, host, name, kind, lines)
+    and lines.size > 10
+    and @namespaces.count_by(it => it.long_uid_map, host)
+        + @namespaces.count_by(it => it.long_gid_map, host)
+      >= 2_000
+}
