@@ -1,35 +1,7 @@
-// Proves that an isolated namespace's ids belong to nobody on the host but its own kin. Nothing
-// calls this code. It's a part so that it can read the tables.
+// Proves that an isolated namespace's ids belong to nobody on the host but its own kin, in any
+// state that rules.stet allows. Nothing calls this code. It's a part so that it can read the
+// tables.
 part of state
-
-// `State.rules` has every change keep this and the next true. They're true of any data that an
-// older build saved, since each one kept them or had no isolated namespace.
-spec fn State.isolates_from_the_top(self) -> Bool {
-  every host: Text, name: Text {
-    if @namespaces.row((host, name)) is some(namespace) and namespace.isolated {
-      namespace.parent is some(parent_name)
-        and @namespaces.row((host, parent_name)) is some(parent)
-        and (parent.parent is none or parent.isolated)
-    }
-  }
-}
-
-spec fn State.keeps_siblings_apart(self) -> Bool {
-  every host: Text, name: Text, other: Text {
-    if name != other
-        and @namespaces.row((host, name)) is some(namespace)
-        and @namespaces.row((host, other)) is some(sibling)
-        and namespace.isolated
-        and namespace.parent is not none
-        and sibling.parent == namespace.parent {
-      every kind: Kind, id: Int { not (namespace.uses(kind, id) and sibling.uses(kind, id)) }
-    }
-  }
-}
-
-pub proof fn new_state_is_isolating() {
-  claim State {}.isolates_from_the_top() and State {}.keeps_siblings_apart()
-}
 
 // One of a namespace's own uids or gids.
 pub data OwnId { namespace: Text, id: Int }

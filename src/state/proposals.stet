@@ -112,11 +112,6 @@ fn State.write_map(edit self, by: Writer, name: Name, kind: Kind, lines: [Line])
   none
 }
 
-fn State.long_map_count(self, host: Str) -> Int {
-  @namespaces.count_by(it => it.long_uid_map, host)
-    + @namespaces.count_by(it => it.long_gid_map, host)
-}
-
 // ## For claims
 
 spec fn State.parents_map(self, host: Str, name: Str, kind: Kind) -> IdMap? {

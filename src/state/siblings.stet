@@ -1,9 +1,6 @@
 // The ids that a namespace's siblings have, and which of those it may not share.
 part of state
 
-// The first line of a map that has an id which it may not share, by index, and its lowest such id.
-pub data Clash { at: Size, id: Int, sibling: Text }
-
 // `map` is a new map for `namespace`, which has none of this kind yet.
 fn State.find_clash(self, host: Str, namespace: Namespace, kind: Kind, map: IdMap) -> Clash? {
   claim if result is some(clash) {

@@ -1,6 +1,6 @@
 // These tests break each rule in `State.rules` on purpose. The routes never do, so nothing else
 // would notice if a rule were weakened or removed.
-import ./sample_maps { map_of, single_ids }
+import ../sample_maps { map_of, single_ids }
 
 // A map of `length` ids from 0 on, which are the parent's from `outside` on.
 fn shifted(outside: Int, length: Int) -> IdMap { map_of([(0, outside, length)]) }
