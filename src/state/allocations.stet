@@ -24,8 +24,7 @@ pub fn State.allocate(edit self, by: Writer, name: Name, wish: Wish) -> Line {
     fail error.conflict("a different map was already accepted", code: "already_written")
   }
 
-  parent_name = namespace.parent else panic("a root has both of its maps")
-  parent = @namespaces.get((by.host, parent_name)) else panic("a parent outlasts its children")
+  (parent_name, parent) = @parent_of(by.host, namespace)
   (some(uids), some(gids)) = (parent.uid_map, parent.gid_map)
     else fail error.conflict("the parent needs both of its maps", code: "parent_has_no_map")
 

@@ -32,7 +32,8 @@ pub fn State.rejections_of(self, by: Reader, name: Name) -> List<RejectedProposa
     }
   }
 
-  _ = @namespace(by, name)
+  @check_host_exists(by.host)
+  @check_registered(by.host, name)
   rows = @rejections.all().under((by.host, name)).to_list()
   prove every (key, proposal) in rows { @rejections.row((by.host, name, key.2)) == proposal }
   rows.map(((_, proposal)) => proposal)

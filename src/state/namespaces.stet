@@ -59,7 +59,7 @@ pub fn State.remove(edit self, by: Writer, name: Name) {
   claim @differs_only_in(old self, by.host, name)
   claim if fails { identical(self, old self) }
 
-  _ = @find(by.host, name)
+  @check_registered(by.host, name)
   if name == root_name {
     fail error.conflict("the root can't be removed", code: "is_root")
   }
@@ -87,14 +87,15 @@ pub fn State.set_isolated(edit self, by: Writer, name: Name, isolated: Bool) -> 
   claim if fails or (old self).is_isolated(by.host, name) == isolated { identical(self, old self) }
 
   namespace = @find(by.host, name)
-  parent_name =
-    namespace.parent else fail error.conflict("the root's isolation can't be set", code: "is_root")
+  if namespace.parent is none {
+    fail error.conflict("the root's isolation can't be set", code: "is_root")
+  }
 
   // A host that never got the reply can ask again.
   if namespace.isolated == isolated { return namespace.value }
 
-  parent = @namespaces.get((by.host, parent_name)) else panic("a parent outlasts its children")
   if isolated {
+    (_, parent) = @parent_of(by.host, namespace)
     if not parent.can_have_isolated_children() { fail parent_not_isolated() }
     if @find_shared_id(by.host, name, namespace) is some((kind, id)) {
       reason: error.Sentence = "its {kind} shares outside id {id} with a sibling's"
@@ -147,8 +148,22 @@ pub fn State.tree(self, by: Reader) -> List<(Text, Frozen<Namespace>)> {
 }
 
 fn State.find(self, host: Str, name: Str) -> Frozen<Namespace> {
-  @namespaces.get((host, name))
-    else fail error.new(404, "that namespace isn't registered", code: "unknown_namespace")
+  @namespaces.get((host, name)) else fail unknown_namespace()
+}
+
+fn State.check_registered(self, host: Str, name: Str) {
+  if not @namespaces.has((host, name)) { fail unknown_namespace() }
+}
+
+fn unknown_namespace() -> error.Error {
+  error.new(404, "that namespace isn't registered", code: "unknown_namespace")
+}
+
+// Returns the parent's name and row. Callers never get this far with a root, since its maps and its
+// isolation can't be set.
+fn State.parent_of(self, host: Str, namespace: Namespace) -> (Str, Frozen<Namespace>) {
+  name = namespace.parent else panic("only a root has no parent")
+  (name, @namespaces.get((host, name)) else panic("a parent outlasts its children"))
 }
 
 // ## For claims

@@ -87,8 +87,7 @@ fn State.write_map(edit self, by: Writer, name: Name, kind: Kind, lines: [Line])
     return if written.has_same_lines(lines) { none } else { :already_written }
   }
 
-  parent_name = namespace.parent else panic("a root has both of its maps")
-  parent = @namespaces.get((by.host, parent_name)) else panic("a parent outlasts its children")
+  (_, parent) = @parent_of(by.host, namespace)
   parent_map = parent.map(kind) else return :parent_has_no_map
   map = match id_map.judge(lines, parent_map) {
     :accepted(accepted) => accepted
