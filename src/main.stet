@@ -13,10 +13,12 @@ import server/rules
 import server/saved_state
 import server/slots
 import ./accounts
+import ./allocations
+import ./history
 import ./hosts
 import ./keys
-import ./maps
 import ./namespaces
+import ./proposals
 import ./state { State, database, operator_role }
 import ./trees
 
@@ -31,7 +33,9 @@ fn add_routes(edit router: http.Router<Text>) {
   hosts.add_routes(edit router)
   keys.add_routes(edit router)
   namespaces.add_routes(edit router)
-  maps.add_routes(edit router)
+  proposals.add_routes(edit router)
+  allocations.add_routes(edit router)
+  history.add_routes(edit router)
   trees.add_routes(edit router)
   router.health("/healthz", () => true)
 }

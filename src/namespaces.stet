@@ -3,8 +3,8 @@ import json { Json }
 import server/http { Created, Reply, Request, Response, SignedIn }
 import server/verbs { Verbs }
 import ./access
+import ./cpu_limits
 import ./id_map { Line }
-import ./maps
 import ./state { database, Name, Namespace }
 
 pub fn add_routes(edit router: http.Router<Text>) {
@@ -14,7 +14,7 @@ pub fn add_routes(edit router: http.Router<Text>) {
     group.write("DELETE /hosts/:host/namespaces/:name", remove)
   })
 
-  router.with(maps.among_siblings, group => {
+  router.with(cpu_limits.among_siblings, group => {
     group.write("PUT /hosts/:host/namespaces/:name/isolated", set_isolated)
   })
 }

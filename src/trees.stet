@@ -4,16 +4,13 @@ import server/compression
 import server/http { Request, SignedIn }
 import server/verbs { Verbs }
 import ./access
+import ./cpu_limits
 import ./downloads
 import ./namespaces
 import ./state { database, Name }
 
-// Listing a full tree's rows takes about the 250 ms that a stream usually gets between two writes.
-// Other requests are served meanwhile.
-const options = http.Options { ..access.with_keys, cpu: 10s }
-
 pub fn add_routes(edit router: http.Router<Text>) {
-  router.with(options, group => group.stream("GET /hosts/:host/tree", download))
+  router.with(cpu_limits.whole_tree, group => group.stream("GET /hosts/:host/tree", download))
 }
 
 fn download(caller: SignedIn<Text>, edit out: http.Stream, request: Request, host: Name) {
