@@ -6,12 +6,12 @@ import server/verbs { Verbs }
 import ./access
 import ./downloads
 import ./id_map { Line }
-import ./state { database, Kind, Name, RejectedProposal }
+import ./state { Kind, Name, RejectedProposal }
 import ./verdicts { Explanation }
 
 pub fn add_routes(edit router: http.Router<Text>) {
   router.with(access.with_keys, group => {
-    group.stream("GET /hosts/:host/namespaces/:name/rejections", list_rejections)
+    group.stream("GET /hosts/:host/namespaces/:name/rejections", download)
   })
 }
 
@@ -31,25 +31,21 @@ fn view(proposal: RejectedProposal) -> RejectionView {
   }
 }
 
-fn list_rejections(
+fn download(
   caller: SignedIn<Text>,
   edit out: http.Stream,
   request: Request,
   host: Name,
   name: Name,
 ) {
-  downloads.in_turn(caller, host, :history, () => {
-    // The key may have been revoked while the request waited.
-    reader = access.reader(caller, host)
-    proposals = database.read(request, state => state.rejections_of(reader, name))
-    out.send_with(http.json(200, ""), to => {
-      to.add(`{"rejections":[`)
-      for at, proposal in proposals {
-        if at > 0 { to.add(",") }
-        to.add(json.encode(view(proposal)))
-      }
-
-      to.add("]}")
-    })
-  })
+  downloads.send(
+    caller,
+    edit out,
+    request,
+    host,
+    :history,
+    opening: `{"rejections":`,
+    read_rows: (state, reader) => state.rejections_of(reader, name),
+    encode: proposal => json.encode(view(proposal)),
+  )
 }
