@@ -27,7 +27,7 @@ fn view(proposal: RejectedProposal) -> RejectionView {
     map: proposal.kind,
     proposed_at: proposal.proposed_at,
     lines: proposal.lines,
-    explanation: format.Flat(verdicts.explain(proposal.refusal)),
+    explanation: format.Flat(verdicts.explain(proposal.reason)),
   }
 }
 

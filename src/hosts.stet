@@ -21,15 +21,15 @@ fn add(operator: Staff<Text>, request: Request, new: NewHost) -> Response {
 }
 
 type PageSize = Int where 1 <= it <= 1_000
-data Wanted is http.Query { from: Text = "", limit: PageSize = 100 }
+data PageQuery is http.Query { from: Text = "", limit: PageSize = 100 }
 
 data HostList { hosts: List<HostView>, next: Text? }
 HostList is Json { writes_null = true }
 
-fn list(caller: SignedIn<Text>, request: Request, wanted: Wanted) -> HostList {
+fn list(caller: SignedIn<Text>, request: Request, query: PageQuery) -> HostList {
   overseer = access.overseer(caller)
   database.read(request, state => {
-    page = state.page_of_hosts(overseer, wanted.from, wanted.limit)
+    page = state.page_of_hosts(overseer, query.from, query.limit)
     hosts = page.items.map(((name, host)) => HostView { name, added_at: host.added_at })
     HostList { hosts, next: page.next }
   })

@@ -53,20 +53,21 @@ pub type Fault =
   | spans_parent_lines(Int)  // the first outside id past the parent's line in which it starts
   | text_too_long            // with the lines before it
 
-pub type Rejection = no_lines | too_many_lines | bad_line(Size, Fault)  // by index
+// What's wrong with a map under its parent's, whatever its siblings have.
+pub type MapFault = no_lines | too_many_lines | bad_line(Size, Fault)  // by index
 
-pub type Verdict = accepted(IdMap) | rejected(Rejection)
+pub type Judgment = accepted(IdMap) | rejected(MapFault)
 
 // The map of a host's initial namespace, which has every id, even the reserved one.
 pub fn every_id() -> IdMap {
   IdMap { lines: [Line { inside: 0, outside: 0, length: id_count }] }
 }
 
-pub fn judge(lines: [Line], parent: IdMap) -> Verdict {
+pub fn judge(lines: [Line], parent: IdMap) -> Judgment {
   claim (result is :accepted(_)) == is_allowed(lines, parent)
   claim if result is :accepted(map) { map.lines == lines and is_within(map, parent) }
   claim if result is :accepted(_) { linux_takes(lines, parent) }
-  claim if result is :rejected(why) { is_true_rejection(why, lines, parent) }
+  claim if result is :rejected(why) { is_true_map_fault(why, lines, parent) }
 
   if lines.is_empty() { return :rejected(:no_lines) }
   if lines.size > max_lines { return :rejected(:too_many_lines) }
@@ -323,7 +324,7 @@ spec fn is_first_fault(fault: Fault, line: Line, earlier: [Line], parent: IdMap)
   }
 }
 
-pub spec fn is_true_rejection(why: Rejection, lines: [Line], parent: IdMap) -> Bool {
+pub spec fn is_true_map_fault(why: MapFault, lines: [Line], parent: IdMap) -> Bool {
   match why {
     :no_lines => lines.size == 0
     :too_many_lines => lines.size > 340

@@ -1,6 +1,6 @@
 import ./sample_maps { lines_of, map_of, single_ids }
 
-fn rejection(rows: [(Int, Int, Int)], parent: IdMap = every_id()) -> Rejection? {
+fn fault_in(rows: [(Int, Int, Int)], parent: IdMap = every_id()) -> MapFault? {
   match judge(lines_of(rows), parent) {
     :accepted(_) => none
     :rejected(why) => why
@@ -13,73 +13,73 @@ test "an accepted map keeps its lines in the order they were sent" {
 }
 
 test "ranges may touch, but may not share an id" {
-  expect rejection([(0, 100, 10), (10, 110, 10)]) is none
-  expect rejection([(10, 110, 10), (0, 100, 10)]) is none
-  expect rejection([(0, 100, 10), (9, 200, 10)]) == :bad_line(1, :overlap(:inside, 0))
-  expect rejection([(0, 100, 10), (50, 91, 10)]) == :bad_line(1, :overlap(:outside, 0))
-  expect rejection([(0, 100, 10), (0, 100, 10)]) == :bad_line(1, :overlap(:inside, 0))
+  expect fault_in([(0, 100, 10), (10, 110, 10)]) is none
+  expect fault_in([(10, 110, 10), (0, 100, 10)]) is none
+  expect fault_in([(0, 100, 10), (9, 200, 10)]) == :bad_line(1, :overlap(:inside, 0))
+  expect fault_in([(0, 100, 10), (50, 91, 10)]) == :bad_line(1, :overlap(:outside, 0))
+  expect fault_in([(0, 100, 10), (0, 100, 10)]) == :bad_line(1, :overlap(:inside, 0))
 }
 
 test "an overlap is found between lines that are far apart, or when one range holds the other" {
-  expect rejection([(0, 0, 1), (50, 50, 1), (2, 2, 1), (10, 200, 99)])
+  expect fault_in([(0, 0, 1), (50, 50, 1), (2, 2, 1), (10, 200, 99)])
     == :bad_line(3, :overlap(:inside, 1))
 }
 
 test "one line's inside range may overlap another's outside range" {
-  expect rejection([(0, 10, 10), (10, 0, 10)]) is none
+  expect fault_in([(0, 10, 10), (10, 0, 10)]) is none
 }
 
 test "a range has to end before the reserved id, and one that passes 2^32 overflows" {
   top = 1 << 32
-  expect rejection([(0, 0, top - 1)]) is none
-  expect rejection([(top - 2, top - 2, 1)]) is none
-  expect rejection([(0, 0, top)]) == :bad_line(0, :reserved(:inside))
-  expect rejection([(top - 1, top - 1, 1)]) == :bad_line(0, :reserved(:inside))
-  expect rejection([(0, top - 2, 2)]) == :bad_line(0, :reserved(:outside))
-  expect rejection([(top - 1, 0, 2)]) == :bad_line(0, :past_last_id(:inside))
-  expect rejection([(0, top, 1)]) == :bad_line(0, :past_last_id(:outside))
+  expect fault_in([(0, 0, top - 1)]) is none
+  expect fault_in([(top - 2, top - 2, 1)]) is none
+  expect fault_in([(0, 0, top)]) == :bad_line(0, :reserved(:inside))
+  expect fault_in([(top - 1, top - 1, 1)]) == :bad_line(0, :reserved(:inside))
+  expect fault_in([(0, top - 2, 2)]) == :bad_line(0, :reserved(:outside))
+  expect fault_in([(top - 1, 0, 2)]) == :bad_line(0, :past_last_id(:inside))
+  expect fault_in([(0, top, 1)]) == :bad_line(0, :past_last_id(:outside))
 
   huge = Int.max_value()
-  expect rejection([(huge, huge, huge)]) == :bad_line(0, :past_last_id(:inside))
+  expect fault_in([(huge, huge, huge)]) == :bad_line(0, :past_last_id(:inside))
 }
 
 test "a start can't be negative, and a length has to be positive" {
-  expect rejection([(-1, 0, 1)]) == :bad_line(0, :negative_start(:inside))
-  expect rejection([(0, Int.min_value(), 1)]) == :bad_line(0, :negative_start(:outside))
-  expect rejection([(0, 0, each(0, -1, Int.min_value()))]) == :bad_line(0, :no_length)
+  expect fault_in([(-1, 0, 1)]) == :bad_line(0, :negative_start(:inside))
+  expect fault_in([(0, Int.min_value(), 1)]) == :bad_line(0, :negative_start(:outside))
+  expect fault_in([(0, 0, each(0, -1, Int.min_value()))]) == :bad_line(0, :no_length)
 }
 
 test "a map has 1 to 340 lines" {
   rows = single_ids(341)
-  expect rejection(rows[..0]) == :no_lines
-  expect rejection(rows[..340]) is none
-  expect rejection(rows) == :too_many_lines
-  expect rejection([(0, 0, 0)] + rows[..340]) == :too_many_lines
+  expect fault_in(rows[..0]) == :no_lines
+  expect fault_in(rows[..340]) is none
+  expect fault_in(rows) == :too_many_lines
+  expect fault_in([(0, 0, 0)] + rows[..340]) == :too_many_lines
 }
 
 test "outside ranges are judged against the parent's inside ranges" {
   parent = map_of([(0, 100_000, 1_000)])
-  expect rejection([(0, 0, 1_000)], parent) is none
-  expect rejection([(0, 0, 1_001)], parent) == :bad_line(0, :not_in_parent(1_000))
-  expect rejection([(0, 100_000, 1)], parent) == :bad_line(0, :not_in_parent(100_000))
+  expect fault_in([(0, 0, 1_000)], parent) is none
+  expect fault_in([(0, 0, 1_001)], parent) == :bad_line(0, :not_in_parent(1_000))
+  expect fault_in([(0, 100_000, 1)], parent) == :bad_line(0, :not_in_parent(100_000))
 }
 
 test "a range can't span adjacent lines of the parent, and a gap is named first" {
   parent = map_of([(21, 900, 9), (10, 700, 10), (0, 500, 10)])
-  expect rejection([(0, 5, 5), (5, 10, 10)], parent) is none
-  expect rejection([(0, 5, 15)], parent) == :bad_line(0, :spans_parent_lines(10))
-  expect rejection([(0, 9, 2)], parent) == :bad_line(0, :spans_parent_lines(10))
-  expect rejection([(0, 5, 20)], parent) == :bad_line(0, :not_in_parent(20))
+  expect fault_in([(0, 5, 5), (5, 10, 10)], parent) is none
+  expect fault_in([(0, 5, 15)], parent) == :bad_line(0, :spans_parent_lines(10))
+  expect fault_in([(0, 9, 2)], parent) == :bad_line(0, :spans_parent_lines(10))
+  expect fault_in([(0, 5, 20)], parent) == :bad_line(0, :not_in_parent(20))
 }
 
 test "a range over three of the parent's lines is told where the first ends" {
   parent = map_of([(20, 20, 10), (0, 0, 10), (10, 10, 10)])
-  expect rejection([(0, 5, 20)], parent) == :bad_line(0, :spans_parent_lines(10))
+  expect fault_in([(0, 5, 20)], parent) == :bad_line(0, :spans_parent_lines(10))
 }
 
 test "the first line that's at fault is the one that's named" {
   parent = map_of([(0, 0, 10)])
-  expect rejection([(0, 0, 1), (1, 10, 1), (0, 0, 0)], parent) == :bad_line(1, :not_in_parent(10))
+  expect fault_in([(0, 0, 1), (1, 10, 1), (0, 0, 0)], parent) == :bad_line(1, :not_in_parent(10))
 }
 
 test "a line with several faults gets the first in the README's table" {
@@ -98,25 +98,25 @@ test "a line with several faults gets the first in the README's table" {
   ]
 
   for (row, fault) in cases {
-    expect rejection([(0, 0, 5), row], parent) == :bad_line(1, fault)
+    expect fault_in([(0, 0, 5), row], parent) == :bad_line(1, fault)
   }
 }
 
 test "a reserved id is named before a span of the parent's lines" {
   top = 1 << 32
   parent = IdMap { lines: lines_of([(0, 0, 10), (10, 10, top - 10)]) }
-  expect rejection([(top - 20, 0, 20)], parent) == :bad_line(0, :reserved(:inside))
-  expect rejection([(0, 5, top - 5)], parent) == :bad_line(0, :reserved(:outside))
+  expect fault_in([(top - 20, 0, 20)], parent) == :bad_line(0, :reserved(:inside))
+  expect fault_in([(0, 5, top - 5)], parent) == :bad_line(0, :reserved(:outside))
 }
 
 test "an inside overlap is named before an outside overlap with an earlier line" {
-  expect rejection([(0, 100, 1), (1, 101, 1), (1, 100, 1)]) == :bad_line(2, :overlap(:inside, 1))
+  expect fault_in([(0, 100, 1), (1, 101, 1), (1, 100, 1)]) == :bad_line(2, :overlap(:inside, 1))
 }
 
 test "a line that overlaps several names the first that was sent" {
   rows = [(50, 150, 1), (2, 102, 1), (1, 101, 1), (3, 103, 1)]
-  expect rejection(rows + [(0, 200, 9)]) == :bad_line(4, :overlap(:inside, 1))
-  expect rejection(rows + [(200, 100, 9)]) == :bad_line(4, :overlap(:outside, 1))
+  expect fault_in(rows + [(0, 200, 9)]) == :bad_line(4, :overlap(:inside, 1))
+  expect fault_in(rows + [(200, 100, 9)]) == :bad_line(4, :overlap(:outside, 1))
 }
 
 test "the line that takes the text past its limit is blamed for any other fault first" {
@@ -131,7 +131,7 @@ test "the line that takes the text past its limit is blamed for any other fault 
   ]
 
   for (row, fault) in cases {
-    expect rejection(rows + [row, (0, 0, 0)], parent) == :bad_line(323, fault)
+    expect fault_in(rows + [row, (0, 0, 0)], parent) == :bad_line(323, fault)
   }
 }
 

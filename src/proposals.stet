@@ -37,8 +37,8 @@ fn propose(caller: SignedIn<Text>, host: Name, name: Name, kind: Kind, lines: [L
   writer = access.writer(caller, host)
   match database.change(caller, (state, tx) => state.propose(writer, name, kind, lines, tx.now)) {
     :accepted => http.json(200, `{"verdict":"accepted"}`)
-    :rejected(refusal, recorded) => {
-      reply = Rejected { explanation: format.Flat(verdicts.explain(refusal)), recorded }
+    :rejected(reason, recorded) => {
+      reply = Rejected { explanation: format.Flat(verdicts.explain(reason)), recorded }
       http.json(422, json.encode(reply))
     }
   }

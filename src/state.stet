@@ -16,7 +16,7 @@ import server/saved_state { Tx }
 import server/store
 import ./access { Overseer, Reader, Writer }
 import ./allocator { Wish }
-import ./id_map { IdMap, Line, Rejection }
+import ./id_map { IdMap, Line, MapFault }
 import ./id_set { IdSet, Span }
 
 // Each operator is a member with this role. Any other member only holds a removed operator's name.
@@ -89,17 +89,26 @@ fn Namespace.map(self, kind: Kind) -> read IdMap? {
   }
 }
 
-// Why a proposed map wasn't accepted.
-pub type Refusal =
+// Why a proposal was rejected. A rejection is a verdict, and goes in the history. A request that's
+// refused gets no verdict and isn't recorded, and just fails with an error.Error.
+pub type RejectionReason =
   | already_written
   | parent_has_no_map
-  | bad_map(Rejection)
+  | bad_map(MapFault)
   | shared_with_sibling(Clash)
 
 // The first line of a map that has an id which it may not share, by index, and its lowest such id.
 pub data Clash { at: Size, id: Int, sibling: Text }
 
-pub data RejectedProposal { kind: Kind, lines: List<Line>, refusal: Refusal, proposed_at: Moment }
+pub data RejectedProposal {
+  kind: Kind,
+  lines: List<Line>,
+  reason: RejectionReason,
+  proposed_at: Moment,
+}
+
+// The field is stored under its first name.
+pub RejectedProposal is store.Row { reason as "refusal" }
 
 pub data RejectionIndexes { long_by_host: store.Index<Text> }
 

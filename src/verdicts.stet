@@ -1,7 +1,7 @@
 // How a rejection is put to a client.
 import json { Json }
 import ./id_map { Fault, max_lines, max_text_size, reserved_id }
-import ./state { Clash, Refusal }
+import ./state { Clash, RejectionReason }
 
 // `error` and `message` are as in the server's other errors. Lines are counted from 1.
 pub data Explanation is Json {
@@ -14,11 +14,11 @@ pub data Explanation is Json {
   sibling: Text? = none,    // the namespace that it may not share that id with
 }
 
-pub fn explain(refusal: Refusal) -> Explanation {
-  claim result.verdict == "rejected" and result.error == code_of(refusal)
-  claim points_at(result, refusal)
+pub fn explain(reason: RejectionReason) -> Explanation {
+  claim result.verdict == "rejected" and result.error == code_of(reason)
+  claim points_at(result, reason)
 
-  match refusal {
+  match reason {
     :already_written => Explanation {
       error: "already_written",
       message: "a different map was already accepted",
@@ -32,8 +32,8 @@ pub fn explain(refusal: Refusal) -> Explanation {
       at_line(max_lines + 1, "too_many_lines", "a map has at most {max_lines} lines")
     :bad_map(:bad_line(at, fault)) => explain_fault(at + 1, fault)
     :shared_with_sibling(Clash { at, id, sibling }) => {
-      reason = "it may not share outside id {id} with its sibling {sibling}"
-      Explanation { ..at_line(at + 1, "shared_with_sibling", reason), id, sibling }
+      words = "it may not share outside id {id} with its sibling {sibling}"
+      Explanation { ..at_line(at + 1, "shared_with_sibling", words), id, sibling }
     }
   }
 }
@@ -54,27 +54,27 @@ fn explain_fault(line: Int, fault: Fault) -> Explanation {
       id,
     }
     :reserved(side) => {
-      reason = "its {side.name} range includes the reserved id {reserved_id}"
-      at_line(line, "{side.name}_reserved", reason)
+      words = "its {side.name} range includes the reserved id {reserved_id}"
+      at_line(line, "{side.name}_reserved", words)
     }
     :spans_parent_lines(id) => {
-      reason = "its outside range crosses into another line of the parent's at id {id}"
-      Explanation { ..at_line(line, "spans_parent_lines", reason), id }
+      words = "its outside range crosses into another line of the parent's at id {id}"
+      Explanation { ..at_line(line, "spans_parent_lines", words), id }
     }
     :text_too_long =>
       at_line(line, "text_too_long", "it takes the map's text past {max_text_size} bytes")
   }
 }
 
-fn at_line(line: Int, error: Str, reason: Str) -> Explanation {
-  Explanation { error, message: "line {line}: {reason}", line }
+fn at_line(line: Int, error: Str, words: Str) -> Explanation {
+  Explanation { error, message: "line {line}: {words}", line }
 }
 
 // ## The reply, as README.md gives it
 // These are only for claims. The messages are tested, word for word, in scenes/.
 
-spec fn code_of(refusal: Refusal) -> Str {
-  match refusal {
+spec fn code_of(reason: RejectionReason) -> Str {
+  match reason {
     :already_written => "already_written"
     :parent_has_no_map => "parent_has_no_map"
     :shared_with_sibling(_) => "shared_with_sibling"
@@ -98,8 +98,8 @@ spec fn code_of(refusal: Refusal) -> Str {
 }
 
 // The reply has the lines, the id and the sibling that the judge named, and no others.
-spec fn points_at(reply: Explanation, refusal: Refusal) -> Bool {
-  (reply.sibling is none or refusal is :shared_with_sibling(_)) and match refusal {
+spec fn points_at(reply: Explanation, reason: RejectionReason) -> Bool {
+  (reply.sibling is none or reason is :shared_with_sibling(_)) and match reason {
     :shared_with_sibling(clash) => is_number_of(reply.line, clash.at)
       and reply.other_line is none
       and reply.id == clash.id

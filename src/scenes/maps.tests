@@ -184,8 +184,8 @@ test "the same lines in another order are the same map, and the stored order sta
       [own, (1, 100_000, 1), (2, 100_001, 65_535)],
     ]
     for rows in others {
-      refused = propose(web, "pod", rows)
-      expect_rejection(refused, "already_written", "a different map was already accepted")
+      rejected = propose(web, "pod", rows)
+      expect_rejection(rejected, "already_written", "a different map was already accepted")
     }
 
     expect web.get("{path_of(web, "pod")}/rejections").int_at("rejections.size") == 4

@@ -1,7 +1,8 @@
 // Judging a proposed map against what's stored, and saving it.
 part of state
 
-pub type Outcome = accepted | rejected(Refusal, Bool)  // and whether the history had room for it
+// and whether the history had room for it
+pub type Outcome = accepted | rejected(RejectionReason, Bool)
 
 // Saves the map if it's accepted, and otherwise adds the proposal to the namespace's history. A
 // good map that the host has no room for gets no verdict, so it fails.
@@ -29,14 +30,14 @@ pub fn State.propose(
 
   // An auditor is shown what was proposed, and the reason that the host was given.
   spec position = (old @rejections).count_in(:under((by.host, name)))
-  claim if succeeds and result is :rejected(refusal, is_recorded) {
-    is_true_verdict(refusal, old self, by.host, name, kind, lines)
+  claim if succeeds and result is :rejected(reason, is_recorded) {
+    is_true_verdict(reason, old self, by.host, name, kind, lines)
       and is_recorded == (position < 100 and (old self).has_share_left(by.host, lines))
       and if is_recorded {
         @rejections.row((by.host, name, position)) is some(saved)
           and saved.kind == kind
           and saved.lines == lines
-          and saved.refusal == refusal
+          and saved.reason == reason
           and saved.proposed_at == now
       }
   }
@@ -61,12 +62,18 @@ pub fn State.propose(
 
   claim if fails { identical(self, old self) }
 
-  refusal = @write_map(by, name, kind, lines) else return :accepted
-  :rejected(refusal, @record(by, name, RejectedProposal { kind, lines, refusal, proposed_at: now }))
+  reason = @write_map(by, name, kind, lines) else return :accepted
+  :rejected(reason, @record(by, name, RejectedProposal { kind, lines, reason, proposed_at: now }))
 }
 
 // Saves the map if it's accepted, and otherwise returns why it isn't.
-fn State.write_map(edit self, by: Writer, name: Name, kind: Kind, lines: [Line]) -> Refusal? {
+fn State.write_map(
+  edit self,
+  by: Writer,
+  name: Name,
+  kind: Kind,
+  lines: [Line],
+) -> RejectionReason? {
   claim succeeds
     == ((old @namespaces).has((by.host, name))
       and not (old self).lacks_room_for(by.host, name, kind, lines))
@@ -119,7 +126,7 @@ spec fn State.parents_map(self, host: Str, name: Str, kind: Kind) -> IdMap? {
 
 // The rules would all hold if every map were refused, so this says exactly which are accepted.
 spec fn is_true_verdict(
-  refusal: Refusal?,
+  reason: RejectionReason?,
   state: State,
   host: Str,
   name: Str,
@@ -127,18 +134,18 @@ spec fn is_true_verdict(
   lines: [Line],
 ) -> Bool {
   if state.stored_map(host, name, kind) is some(written) {
-    if id_map.are_lines_of(lines, written) { return refusal is none }
-    return refusal is some(:already_written)
+    if id_map.are_lines_of(lines, written) { return reason is none }
+    return reason is some(:already_written)
   }
 
-  bounds = state.parents_map(host, name, kind) else return refusal is some(:parent_has_no_map)
+  bounds = state.parents_map(host, name, kind) else return reason is some(:parent_has_no_map)
   if not id_map.is_allowed(lines, bounds) {
-    return refusal is some(:bad_map(why)) and id_map.is_true_rejection(why, lines, bounds)
+    return reason is some(:bad_map(why)) and id_map.is_true_map_fault(why, lines, bounds)
   }
 
   namespace = state.namespaces.row((host, name)) else return false
-  if state.may_have_all(host, namespace, kind, lines) { return refusal is none }
-  refusal is some(:shared_with_sibling(clash))
+  if state.may_have_all(host, namespace, kind, lines) { return reason is none }
+  reason is some(:shared_with_sibling(clash))
     and state.is_first_clash(clash, host, namespace, kind, lines)
 }
 

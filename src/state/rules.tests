@@ -10,8 +10,8 @@ fn State.set(edit self, name: Str, take namespace: Namespace) {
 }
 
 fn empty_proposal() -> RejectedProposal {
-  refusal = Refusal.bad_map(:no_lines)
-  RejectedProposal { kind: :uid_map, lines: [], refusal, proposed_at: Moment.epoch() }
+  reason = RejectionReason.bad_map(:no_lines)
+  RejectedProposal { kind: :uid_map, lines: [], reason, proposed_at: Moment.epoch() }
 }
 
 // Under the root is "pod", which has 100 uids and no gid_map, and under that is "app", which
