@@ -94,8 +94,8 @@ pub fn State.set_isolated(edit self, by: Writer, name: Name, isolated: Bool) -> 
   // A host that never got the reply can ask again.
   if namespace.isolated == isolated { return namespace.value }
 
+  (_, parent) = @parent_of(by.host, namespace)
   if isolated {
-    (_, parent) = @parent_of(by.host, namespace)
     if not parent.can_have_isolated_children() { fail parent_not_isolated() }
     if @find_shared_id(by.host, name, namespace) is some((kind, id)) {
       reason: error.Sentence = "its {kind} shares outside id {id} with a sibling's"
