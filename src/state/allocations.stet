@@ -57,7 +57,8 @@ spec fn State.has_only(self, host: Str, name: Str, line: Line) -> Bool {
 spec fn State.is_free_for(self, host: Str, name: Str, line: Line) -> Bool {
   namespace = @namespaces.row((host, name)) else return false
   every kind: Kind {
-    @stored_map(host, name, kind) is none and is_true_verdict(none, self, host, name, kind, [line])
+    @stored_map(host, name, kind) is none
+      and is_true_verdict(:accepted, self, host, name, kind, [line])
   }
     and every other: Text, kind: Kind, id: Int {
       if @namespaces.row((host, other)) is some(sibling) and sibling.parent == namespace.parent {

@@ -1,8 +1,10 @@
 // Judging a proposed map against what's stored, and saving it.
 part of state
 
-// and whether the history had room for it
-pub type Outcome = accepted | rejected(RejectionReason, Bool)
+type Verdict = accepted | rejected(RejectionReason)
+
+// A verdict, with whether the history had room for a rejection.
+pub type Outcome = accepted | rejected(RejectionReason, is_recorded: Bool)
 
 // Saves the map if it's accepted, and otherwise adds the proposal to the namespace's history. A
 // good map that the host has no room for gets no verdict, so it fails.
@@ -20,7 +22,7 @@ pub fn State.propose(
 
   spec had_map = (old self).stored_map(by.host, name, kind) is not none
   claim if succeeds and result is :accepted {
-    is_true_verdict(none, old self, by.host, name, kind, lines)
+    is_true_verdict(:accepted, old self, by.host, name, kind, lines)
       and @stored_map(by.host, name, kind) is some(stored)
       and (had_map or stored.lines == lines)
   }
@@ -31,7 +33,7 @@ pub fn State.propose(
   // An auditor is shown what was proposed, and the reason that the host was given.
   spec position = (old @rejections).count_in(:under((by.host, name)))
   claim if succeeds and result is :rejected(reason, is_recorded) {
-    is_true_verdict(reason, old self, by.host, name, kind, lines)
+    is_true_verdict(:rejected(reason), old self, by.host, name, kind, lines)
       and is_recorded == (position < 100 and (old self).has_share_left(by.host, lines))
       and if is_recorded {
         @rejections.row((by.host, name, position)) is some(saved)
@@ -62,18 +64,12 @@ pub fn State.propose(
 
   claim if fails { identical(self, old self) }
 
-  reason = @write_map(by, name, kind, lines) else return :accepted
+  :rejected(reason) = @write_map(by, name, kind, lines) else return :accepted
   :rejected(reason, @record(by, name, RejectedProposal { kind, lines, reason, proposed_at: now }))
 }
 
-// Saves the map if it's accepted, and otherwise returns why it isn't.
-fn State.write_map(
-  edit self,
-  by: Writer,
-  name: Name,
-  kind: Kind,
-  lines: [Line],
-) -> RejectionReason? {
+// Judges the map, and saves it if it's accepted.
+fn State.write_map(edit self, by: Writer, name: Name, kind: Kind, lines: [Line]) -> Verdict {
   claim succeeds
     == ((old @namespaces).has((by.host, name))
       and not (old self).lacks_room_for(by.host, name, kind, lines))
@@ -81,7 +77,7 @@ fn State.write_map(
     is_true_verdict(result, old self, by.host, name, kind, lines)
   }
 
-  claim if succeeds and result is none and (old self).stored_map(by.host, name, kind) is none {
+  claim if succeeds and result is :accepted and (old self).stored_map(by.host, name, kind) is none {
     @stored_map(by.host, name, kind) is some(stored) and stored.lines == lines
   } else {
     identical(self, old self)
@@ -91,18 +87,18 @@ fn State.write_map(
 
   // A host that never got the verdict can send the same lines again, in any order.
   if namespace.map(kind) is some(written) {
-    return if written.has_same_lines(lines) { none } else { :already_written }
+    return if written.has_same_lines(lines) { :accepted } else { :rejected(:already_written) }
   }
 
   (_, parent) = @parent_of(by.host, namespace)
-  parent_map = parent.map(kind) else return :parent_has_no_map
+  parent_map = parent.map(kind) else return :rejected(:parent_has_no_map)
   map = match id_map.judge(lines, parent_map) {
     :accepted(accepted) => accepted
-    :rejected(why) => return :bad_map(why)
+    :rejected(why) => return :rejected(:bad_map(why))
   }
 
   if @find_clash(by.host, namespace, kind, map) is some(clash) {
-    return :shared_with_sibling(clash)
+    return :rejected(:shared_with_sibling(clash))
   }
 
   if is_long(lines) and @long_map_count(by.host) >= max_long_maps_per_host {
@@ -115,7 +111,7 @@ fn State.write_map(
   }
 
   @namespaces.put((by.host, name), Frozen.of(with_map))
-  none
+  :accepted
 }
 
 // ## For claims
@@ -126,7 +122,7 @@ spec fn State.parents_map(self, host: Str, name: Str, kind: Kind) -> IdMap? {
 
 // The rules would all hold if every map were refused, so this says exactly which are accepted.
 spec fn is_true_verdict(
-  reason: RejectionReason?,
+  verdict: Verdict,
   state: State,
   host: Str,
   name: Str,
@@ -134,25 +130,25 @@ spec fn is_true_verdict(
   lines: [Line],
 ) -> Bool {
   if state.stored_map(host, name, kind) is some(written) {
-    if id_map.are_lines_of(lines, written) { return reason is none }
-    return reason is some(:already_written)
+    if id_map.are_lines_of(lines, written) { return verdict is :accepted }
+    return verdict is :rejected(:already_written)
   }
 
-  bounds = state.parents_map(host, name, kind) else return reason is some(:parent_has_no_map)
+  bounds = state.parents_map(host, name, kind) else return verdict is :rejected(:parent_has_no_map)
   if not id_map.is_allowed(lines, bounds) {
-    return reason is some(:bad_map(why)) and id_map.is_true_map_fault(why, lines, bounds)
+    return verdict is :rejected(:bad_map(why)) and id_map.is_true_map_fault(why, lines, bounds)
   }
 
   namespace = state.namespaces.row((host, name)) else return false
-  if state.may_have_all(host, namespace, kind, lines) { return reason is none }
-  reason is some(:shared_with_sibling(clash))
+  if state.may_have_all(host, namespace, kind, lines) { return verdict is :accepted }
+  verdict is :rejected(:shared_with_sibling(clash))
     and state.is_first_clash(clash, host, namespace, kind, lines)
 }
 
 // This would be a new long map, and the host already has its share of them.
 spec fn State.lacks_room_for(self, host: Str, name: Str, kind: Kind, lines: [Line]) -> Bool {
   @stored_map(host, name, kind) is none
-    and is_true_verdict(none, self, host, name, kind, lines)
+    and is_true_verdict(:accepted, self, host, name, kind, lines)
     and lines.size > 10
     and @namespaces.count_by(it => it.long_uid_map, host)
         + @namespaces.count_by(it => it.long_gid_map, host)
