@@ -30,8 +30,6 @@
     maps keep every rule that proposed ones do.
 
 ## Other rules
-- A stored map stays, even if it would be rejected today. It's still shown, it's accepted when it's
-  sent again, and children are judged against it.
 - A name has 1 to 255 ASCII letters, digits, dots, dashes and underscores, doesn't start with a dot,
   and is case-sensitive. Each host has its own names for namespaces. A tree lists them in ASCII
   order, so `10` comes before `9`, and `Pod` before `pod`.
@@ -50,8 +48,6 @@
 - A proposal ignores `idempotency-key`, so a rejected one that's sent again is recorded again. So
   does an allocation, which never repeats a range that has since been freed, and a change of
   `isolated`, whose 200 always means that the namespace now has that value.
-- For a day after an upgrade, a registration that repeats an earlier `idempotency-key` gets the
-  reply that the older build gave, which has no `isolated`.
 - A range that's allocated to a namespace which isn't isolated is free only at that moment. A
   sibling that isn't isolated either may still propose the same ids.
 - A caller who may not allocate gets 403 or 404 even if the numbers are out of range, as for a
