@@ -38,8 +38,6 @@
 - A tree may be of any depth. A host has at most 100,000 namespaces at once, counting its root.
 - Registering a name that's in use gets 409, even under the same parent, but an unknown parent's 422
   comes first. A registration with `"isolated":null` gets 400.
-- Removing a namespace also removes its maps and its rejected proposals, and frees its name. So an
-  auditor sees what's registered now, and not what once was.
 - A namespace's first 100 rejected proposals are kept, while the host has room. It has room for
   100,000 in all, of which 1,000 may have over ten lines. Others are judged as usual, and their
   replies say `"recorded":false`.
@@ -58,9 +56,6 @@
 - `GET /hosts` takes a `limit` of 1 to 1,000, which is 100 if it's left out. A `from` that it never
   gave out, such as a host's name, gets the first page.
 - A host that names another host gets 404.
-- A host, an auditor's key or an operator has at most four downloads of one tree at once, and apart
-  from those, is sent at most four of one host's histories. A host's keys share its four of each.
-  Another waits up to 10 seconds for its turn, and then gets 429 `too_many_downloads`.
 - A tree or a history is sent as it was at its start, and isn't cut off for being slow. One that
   isn't read for 60 seconds is dropped, though behind a proxy that's left to the proxy. One of over
   64 KB has no `content-length`.

@@ -79,7 +79,7 @@ The auditor downloads the tree, and the history of what was rejected for `app`.
 | `POST`, `GET /hosts/:host/keys` and `/auditor-keys` | operators | Makes a key from `{label}`, or lists them. Ten minutes after logging in, add `password` |
 | `DELETE /hosts/:host/keys/:id`, `/auditor-keys/:id` | operators | Revokes a key |
 | `POST /login`, `/logout`, `/password` | operators | `/password` takes `{password, new_password}` |
-| `GET /healthz` | anyone | Says that the server is up |
+| `GET /healthz` | anyone | Says that the server is up. It gets 200 even while nothing can be saved, as on a full disk |
 
 ## Proposing a map
 
@@ -103,6 +103,10 @@ from `no_length` to `text_too_long` are tried on each line in turn, and `line` c
 | `spans_parent_lines` | The outside range isn't within a single line of the parent's, even if those lines adjoin. `id` is its first id past the line in which it starts, so split it there |
 | `text_too_long` | This line takes the map past 4,095 bytes, counting for each line its three numbers in decimal, two spaces and a newline. The limit is the same whatever the host's page size |
 | `shared_with_sibling` | Every line has passed the rows above, but `line` is the first with an outside id that it may not share. `id` is its lowest such id, and `sibling` is the first by name that it may not share it with |
+
+The root has every one of the host's ids, and that can't be narrowed. So `0 0 1` is accepted under
+the root, although it makes the container's root the host's real root. A host that wants only
+unprivileged containers has to keep that id out of its proposals and its pools.
 
 A *long map* is an accepted one of over ten lines, and a host may hold 2,000, counting both kinds.
 One more that would be accepted is refused with 409 `too_many_long_maps`, and nothing is stored.
@@ -155,6 +159,20 @@ applies.
 An allocation, a proposal for an isolated namespace or turning isolation on goes through all of the
 siblings, and any other proposal through the isolated ones. For 50,000 of one line each that takes
 under 100 ms, and for a host at every limit about 0.3 s. The server makes no other change meanwhile.
+
+## Trees and histories
+
+An auditor sees what's registered now, and not what once was. Removing a namespace frees its name,
+and its maps and its history go with it, so a host can clear its own record. A history has only
+rejected proposals, and doesn't show that isolation was turned off or on.
+
+A tree is sent with gzip to a client that accepts it. A history is never compressed, and can take
+over 6 MB.
+
+A host, an auditor's key or an operator has at most four downloads of one tree at once, and apart
+from those, is sent at most four of one host's histories. A host's keys share its four of each.
+Another waits up to 10 seconds for its turn, and then gets 429 `too_many_downloads`. The four are
+for each tree, so one auditor's key can hold many downloads, and the memory that each takes.
 
 ## Running it
 
