@@ -237,7 +237,8 @@ unread histories, allocations, nearly 3,000 stalled connections and an auditor's
 further full host, or slow download by an auditor, add what the table gives and a third more.
 
 While its tree doesn't change, a full host with four downloads and four histories open stays within
-about 680 MB. But 1 GB isn't enough if it does change.
+750 MB. Repeated runs peaked at 642 to 717 MB, which the four downloads reach by themselves. But
+1 GB isn't enough if the tree does change.
 
 `ulimit -n 4096` holds the server to about 3,000 connections. Otherwise it takes up to eight for
 each MB of `STET_MEMORY`, and a host that stalls them all can fill over half of the memory.

@@ -1,7 +1,7 @@
 #!/usr/bin/env python3
 """Has a full host leave its tree and its largest history unread, and expects others to be served.
 
-Run it as test/harness.py says.
+The server has to stay within README.md's figure for that. Run it as test/harness.py says.
 """
 import pathlib
 import sys
@@ -9,11 +9,12 @@ import sys
 sys.path.insert(0, str(pathlib.Path(__file__).resolve().parent.parent / "test"))
 from full_host import HOST, LARGEST_HISTORY, MAX_NAMESPACES, TREE, fill_host
 from harness import (
-    Client, Server, add_host, begin_get, expect_db_is_served, new_auditor_key, read_status,
+    Client, Server, add_host, begin_get, expect_db_is_served, from_readme, new_auditor_key,
+    read_status,
 )
 
 MEMORY = "1G"
-MAX_MB = 680
+MAX_MB = int(from_readme(r"four histories open stays within\s+(\d+) MB"))
 
 
 def main():
