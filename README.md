@@ -84,7 +84,8 @@ The auditor downloads the tree, and the history of what was rejected for `app`.
 ## Proposing a map
 
 A proposal's *verdict* is that it's accepted or rejected, and a rejection is recorded in the
-namespace's history. Any other error is a *refusal*, which gets no verdict and isn't recorded.
+namespace's history while that has room. Any other error is a *refusal*, which gets no verdict and
+isn't recorded.
 
 A rejection's `error` is the first of these that applies, reading each row from the left. The rows
 from `no_length` to `text_too_long` are tried on each line in turn, and `line` counts from 1.
